@@ -1,0 +1,90 @@
+// A weaving draft: one repeat of the threading and the treadling, and the tie-up between them.
+//
+// A warp thread is an *end*, and a weft thread is a *pick*. An end is threaded on a shaft, and a
+// pick is woven with a treadle. The two sides work alike, so either of those is called a *slot*.
+// Everything is counted from 0 here, and from 1 on the screen.
+import ./yarn { Yarn }
+
+pub table Side | thread_noun: Str | slot_noun: Str {
+  warp         | "end"            | "shaft"
+  weft         | "pick"           | "treadle"
+}
+
+pub fn Side.other(self) -> Side {
+  if self is :warp { :weft } else { :warp }
+}
+
+pub type Positive = Size where it >= 1
+
+// The slot is none for an end that's on no shaft, or a pick that has no treadle.
+pub data Thread { slot: Size?, yarn: Yarn }
+
+pub fn Thread.fits(self, slot_count: Size) -> Bool {
+  if @slot is some(slot) { slot < slot_count } else { true }
+}
+
+pub type Draft {
+  pub readonly shafts: Positive,
+  pub readonly treadles: Positive,
+  pub readonly ends: List<Thread>,
+  pub readonly picks: List<Thread>,
+  // `tie_up[treadle][shaft]` is true if that treadle lifts that shaft.
+  pub readonly tie_up: List<List<Bool>>,
+}
+  claim @ends.size >= 1 and @picks.size >= 1, "must have at least one end and one pick"
+  claim every end in @ends { end.fits(@shafts) }, "has an end on a shaft that isn't there"
+  claim every pick in @picks { pick.fits(@treadles) }, "has a pick on a treadle that isn't there"
+  claim @tie_up.size == @treadles and every ties in @tie_up { ties.size == @shafts },
+    "has a tie-up of the wrong size"
+
+// Returns none unless the parts fit together. The tie-up gives the size of the loom.
+pub fn Draft.of(ends: [Thread], tie_up: [List<Bool>], picks: [Thread]) -> Draft? {
+  treadles = try Positive.of(tie_up.size)
+  shafts = try Positive.of(tie_up[0].size)
+  if ends.is_empty() or picks.is_empty() { return none }
+  if not tie_up.all(ties => ties.size == shafts) { return none }
+  if not ends.all(end => end.fits(shafts)) { return none }
+  if not picks.all(pick => pick.fits(treadles)) { return none }
+  Draft { shafts, treadles, ends, picks, tie_up }
+}
+
+pub fn Draft.threads(self, side: Side) -> [Thread] {
+  if side is :warp { @ends } else { @picks }
+}
+
+pub fn Draft.slot_count(self, side: Side) -> Positive {
+  if side is :warp { @shafts } else { @treadles }
+}
+
+pub fn Draft.lifts(self, treadle: Size?, shaft: Size?) -> Bool {
+  treadle is some(pressed) and shaft is some(threaded) and @tie_up[pressed][threaded]
+}
+
+// Returns whether the end lies over the pick, as seen from the face of the cloth.
+pub fn Draft.is_warp_up(self, end: Size, pick: Size) -> Bool {
+  require end < @ends.size, pick < @picks.size
+
+  // The warp is on top exactly where the pressed treadle lifts its shaft.
+  claim result == any treadle in 0..@treadles {
+    any shaft in 0..@shafts {
+      @picks[pick].slot == treadle and @ends[end].slot == shaft and @tie_up[treadle][shaft]
+    }
+  }
+
+  @lifts(@picks[pick].slot, @ends[end].slot)
+}
+
+pub type Face = face | back
+
+// Returns the yarn that's seen at a crossing, from that face of the cloth.
+pub fn Draft.visible_yarn(self, face: Face, end: Size, pick: Size) -> Yarn {
+  require end < @ends.size, pick < @picks.size
+
+  claim if @is_warp_up(end, pick) {
+    result == if face is :face { @ends[end].yarn } else { @picks[pick].yarn }
+  } else {
+    result == if face is :face { @picks[pick].yarn } else { @ends[end].yarn }
+  }
+
+  if @is_warp_up(end, pick) == (face is :face) { @ends[end].yarn } else { @picks[pick].yarn }
+}
