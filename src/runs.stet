@@ -4,12 +4,49 @@
 // up there. The line is a loop: its last crossing is followed by the first one of the next repeat.
 import ./draft { Positive }
 
+part proofs/runs
+
 // A stretch of crossings that are all alike, and that can't be made longer at either end.
 pub data Run {
   start: Size,
   // A thread that never interlaces has one run, which starts at 0 and has no length.
   length: Size?,
   is_warp_up: Bool,
+}
+
+// Whether the warp is up at a crossing of cloth that repeats the line for ever.
+pub spec fn woven(line: [Bool], at: Int) -> Bool { line.get(at % max(line.size, 1)) == true }
+
+// Whether the thread passes this many crossings of that cloth without interlacing.
+pub spec fn is_unbroken(line: [Bool], start: Int, length: Int) -> Bool {
+  every at in start..start + length { woven(line, at) == woven(line, start) }
+}
+
+// Whether it also interlaces just before those crossings, and just after them.
+pub spec fn is_float(line: [Bool], start: Int, length: Int) -> Bool {
+  is_unbroken(line, start, length)
+    and woven(line, start + line.size - 1) != woven(line, start)
+    and woven(line, start + length) != woven(line, start)
+}
+
+// Whether the thread interlaces just before this crossing, and then passes more than the limit.
+pub spec fn starts_long_float(line: [Bool], start: Int, limit: Int) -> Bool {
+  woven(line, start + line.size - 1) != woven(line, start) and is_unbroken(line, start, limit + 1)
+}
+
+pub spec fn never_interlaces(line: [Bool]) -> Bool {
+  every at in 0..line.size { line[at] == line[0] }
+}
+
+// Whether the run is a real float of the cloth, which is described correctly and is over the limit.
+pub spec fn is_offender(line: [Bool], run: Run, limit: Int) -> Bool {
+  run.start < line.size
+    and run.is_warp_up == line[run.start]
+    and if run.length is some(length) {
+      limit < length < line.size and is_float(line, run.start, length)
+    } else {
+      run.start == 0 and never_interlaces(line)
+    }
 }
 
 // Returns the crossing that's `steps` further on, for up to one repeat.
@@ -19,6 +56,11 @@ fn advance(at: Int, steps: Int, size: Int) -> Int {
 
 // Returns whether the run takes in this crossing of a line that has `size` of them.
 pub fn Run.covers(self, at: Size, size: Size) -> Bool {
+  require at < size, @start < size
+  claim every step in 0..size {
+    if (@start + step) % size == at { result == (step < (@length else size)) }
+  }
+
   length = @length else return true
   if at >= @start { at - @start < length } else { at + size - @start < length }
 }
@@ -26,9 +68,13 @@ pub fn Run.covers(self, at: Size, size: Size) -> Bool {
 // Counts the crossings from `start` up to the next one that differs.
 fn run_length(line: [Bool], start: Size) -> Size {
   require start < line.size
+  claim 1 <= result <= line.size and is_unbroken(line, start, result)
+  claim result == line.size or woven(line, start + result) != woven(line, start)
 
   var length = 1
   while length < line.size and line[advance(start, length, line.size)] == line[start] {
+    invariant 1 <= length <= line.size and is_unbroken(line, start, length)
+
     length += 1
   }
 
@@ -39,12 +85,32 @@ fn run_length(line: [Bool], start: Size) -> Size {
 pub fn long_runs(line: [Bool], limit: Positive) -> List<Run> {
   require line.size >= 1
 
+  // There are no false alarms, and no float is reported twice.
+  claim every run in result { is_offender(line, run, limit) }
+  claim every i in 1..result.size { result[i - 1].start < result[i].start }
+
+  // No float is missed.
+  claim if never_interlaces(line) { result.size == 1 and result[0].length is none }
+  claim every start in 0..line.size {
+    if starts_long_float(line, start, limit) {
+      any run in result { run.start == start }
+    }
+  }
+
   if line.all(is_up => is_up == line[0]) {
     return [Run { start: 0, length: none, is_warp_up: line[0] }]
   }
 
   var runs = List<Run>()
   for start in 0..line.size {
+    invariant every run in runs { run.start < start and is_offender(line, run, limit) }
+    invariant every i in 1..runs.size { runs[i - 1].start < runs[i].start }
+    invariant every earlier in 0..start {
+      if starts_long_float(line, earlier, limit) {
+        any run in runs { run.start == earlier }
+      }
+    }
+
     if line[start] == line[advance(start, line.size - 1, line.size)] { continue }
     length = run_length(line, start)
     if length > limit { runs.push(Run { start, length, is_warp_up: line[start] }) }
