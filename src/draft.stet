@@ -16,6 +16,8 @@ pub fn Side.other(self) -> Side {
 
 pub type Positive = Size where it >= 1
 
+const usual_max_float = 3
+
 // The slot is none for an end that's on no shaft, or a pick that has no treadle.
 pub data Thread { slot: Size?, yarn: Yarn }
 
@@ -30,6 +32,8 @@ pub type Draft {
   pub readonly picks: List<Thread>,
   // `tie_up[treadle][shaft]` is true if that treadle lifts that shaft.
   pub readonly tie_up: List<List<Bool>>,
+  // The most threads that a float may pass without being flagged.
+  pub max_float: Positive,
 }
   claim @ends.size >= 1 and @picks.size >= 1, "must have at least one end and one pick"
   claim every end in @ends { end.fits(@shafts) }, "has an end on a shaft that isn't there"
@@ -45,7 +49,7 @@ pub fn Draft.of(ends: [Thread], tie_up: [List<Bool>], picks: [Thread]) -> Draft?
   if not tie_up.all(ties => ties.size == shafts) { return none }
   if not ends.all(end => end.fits(shafts)) { return none }
   if not picks.all(pick => pick.fits(treadles)) { return none }
-  Draft { shafts, treadles, ends, picks, tie_up }
+  Draft { shafts, treadles, ends, picks, tie_up, max_float: usual_max_float }
 }
 
 pub fn Draft.threads(self, side: Side) -> [Thread] {

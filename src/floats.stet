@@ -1,0 +1,84 @@
+// The floats of a whole draft that are over its limit.
+//
+// All the ends on one shaft interlace alike, and so do all the picks of one treadle. So the floats
+// are found once for each shaft and treadle, and a survey never visits the whole cloth.
+import ./draft { Draft, Face, Side }
+import ./runs { Run, long_runs }
+
+pub data Float { side: Side, thread: Size, run: Run }
+
+// A warp float lies on the face where the warp is up, and a weft float where it's down.
+pub fn Float.face(self) -> Face {
+  claim (result is :face) == if @side is :warp { @run.is_warp_up } else { not @run.is_warp_up }
+
+  if @run.is_warp_up == (@side is :warp) { :face } else { :back }
+}
+
+// Says whether the warp is up at each crossing of one thread of the cloth.
+pub spec fn thread_line(draft: Draft, side: Side, thread: Size) -> [Bool] {
+  match side {
+    :warp => range_list(0, draft.picks.size).map(pick => draft.is_warp_up(thread, pick))
+    :weft => range_list(0, draft.ends.size).map(end => draft.is_warp_up(end, thread))
+  }
+}
+
+// Returns the same for any thread in this slot. The slot after the last stands for having none.
+fn slot_line(draft: Draft, side: Side, slot: Size) -> List<Bool> {
+  claim result.size == draft.threads(side.other()).size
+
+  own: Size? = if slot < draft.slot_count(side) { slot } else { none }
+  match side {
+    :warp => draft.picks.map(pick => draft.lifts(pick.slot, own))
+    :weft => draft.ends.map(end => draft.lifts(own, end.slot))
+  }
+}
+
+fn slot_runs(draft: Draft, side: Side, slot: Size) -> List<Run> {
+  long_runs(slot_line(draft, side, slot), draft.max_float)
+}
+
+pub type Survey {
+  pub readonly draft: read Draft,
+  by_shaft: List<List<Run>>,
+  by_treadle: List<List<Run>>,
+}
+  claim @by_shaft.size == @draft.shafts + 1 and @by_treadle.size == @draft.treadles + 1
+  claim every shaft, runs in @by_shaft { runs == slot_runs(@draft, :warp, shaft) }
+  claim every treadle, runs in @by_treadle { runs == slot_runs(@draft, :weft, treadle) }
+
+pub fn Survey.of(draft: Draft) -> Survey {
+  claim result.draft == draft
+
+  Survey {
+    draft,
+    by_shaft: List.filled_by(draft.shafts + 1, shaft => slot_runs(draft, :warp, shaft)),
+    by_treadle: List.filled_by(draft.treadles + 1, treadle => slot_runs(draft, :weft, treadle)),
+  }
+}
+
+// Returns the overlong floats of one end or pick.
+pub fn Survey.runs(self, side: Side, thread: Size) -> [Run] {
+  require thread < @draft.threads(side).size
+  claim result == long_runs(thread_line(@draft, side, thread), @draft.max_float)
+
+  slot = @draft.threads(side)[thread].slot else @draft.slot_count(side)
+  prove slot_line(@draft, side, slot) == thread_line(@draft, side, thread)
+  if side is :warp { @by_shaft[slot] } else { @by_treadle[slot] }
+}
+
+// Returns the overlong float that this thread is part of, where it crosses that one.
+pub fn Survey.float_at(self, side: Side, thread: Size, crossing: Size) -> Float? {
+  require thread < @draft.threads(side).size, crossing < @draft.threads(side.other()).size
+  claim (result is not none)
+    == any run in @runs(side, thread) { run.covers(crossing, @draft.threads(side.other()).size) }
+  claim if result is some(float) {
+    float.side == side
+      and float.thread == thread
+      and @runs(side, thread).has(float.run)
+      and float.run.covers(crossing, @draft.threads(side.other()).size)
+  }
+
+  size = @draft.threads(side.other()).size
+  run = try @runs(side, thread).first_where(run => run.covers(crossing, size))
+  Float { side, thread, run }
+}

@@ -1,0 +1,65 @@
+import ./helpers { SmallDraft, draft_of, twill_ties }
+
+fn floats_at(draft: Draft, end: Size, pick: Size) -> List<(Side, Face, Size?)> {
+  survey = Survey.of(draft)
+  found = [survey.float_at(:warp, end, pick), survey.float_at(:weft, pick, end)]
+  found.filter_map(float => float.map(each => (each.side, each.face(), each.run.length)))
+}
+
+test "warp and weft floats are found on the face and on the back" {
+  one_up = draft_of("12345", "#.... .#... ..#.. ...#. ....#", "12345")
+  expect floats_at(one_up, 0, 0) == []
+  expect floats_at(one_up, 0, 1) == [(:warp, :back, 4), (:weft, :face, 4)]
+
+  one_down = draft_of("12345", ".#### #.### ##.## ###.# ####.", "12345")
+  expect floats_at(one_down, 0, 0) == []
+  expect floats_at(one_down, 0, 1) == [(:warp, :face, 4), (:weft, :back, 4)]
+}
+
+test "a float that's only too long where two repeats meet is found" {
+  expect floats_at(draft_of("1234321", twill_ties, "1234"), 0, 0) == [(:weft, :back, 4)]
+  expect floats_at(draft_of("1234", twill_ties, "1234321"), 1, 6) == [(:warp, :face, 4)]
+  expect floats_at(draft_of("123432", twill_ties, "1234"), 0, 0) == []
+}
+
+test "a thread with no shaft or treadle floats for ever" {
+  expect floats_at(draft_of("12.", "#. .#", "12"), 2, 0) == [(:warp, :back, none)]
+  expect floats_at(draft_of("12", "#. .#", "12."), 0, 2) == [(:weft, :face, none)]
+}
+
+// Weaves the cloth from the three grids, and counts the crossings that are like this one in a
+// straight line through it, looking as far as the limit each way.
+fn stretch_through(draft: Draft, end: Int, pick: Int, across: Int, down: Int) -> Int {
+  var length = 1
+  for direction in [-1, 1] {
+    for distance in 1..=draft.max_float {
+      step = direction * distance
+      if is_lifted(draft, end + across * step, pick + down * step) != is_lifted(draft, end, pick) {
+        break
+      }
+
+      length += 1
+    }
+  }
+
+  length
+}
+
+fn is_lifted(draft: Draft, end: Int, pick: Int) -> Bool {
+  shaft = draft.ends[end.floor_mod(draft.ends.size)].slot else return false
+  treadle = draft.picks[pick.floor_mod(draft.picks.size)].slot else return false
+  draft.tie_up[treadle][shaft]
+}
+
+test "a crossing is flagged just where endless cloth has too long a stretch" (small: SmallDraft) {
+  draft = small.draft()
+  survey = Survey.of(draft)
+  for end in 0..draft.ends.size {
+    for pick in 0..draft.picks.size {
+      is_long_warp = stretch_through(draft, end, pick, 0, 1) > draft.max_float
+      is_long_weft = stretch_through(draft, end, pick, 1, 0) > draft.max_float
+      expect (survey.float_at(:warp, end, pick) is not none) == is_long_warp
+      expect (survey.float_at(:weft, pick, end) is not none) == is_long_weft
+    }
+  }
+}
