@@ -1,4 +1,9 @@
-import ./helpers { draft_of, drawdown, try_draft, twill_ties }
+import ./helpers { draft_of, drawdown }
+import ./patterns { Pattern, twill_ties }
+
+fn try_draft(threading: Str, tie_up: Str, treadling: Str) -> Draft? {
+  Pattern { threading, tie_up, treadling }.try_draft()
+}
 
 test "the warp is on top where the treadle lifts its shaft" {
   expect drawdown(draft_of("1212", "#. .#", "12")) == "#.#. .#.#"

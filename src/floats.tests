@@ -1,4 +1,5 @@
-import ./helpers { SmallDraft, draft_of, twill_ties }
+import ./helpers { SmallDraft, draft_of }
+import ./patterns { twill_ties }
 
 fn floats_at(draft: Draft, end: Size, pick: Size) -> List<(Side, Face, Size?)> {
   survey = Survey.of(draft)

@@ -1,26 +1,11 @@
 // Short ways to write drafts in tests.
 import ./draft { Draft, Thread }
+import ./patterns { Pattern }
 import ./yarn
 
-// Each digit is a shaft or a treadle, counted from 1, and a dot is a thread that has none.
-fn threads_of(slots: Str, color: yarn.Yarn) -> List<Thread> {
-  slots.bytes.map(digit => Thread {
-    slot: if digit == '.' { none } else { Size(Int(digit) - Int('1')) },
-    yarn: color,
-  })
-}
-
-// The tie-up has a word for each treadle, with a # for each shaft that it lifts.
-pub fn try_draft(threading: Str, tie_up: Str, treadling: Str) -> Draft? {
-  ties = tie_up.words().map(word => word.bytes.map(mark => mark == '#'))
-  Draft.of(threads_of(threading, yarn.indigo), ties, threads_of(treadling, yarn.natural))
-}
-
 pub fn draft_of(threading: Str, tie_up: Str, treadling: Str) -> Draft {
-  try_draft(threading, tie_up, treadling) else panic("the test's draft isn't valid")
+  Pattern { threading, tie_up, treadling }.draft()
 }
-
-pub const twill_ties = "##.. .##. ..## #..#"
 
 // Returns a word for each pick, with a # where the warp is on top.
 pub fn drawdown(draft: Draft) -> Text {
