@@ -1,0 +1,32 @@
+// The four grids of a draft, in their traditional arrangement:
+//
+//     threading   tie-up
+//     cloth       treadling
+//
+// Each grid shares its columns with one neighbor and its rows with the other. Everything is
+// numbered outward from the corner where the four meet.
+import ./draft { Draft, Positive }
+
+// `step` is 1 if the numbers rise rightward or downward on the screen, and -1 if they fall.
+pub table Axis | step: Int {
+  end          | -1
+  pick         | 1
+  shaft        | -1
+  treadle      | 1
+}
+
+pub fn Axis.count(self, draft: Draft) -> Positive {
+  match self {
+    :end => draft.ends.size
+    :pick => draft.picks.size
+    :shaft => draft.shafts
+    :treadle => draft.treadles
+  }
+}
+
+pub table Grid | title: Str  | across: Axis | down: Axis {
+  threading    | "Threading" | :end         | :shaft
+  tie_up       | "Tie-up"    | :treadle     | :shaft
+  treadling    | "Treadling" | :treadle     | :pick
+  cloth        | "Cloth"     | :end         | :pick
+}
