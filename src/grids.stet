@@ -5,7 +5,7 @@
 //
 // Each grid shares its columns with one neighbor and its rows with the other. Everything is
 // numbered outward from the corner where the four meet.
-import ./draft { Draft, Positive }
+import ./draft { Draft, Positive, Side }
 
 // `step` is 1 if the numbers rise rightward or downward on the screen, and -1 if they fall.
 pub table Axis | step: Int {
@@ -24,9 +24,18 @@ pub fn Axis.count(self, draft: Draft) -> Positive {
   }
 }
 
-pub table Grid | title: Str  | across: Axis | down: Axis {
-  threading    | "Threading" | :end         | :shaft
-  tie_up       | "Tie-up"    | :treadle     | :shaft
-  treadling    | "Treadling" | :treadle     | :pick
-  cloth        | "Cloth"     | :end         | :pick
+// `side` says whose threads are edited in a grid.
+pub table Grid | title: Str  | across: Axis | down: Axis | side: Side? {
+  threading    | "Threading" | :end         | :shaft     | :warp
+  tie_up       | "Tie-up"    | :treadle     | :shaft     | none
+  treadling    | "Treadling" | :treadle     | :pick      | :weft
+  cloth        | "Cloth"     | :end         | :pick      | none
+}
+
+pub fn thread_axis(side: Side) -> Axis {
+  if side is :warp { :end } else { :pick }
+}
+
+pub fn slot_axis(side: Side) -> Axis {
+  if side is :warp { :shaft } else { :treadle }
 }

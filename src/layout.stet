@@ -1,4 +1,5 @@
 // Where the grids go on a screen of a given size.
+import ./cursor { Cursor }
 import ./draft { Draft }
 import ./grids { Axis }
 
@@ -34,7 +35,7 @@ pub data Layout {
 pub const warp_yarn_row = 0
 
 // The cloth gets all the room that the other grids don't need, and never less than about half.
-pub fn Layout.of(draft: Draft, columns: Size, rows: Size) -> Layout {
+pub fn Layout.of(draft: Draft, cursor: Cursor, columns: Size, rows: Size) -> Layout {
   gutter_width = "{max(draft.picks.size, draft.shafts)}".size + 2
   across = max((columns - gutter_width - 1 - square_width) / square_width, 2)
   down = max(rows - 2, 2)
@@ -44,10 +45,10 @@ pub fn Layout.of(draft: Draft, columns: Size, rows: Size) -> Layout {
   treadle_column = gutter_column + gutter_width
   ruler_row = warp_yarn_row + shafts + 1
   Layout {
-    ends: band(:end, across - treadles, gutter_column - square_width, square_width),
-    picks: band(:pick, down - shafts, ruler_row + 1, 1),
-    shafts: band(:shaft, shafts, ruler_row - 1, 1),
-    treadles: band(:treadle, treadles, treadle_column, square_width),
+    ends: band(draft, cursor, :end, across - treadles, gutter_column - square_width, square_width),
+    picks: band(draft, cursor, :pick, down - shafts, ruler_row + 1, 1),
+    shafts: band(draft, cursor, :shaft, shafts, ruler_row - 1, 1),
+    treadles: band(draft, cursor, :treadle, treadles, treadle_column, square_width),
     gutter_column,
     gutter_width,
     ruler_row,
@@ -55,8 +56,26 @@ pub fn Layout.of(draft: Draft, columns: Size, rows: Size) -> Layout {
   }
 }
 
-fn band(axis: Axis, count: Size, origin: Int, square_size: Int) -> Band {
-  Band { first: 0, count, origin, stride: axis.step * square_size }
+fn band(
+  draft: Draft,
+  cursor: Cursor,
+  axis: Axis,
+  count: Size,
+  origin: Int,
+  square_size: Int,
+) -> Band {
+  // Threads get room for one more, since that's where the next is added.
+  total = if axis is :end | :pick { axis.count(draft) + 1 } else { axis.count(draft) }
+  first = first_shown(cursor.at(axis), total, count)
+  Band { first, count, origin, stride: axis.step * square_size }
+}
+
+// Scrolls so that the cursor is in the middle, unless that would run off either end.
+fn first_shown(cursor: Size, total: Size, count: Size) -> Size {
+  claim if cursor < total and count >= 1 { result <= cursor < result + count }
+  claim if total <= count { result == 0 } else { result + count <= total }
+
+  max(min(cursor - count / 2, total - count), 0)
 }
 
 pub fn Layout.band(self, axis: Axis) -> Band {

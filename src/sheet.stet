@@ -1,6 +1,8 @@
 // Draws the draft: its four grids, their numbers, and the yarn of each thread.
 import extra/tui { Color, Frame, Style }
+import ./cursor { Cursor }
 import ./draft { Draft }
+import ./editor { Editor }
 import ./grids { Grid }
 import ./layout { Layout, square_width, warp_yarn_row }
 import ./yarn { Yarn }
@@ -9,24 +11,37 @@ import ./yarn { Yarn }
 data Square { text: Text, style: Style }
 
 const faint = Style { dim: true }
+const cursor_style = Style { color: :yellow, bold: true }
 
 pub fn color_of(yarn: Yarn) -> Color { :rgb(yarn.red, yarn.green, yarn.blue) }
 
-pub fn draw(edit frame: Frame, draft: Draft) {
-  layout = Layout.of(draft, frame.columns, frame.rows)
+// The style of a mark that's written on this yarn.
+pub fn on_yarn(yarn: Yarn) -> Style {
+  Style { color: color_of(yarn.ink()), background: color_of(yarn) }
+}
+
+pub fn draw(edit frame: Frame, editor: Editor) {
+  (draft, cursor) = (editor.draft, editor.cursor)
+  layout = Layout.of(draft, cursor, frame.columns, frame.rows)
   for grid in Grid.all {
     (columns, rows) = (layout.band(grid.across), layout.band(grid.down))
     for row in rows.first..rows.stop() {
       for column in columns.first..columns.stop() {
-        square = square_at(draft, grid, column, row)
-        frame.put(columns.position(column), rows.position(row), square.text, square.style)
+        (x, y) = (columns.position(column), rows.position(row))
+        var square = square_at(draft, grid, column, row)
+        if cursor.is_on(grid, column, row) {
+          square = under_cursor(square, grid)
+          frame.cursor = (x, y)
+        }
+
+        frame.put(x, y, square.text, square.style)
       }
     }
   }
 
   draw_yarns(edit frame, draft, layout)
-  draw_ruler(edit frame, draft, layout)
-  draw_gutter(edit frame, draft, layout)
+  draw_ruler(edit frame, draft, cursor, layout)
+  draw_gutter(edit frame, draft, cursor, layout)
 }
 
 fn square_at(draft: Draft, grid: Grid, column: Size, row: Size) -> Square {
@@ -54,7 +69,13 @@ fn slot_square(slot: Size, is_filled: Bool, is_later_repeat: Bool) -> Square {
 }
 
 fn cloth_square(draft: Draft, end: Size, pick: Size) -> Square {
-  Square { text: "  ", style: Style { background: color_of(draft.visible_yarn(:face, end, pick)) } }
+  Square { text: "  ", style: on_yarn(draft.visible_yarn(:face, end, pick)) }
+}
+
+fn under_cursor(square: Square, grid: Grid) -> Square {
+  if grid is :cloth { return Square { text: "[]", style: square.style } }
+  if not square.style.reverse { return Square { text: "[]", style: cursor_style } }
+  Square { text: square.text, style: Style { ..cursor_style, reverse: true } }
 }
 
 fn draw_yarns(edit frame: Frame, draft: Draft, layout: Layout) {
@@ -69,42 +90,50 @@ fn draw_yarns(edit frame: Frame, draft: Draft, layout: Layout) {
   }
 }
 
-// Writes a number so that it ends where the square in this column does.
-fn put_number(edit frame: Frame, column: Int, row: Int, number: Int) {
-  text = "{number}"
-  frame.put(column + square_width - text.size, row, text, faint)
+// Writes an index's number so that it ends where the square in this column does. A number that
+// doesn't fit is left out, since part of it would read as another.
+fn put_number(edit frame: Frame, column: Int, row: Int, index: Int, is_current: Bool) {
+  text = "{index + 1}"
+  start = column + square_width - text.size
+  if start >= 0 {
+    frame.put(start, row, text, if is_current { cursor_style } else { faint })
+  }
 }
 
 // Numbers every fourth end and the treadles, and marks where each repeat joins the next.
-fn draw_ruler(edit frame: Frame, draft: Draft, layout: Layout) {
+fn draw_ruler(edit frame: Frame, draft: Draft, cursor: Cursor, layout: Layout) {
   // A long number spills into the square on its left, so that one is drawn first.
   for end in reverse layout.ends.first..layout.ends.stop() {
     column = layout.ends.position(end)
-    if end >= draft.ends.size {
-      if end % draft.ends.size == 0 { frame.put(column, layout.ruler_row, " ▕", faint) }
-    } else if end == 0 or end % 4 == 3 {
-      put_number(edit frame, column, layout.ruler_row, end + 1)
+    is_current = cursor.is_at(:end, end)
+    is_crowded = cursor.grid.across is :end and (end - cursor.end).abs() <= "{end + 1}".size / 2
+    if is_current or (end < draft.ends.size and (end == 0 or end % 4 == 3) and not is_crowded) {
+      put_number(edit frame, column, layout.ruler_row, end, is_current)
+    } else if end > 0 and end % draft.ends.size == 0 {
+      frame.put(column, layout.ruler_row, " ▕", faint)
     }
   }
 
   for treadle in layout.treadles.first..layout.treadles.stop() {
-    if treadle < 8 or draft.treadles < 10 or treadle % 2 == 1 {
-      put_number(edit frame, layout.treadles.position(treadle), layout.ruler_row, treadle + 1)
+    if treadle < 9 or treadle % 2 == 0 {
+      column = layout.treadles.position(treadle)
+      put_number(edit frame, column, layout.ruler_row, treadle, cursor.is_at(:treadle, treadle))
     }
   }
 }
 
 // Numbers the shafts and the picks, and marks where each repeat joins the next.
-fn draw_gutter(edit frame: Frame, draft: Draft, layout: Layout) {
+fn draw_gutter(edit frame: Frame, draft: Draft, cursor: Cursor, layout: Layout) {
   column = layout.gutter_column + layout.gutter_width - 1 - square_width
   for shaft in layout.shafts.first..layout.shafts.stop() {
-    put_number(edit frame, column, layout.shafts.position(shaft), shaft + 1)
+    row = layout.shafts.position(shaft)
+    put_number(edit frame, column, row, shaft, cursor.is_at(:shaft, shaft))
   }
 
   for pick in layout.picks.first..layout.picks.stop() {
     row = layout.picks.position(pick)
-    if pick < draft.picks.size {
-      put_number(edit frame, column, row, pick + 1)
+    if pick < draft.picks.size or cursor.is_at(:pick, pick) {
+      put_number(edit frame, column, row, pick, cursor.is_at(:pick, pick))
     } else if pick % draft.picks.size == 0 {
       frame.put(layout.gutter_column, row, "▔".repeat(layout.gutter_width), faint)
     }

@@ -3,7 +3,7 @@ import ./patterns { twill_ties }
 
 fn drawn(draft: Draft, columns: Int, rows: Int) -> Frame {
   var frame = Frame.new((columns, rows))
-  draw(edit frame, draft)
+  draw(edit frame, Editor.new(draft))
   frame
 }
 
@@ -44,6 +44,24 @@ test "the cloth is colored from the right, and repeats to fill the screen" {
       expect style_at(frame, 2 * column, 6 + row).background == color
     }
   }
+}
+
+test "the grids scroll to keep the cursor on the screen" {
+  var editor = Editor.new(draft_of("1234".repeat(50), twill_ties, "1234".repeat(50)))
+  editor.move(-99, 0)
+  editor.switch_grid(2)
+  editor.move(0, 199)
+  var frame = Frame.new((34, 10))
+  draw(edit frame, editor)
+  expect lines_of(frame)[4..] == [
+    " · · · 1 · · · 1 ·   1  o · · o",
+    "       100      96      1 2 3 4",
+    "                   198  · 2 · · ██",
+    "                   199  · · 3 · ██",
+    "                   200 [] · · 4 ██",
+    "                  ▔▔▔▔▔ 1       ██",
+  ]
+  expect frame.cursor == (23, 8)
 }
 
 test "a screen of any size can be drawn" (columns: u8, rows: u8) {

@@ -1,11 +1,17 @@
-// What the screen shows, and what each key does.
+// What the screen shows.
 import extra/term_ui as ui
+import extra/tui { Style }
 import ./app { App }
+import ./keys
 import ./sheet
+import ./status
+
+const hints = "Tab next grid  q quit"
 
 // This runs again after every key, so it changes the state only inside a handler.
 pub fn show(edit app: App) {
-  ui.canvas((edit frame) => sheet.draw(edit frame, app.draft))
-  if ui.is_pressed(:char('q'), help: "quit") { ui.quit() }
-  ui.key_help()
+  keys.handle(edit app)
+  ui.canvas((edit frame) => sheet.draw(edit frame, app.editor))
+  ui.label(status.place(app.editor))
+  ui.label(hints, style: Style { dim: true })
 }

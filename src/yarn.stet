@@ -1,4 +1,5 @@
 // The colors of yarn.
+import colors
 
 pub data Yarn { red: u8, green: u8, blue: u8 }
 
@@ -10,3 +11,21 @@ pub const sky = Yarn { red: 136, green: 184, blue: 220 }
 pub const indigo = Yarn { red: 44, green: 66, blue: 128 }
 pub const moss = Yarn { red: 78, green: 112, blue: 58 }
 pub const charcoal = Yarn { red: 52, green: 52, blue: 58 }
+
+const black = Yarn { red: 0, green: 0, blue: 0 }
+const white = Yarn { red: 255, green: 255, blue: 255 }
+
+// How much light a color gives, from 0 to 1, as the web's accessibility guidelines define it.
+fn Yarn.luminance(self) -> F64 {
+  0.2126 * colors.srgb_to_linear(F64(@red) / 255.0)
+    + 0.7152 * colors.srgb_to_linear(F64(@green) / 255.0)
+    + 0.0722 * colors.srgb_to_linear(F64(@blue) / 255.0)
+}
+
+// Black and white contrast equally with a color of this luminance.
+const middle_luminance = 0.179
+
+// Returns black or white, whichever is easier to read on this yarn.
+pub fn Yarn.ink(self) -> Yarn {
+  if @luminance() > middle_luminance { black } else { white }
+}

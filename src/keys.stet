@@ -1,0 +1,35 @@
+// What each key does while no dialog is open.
+import extra/term_ui as ui
+import extra/tui { Key }
+import ./app { App }
+import ./editor { Editor }
+
+pub fn handle(edit app: App) {
+  movement(edit app.editor)
+  if is_typed('q') { ui.quit() }
+}
+
+pub fn is_typed(letter: Char) -> Bool { ui.is_pressed(:char(letter)) }
+
+table Direction | arrow: Key | letter: Char | capital: Char | columns: Int | rows: Int {
+  left          | :left      | 'h'          | 'H'           | -1           | 0
+  down          | :down      | 'j'          | 'J'           | 0            | 1
+  up            | :up        | 'k'          | 'K'           | 0            | -1
+  right         | :right     | 'l'          | 'L'           | 1            | 0
+}
+
+const leap = 8
+
+fn movement(edit editor: Editor) {
+  for way in Direction.all {
+    if ui.is_pressed(way.arrow) or is_typed(way.letter) { editor.move(way.columns, way.rows) }
+    if ui.is_pressed(way.arrow, mods: :shift) or is_typed(way.capital) {
+      editor.move(leap * way.columns, leap * way.rows)
+    }
+  }
+
+  if ui.is_pressed(:home) { editor.go_to_edge(is_last: false) }
+  if ui.is_pressed(:end) { editor.go_to_edge(is_last: true) }
+  if ui.is_pressed(:tab) { editor.switch_grid(1) }
+  if ui.is_pressed(:tab, mods: :shift) { editor.switch_grid(-1) }
+}
