@@ -92,3 +92,45 @@ pub fn Draft.visible_yarn(self, face: Face, end: Size, pick: Size) -> Yarn {
 
   if @is_warp_up(end, pick) == (face is :face) { @ends[end].yarn } else { @picks[pick].yarn }
 }
+
+// Whether the two drafts are the same, apart from the threads of one side.
+pub spec fn differs_only_in(side: Side, one: Draft, other: Draft) -> Bool {
+  one.threads(side.other()) == other.threads(side.other())
+    and one.shafts == other.shafts
+    and one.treadles == other.treadles
+    and one.tie_up == other.tie_up
+    and one.max_float == other.max_float
+}
+
+// Returns the draft with these threads in place of those from `start` up to `stop`.
+pub fn Draft.spliced(self, side: Side, start: Size, stop: Size, threads: [Thread]) -> Draft {
+  require start <= stop <= @threads(side).size
+  require threads.all(thread => thread.fits(@slot_count(side)))
+  require stop - start < @threads(side).size + threads.size
+  claim result.threads(side) == @threads(side)[..start] + threads + @threads(side)[stop..]
+  claim differs_only_in(side, result, self)
+
+  all = @threads(side)[..start].list() + threads + @threads(side)[stop..]
+  if side is :warp { Draft { ..self, ends: all } } else { Draft { ..self, picks: all } }
+}
+
+// Puts a thread on a shaft or a treadle, or on none. The thread after the last is a new one, in the
+// same yarn as its neighbor.
+pub fn Draft.with_slot(self, side: Side, thread: Size, slot: Size?) -> Draft {
+  require thread <= @threads(side).size, (slot else 0) < @slot_count(side)
+
+  threads = @threads(side)
+  if thread == threads.size {
+    return @spliced(side, thread, thread, [Thread { slot, yarn: threads[thread - 1].yarn }])
+  }
+
+  @spliced(side, thread, thread + 1, [Thread { slot, yarn: threads[thread].yarn }])
+}
+
+pub fn Draft.with_tie_toggled(self, treadle: Size, shaft: Size) -> Draft {
+  require treadle < @treadles, shaft < @shafts
+
+  var tie_up = @tie_up
+  tie_up[treadle][shaft] = not tie_up[treadle][shaft]
+  Draft { ..self, tie_up }
+}

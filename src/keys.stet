@@ -5,7 +5,13 @@ import ./app { App }
 import ./editor { Editor }
 
 pub fn handle(edit app: App) {
+  ui.intercept_keys(_ => {
+    app.notice.clear()
+    false
+  })
+
   movement(edit app.editor)
+  editing(edit app.editor) catch refusal { app.notice = refusal.message }
   if is_typed('q') { ui.quit() }
 }
 
@@ -32,4 +38,14 @@ fn movement(edit editor: Editor) {
   if ui.is_pressed(:end) { editor.go_to_edge(is_last: true) }
   if ui.is_pressed(:tab) { editor.switch_grid(1) }
   if ui.is_pressed(:tab, mods: :shift) { editor.switch_grid(-1) }
+}
+
+fn editing(edit editor: Editor) {
+  if is_typed(' ') or ui.is_pressed(:enter) { editor.toggle() }
+  for slot, digit in "1234567890".char_list() {
+    if is_typed(digit) { editor.type_slot(slot) }
+  }
+
+  if is_typed('u') { editor.undo() }
+  if is_typed('U') { editor.redo() }
 }

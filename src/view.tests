@@ -28,6 +28,12 @@ fn screen_after(keys: Str) -> Text {
   bench.press(keys)
 }
 
+fn draft_after(keys: Str) -> Draft {
+  var bench = Bench.new(twill())
+  _ = bench.press(keys)
+  bench.app.editor.draft
+}
+
 test "the threading is numbered leftward and upward, as it's drawn" {
   expect screen_after("").contains("Threading: end 1 of 4, shaft 1")
   expect screen_after("{left}{left}{up}").contains("Threading: end 3 of 4, shaft 2")
@@ -52,4 +58,41 @@ test "Home and End go to the first and last thread" {
   expect screen_after("k{end}").contains("end 4 of 4, shaft 2")
   expect screen_after("k{end}{home}").contains("end 1 of 4, shaft 2")
   expect screen_after("\t{end}").contains("treadle 4, shaft 4")
+}
+
+test "Space clears a filled square, and moves a thread to an empty one" {
+  expect draft_after(" ") == draft_of(".234", twill_ties, "1234")
+  expect draft_after("  ") == twill()
+  expect draft_after("kk ") == draft_of("3234", twill_ties, "1234")
+  expect draft_after("\t\tj ") == draft_of("1234", twill_ties, "1134")
+}
+
+test "Space ties and unties a treadle" {
+  expect draft_after("\tl kk ") == draft_of("1234", "##.. ##.. ..## #..#", "1234")
+}
+
+test "digits thread one end after another, and add ends past the last" {
+  expect draft_after("432123") == draft_of("432123", twill_ties, "1234")
+  expect draft_after("\t\tJ32") == draft_of("1234", twill_ties, "123432")
+  expect draft_after("H ") == draft_of("12341", twill_ties, "1234")
+}
+
+test "a key that can't work says why, until the next one" {
+  expect screen_after("5").contains("doesn't have that shaft") and draft_after("5") == twill()
+  expect screen_after("\t1").contains("works in the threading")
+  expect screen_after("{shift_tab} ").contains("The cloth follows")
+  expect screen_after("u").contains("nothing to undo")
+  expect not screen_after("uh").contains("nothing to undo")
+}
+
+test "undo and redo go one change at a time, and take the cursor there" {
+  expect draft_after("43u") == draft_of("4234", twill_ties, "1234")
+  expect draft_after("43uu") == twill()
+  expect draft_after("43uuUU") == draft_of("4334", twill_ties, "1234")
+  expect screen_after("h4\t\tu").contains("Threading: end 2 of 4")
+}
+
+test "a new change ends what could be redone, and a key that changes nothing doesn't" {
+  expect screen_after("4u3U").contains("nothing to redo")
+  expect draft_after("4u1U") == draft_of("4234", twill_ties, "1234")
 }
