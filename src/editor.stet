@@ -1,18 +1,22 @@
 // A draft that's being edited, and what the weaver can do to it. This module knows nothing about
 // the screen or about files.
 import ./cursor { Cursor }
-import ./draft { Draft, Side }
+import ./draft { Draft, Side, Thread }
 import ./grids { slot_axis, thread_axis }
+import ./selection { Selection }
 
 part proofs/editor
 
 // Why a key did nothing.
-pub table Refusal | message: Str {
-  not_in_cloth    | "The cloth follows the other three grids. Tab goes to them."
-  needs_threads   | "That works in the threading or the treadling. Tab goes to them."
-  no_such_slot    | "The loom doesn't have that shaft or treadle."
-  nothing_to_undo | "There's nothing to undo."
-  nothing_to_redo | "There's nothing to redo."
+pub table Refusal   | message: Str {
+  not_in_cloth      | "The cloth follows the other three grids. Tab goes to them."
+  needs_threads     | "That works in the threading or the treadling. Tab goes to them."
+  no_such_slot      | "The loom doesn't have that shaft or treadle."
+  no_thread_here    | "There's no thread here yet. Space or a digit adds one."
+  too_short_to_turn | "Select two threads or more first: press v, and move."
+  last_thread       | "A draft needs at least one end and one pick."
+  nothing_to_undo   | "There's nothing to undo."
+  nothing_to_redo   | "There's nothing to redo."
 }
 
 // A version of the draft, and where the change that led away from it was made.
@@ -21,6 +25,8 @@ data Version { draft: Frozen<Draft>, cursor: Cursor }
 pub type Editor {
   pub readonly draft: Draft,
   pub readonly cursor: Cursor = Cursor {},
+  // The thread where the selection began. It reaches from there to the cursor.
+  anchor: Size? = none,
   past: List<Version> = [],
   future: List<Version> = [],
 }
@@ -31,7 +37,10 @@ pub fn Editor.move(edit self, right: Int, down: Int) { @cursor.move(right, down,
 
 pub fn Editor.go_to_edge(edit self, is_last: Bool) { @cursor.go_to_edge(is_last, @draft) }
 
-pub fn Editor.switch_grid(edit self, steps: Int) { @cursor.switch_grid(steps, @draft) }
+pub fn Editor.switch_grid(edit self, steps: Int) {
+  @anchor = none
+  @cursor.switch_grid(steps, @draft)
+}
 
 // Every edit goes through here, so that it can be undone.
 fn Editor.change(edit self, take next: Draft) {
@@ -50,6 +59,7 @@ fn Editor.restore(edit self, version: Version) -> Version {
     cursor: version.cursor,
   }
 
+  @anchor = none
   @cursor = version.cursor
   @cursor.fit(@draft)
   left
@@ -89,6 +99,79 @@ pub fn Editor.type_slot(edit self, slot: Size) {
   if slot >= @draft.slot_count(side) { fail Refusal.no_such_slot }
   thread = @cursor.at(thread_axis(side))
   @change(@draft.with_slot(side, thread, slot))
+  @anchor = none
   @cursor.go_to(slot_axis(side), slot, @draft)
-  @cursor.go_to(thread_axis(side), thread + 1, @draft)
+  @go_to_thread(side, thread + 1)
+}
+
+pub fn Editor.selection(self) -> Selection? {
+  side = try @cursor.grid.side
+  anchor = try @anchor
+  here = min(@cursor.at(thread_axis(side)), @draft.threads(side).size - 1)
+  Selection { side, start: min(anchor, here), stop: max(anchor, here) + 1 }
+}
+
+// Returns the threads that a command works on: the selection, or else the one under the cursor.
+fn Editor.target(self) -> Selection {
+  if @selection() is some(selection) { return selection }
+  side = @side()
+  here = @cursor.at(thread_axis(side))
+  if here == @draft.threads(side).size { fail Refusal.no_thread_here }
+  Selection { side, start: here, stop: here + 1 }
+}
+
+pub fn Editor.deselect(edit self) { @anchor = none }
+
+pub fn Editor.toggle_selecting(edit self) {
+  @anchor = if @anchor is none { @target().start } else { none }
+}
+
+pub fn Editor.select_all(edit self) {
+  side = @side()
+  @anchor = 0
+  @go_to_thread(side, @draft.threads(side).size - 1)
+}
+
+fn Editor.go_to_thread(edit self, side: Side, thread: Size) {
+  @cursor.go_to(thread_axis(side), thread, @draft)
+}
+
+// The selection moves to the copy, so that each press adds one more.
+pub fn Editor.repeat(edit self) {
+  target = @target()
+  @change(target.repeated(@draft))
+  if @anchor is not none { @anchor = target.stop }
+  @go_to_thread(target.side, target.stop + target.size() - 1)
+}
+
+// Afterward both halves are selected, ready to be repeated.
+pub fn Editor.mirror(edit self) {
+  target = @target()
+  if target.size() < 2 { fail Refusal.too_short_to_turn }
+  @change(target.mirrored(@draft))
+  @anchor = target.start
+  @go_to_thread(target.side, target.stop + target.size() - 2)
+}
+
+pub fn Editor.flip(edit self) {
+  target = @target()
+  if target.size() < 2 { fail Refusal.too_short_to_turn }
+  @change(target.flipped(@draft))
+}
+
+pub fn Editor.delete(edit self) {
+  target = @target()
+  @change(target.deleted(@draft) else fail Refusal.last_thread)
+  @anchor = none
+  @go_to_thread(target.side, min(target.start, @draft.threads(target.side).size - 1))
+}
+
+// Adds a thread with no shaft or treadle at the cursor, in the yarn of the one that it pushes
+// along.
+pub fn Editor.insert(edit self) {
+  side = @side()
+  here = @cursor.at(thread_axis(side))
+  yarn = @draft.threads(side)[min(here, @draft.threads(side).size - 1)].yarn
+  @change(@draft.spliced(side, here, here, [Thread { slot: none, yarn }]))
+  @anchor = none
 }

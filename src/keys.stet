@@ -46,6 +46,14 @@ fn editing(edit editor: Editor) {
     if is_typed(digit) { editor.type_slot(slot) }
   }
 
+  if is_typed('v') { editor.toggle_selecting() }
+  if is_typed('a') { editor.select_all() }
+  if ui.is_pressed(:escape) { editor.deselect() }
+  if is_typed('r') { editor.repeat() }
+  if is_typed('m') { editor.mirror() }
+  if is_typed('f') { editor.flip() }
+  if is_typed('i') { editor.insert() }
+  if is_typed('x') or ui.is_pressed(:delete) { editor.delete() }
   if is_typed('u') { editor.undo() }
   if is_typed('U') { editor.redo() }
 }

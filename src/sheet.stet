@@ -29,6 +29,7 @@ pub fn draw(edit frame: Frame, editor: Editor) {
       for column in columns.first..columns.stop() {
         (x, y) = (columns.position(column), rows.position(row))
         var square = square_at(draft, grid, column, row)
+        if is_selected(editor, grid, column, row) { square = selected(square) }
         if cursor.is_on(grid, column, row) {
           square = under_cursor(square, grid)
           frame.cursor = (x, y)
@@ -70,6 +71,17 @@ fn slot_square(slot: Size, is_filled: Bool, is_later_repeat: Bool) -> Square {
 
 fn cloth_square(draft: Draft, end: Size, pick: Size) -> Square {
   Square { text: "  ", style: on_yarn(draft.visible_yarn(:face, end, pick)) }
+}
+
+fn is_selected(editor: Editor, grid: Grid, column: Size, row: Size) -> Bool {
+  side = grid.side else return false
+  editor.selection() is some(selection)
+    and selection.has(side, if side is :warp { column } else { row })
+}
+
+fn selected(square: Square) -> Square {
+  if not square.style.reverse { return Square { text: "░░", style: Style { color: :cyan } } }
+  Square { text: square.text, style: Style { color: :cyan, reverse: true } }
 }
 
 fn under_cursor(square: Square, grid: Grid) -> Square {

@@ -11,6 +11,11 @@ pub fn place(editor: Editor) -> Text {
     return "{cursor.grid.title}: {column}, {down.name} {cursor.at(down) + 1}"
   }
 
+  if editor.selection() is some(selection) {
+    threads = "{side.thread_noun}s {selection.start + 1} to {selection.stop}"
+    return "{cursor.grid.title}: {threads} selected"
+  }
+
   (thread, count) = (cursor.at(thread_axis(side)), draft.threads(side).size)
   which = if thread < count { "{thread + 1} of {count}" } else { "{thread + 1} (new)" }
   slot = cursor.at(slot_axis(side)) + 1

@@ -6,7 +6,7 @@ import ./keys
 import ./sheet
 import ./status
 
-const hints = "Tab next grid  Space toggle  u undo  q quit"
+const hints = "Tab next grid  Space toggle  v select  r repeat  m mirror  u undo  q quit"
 
 // This runs again after every key, so it changes the state only inside a handler.
 pub fn show(edit app: App) {

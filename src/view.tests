@@ -6,6 +6,7 @@ import ./patterns { twill_ties }
 const left = "\x1b[D"
 const up = "\x1b[A"
 const shift_tab = "\x1b[Z"
+const escape = "\x1b"
 const home = "\x1b[H"
 const end = "\x1b[F"
 
@@ -95,4 +96,47 @@ test "undo and redo go one change at a time, and take the cursor there" {
 test "a new change ends what could be redone, and a key that changes nothing doesn't" {
   expect screen_after("4u3U").contains("nothing to redo")
   expect draft_after("4u1U") == draft_of("4234", twill_ties, "1234")
+}
+
+fn threaded(threading: Str) -> Draft { draft_of(threading, twill_ties, "1234") }
+
+test "a selection reaches from where it began to the cursor, in either direction" {
+  expect screen_after("hvhh").contains("ends 2 to 4 selected")
+  expect screen_after("hhvl").contains("ends 2 to 3 selected")
+  expect screen_after("hvH").contains("ends 2 to 4 selected")
+  expect screen_after("\t\ta").contains("picks 1 to 4 selected")
+  expect screen_after("vh").contains("░░")
+  for key in ["v", escape, "\t\t", "i", "1"] {
+    expect not screen_after("vh{key}").contains("selected")
+  }
+}
+
+test "each r adds one more copy of the selection" {
+  expect draft_after("hvhr") == threaded("123234")
+  expect draft_after("hvhrr") == threaded("12323234")
+  expect draft_after("rr") == threaded("111234")
+  expect draft_after("\t\tar") == draft_of("1234", twill_ties, "12341234")
+}
+
+test "m mirrors the selection about its last thread, and f flips it in place" {
+  expect draft_after("am") == threaded("1234321")
+  expect draft_after("vhhm") == threaded("123214")
+  expect draft_after("vhmr") == threaded("12112134")
+  expect draft_after("hvhhf") == threaded("1432")
+  expect draft_after("\t\tam") == draft_of("1234", twill_ties, "1234321")
+  expect screen_after("m").contains("Select two threads or more")
+}
+
+test "threads can be inserted and deleted, down to the last one" {
+  expect draft_after("hi") == threaded("1.234")
+  expect draft_after("Hi") == threaded("1234.")
+  expect draft_after("hvhx") == threaded("14")
+  expect draft_after("{end}xxxx") == threaded("1")
+  expect screen_after("ax").contains("at least one end") and draft_after("ax") == twill()
+  expect screen_after("Hx").contains("no thread here")
+}
+
+test "undo takes back a whole repeat, and drops a selection that may no longer fit" {
+  expect draft_after("aru") == twill()
+  expect not screen_after("aru").contains("selected")
 }
