@@ -1,11 +1,27 @@
 // The program's state. This module knows nothing about the screen.
 import ./draft { Draft }
 import ./editor { Editor }
+import ./yarn { Yarn }
+
+pub type Dialog = yarn
 
 pub data App {
   editor: Editor,
   // What came of the last key. The next one clears it.
   notice: Text = "",
+  dialog: Dialog? = none,
+  // What has been typed into the dialog.
+  typed: Text = "",
 }
 
 pub fn App.new(take draft: Draft) -> App { App { editor: Editor.new(draft) } }
+
+pub fn App.ask(edit self, take dialog: Dialog) {
+  @dialog = dialog
+  @typed.clear()
+}
+
+pub fn App.take_typed_yarn(edit self) {
+  @editor.yarn = Yarn.parse(@typed) else return @notice.add("That isn't a color that I know.")
+  @dialog = none
+}

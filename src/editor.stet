@@ -4,6 +4,7 @@ import ./cursor { Cursor }
 import ./draft { Draft, Side, Thread }
 import ./grids { slot_axis, thread_axis }
 import ./selection { Selection }
+import ./yarn as yarns { Yarn }
 
 part proofs/editor
 
@@ -25,6 +26,8 @@ data Version { draft: Frozen<Draft>, cursor: Cursor }
 pub type Editor {
   pub readonly draft: Draft,
   pub readonly cursor: Cursor = Cursor {},
+  // The yarn that the weaver colors threads with.
+  pub yarn: Yarn = yarns.madder,
   // The thread where the selection began. It reaches from there to the cursor.
   anchor: Size? = none,
   past: List<Version> = [],
@@ -174,4 +177,35 @@ pub fn Editor.insert(edit self) {
   yarn = @draft.threads(side)[min(here, @draft.threads(side).size - 1)].yarn
   @change(@draft.spliced(side, here, here, [Thread { slot: none, yarn }]))
   @anchor = none
+}
+
+// With no selection, the cursor goes on to the next thread, so that each press widens a stripe.
+pub fn Editor.color(edit self) {
+  target = @target()
+  @change(target.colored(@draft, @yarn))
+  if @anchor is none { @go_to_thread(target.side, target.stop) }
+}
+
+pub fn Editor.pick_up_yarn(edit self) {
+  side = @side()
+  thread = @draft.threads(side).get(@cursor.at(thread_axis(side))) else fail Refusal.no_thread_here
+  @yarn = thread.yarn
+}
+
+// Returns the yarns to choose from, which are the stock and any others in the draft or in hand,
+// and which of them is in hand.
+pub fn Editor.shelf(self) -> (List<Yarn>, Size) {
+  var others = Set.of([@yarn])
+  for side in Side.all {
+    for thread in @draft.threads(side) { others.add(thread.yarn) }
+  }
+
+  stock = yarns.stock.map(((_, yarn)) => yarn)
+  shelf = stock + others.keys().filter(yarn => not stock.has(yarn)).sorted_by(yarn => yarn.name())
+  (shelf, shelf.find(@yarn) else panic("the yarn in hand is on the shelf"))
+}
+
+pub fn Editor.switch_yarn(edit self, steps: Int) {
+  (shelf, current) = @shelf()
+  @yarn = shelf[(current + steps).floor_mod(shelf.size)]
 }

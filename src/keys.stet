@@ -12,6 +12,7 @@ pub fn handle(edit app: App) {
 
   movement(edit app.editor)
   editing(edit app.editor) catch refusal { app.notice = refusal.message }
+  if is_typed('y') { app.ask(:yarn) }
   if is_typed('q') { ui.quit() }
 }
 
@@ -54,6 +55,10 @@ fn editing(edit editor: Editor) {
   if is_typed('f') { editor.flip() }
   if is_typed('i') { editor.insert() }
   if is_typed('x') or ui.is_pressed(:delete) { editor.delete() }
+  if is_typed('c') { editor.color() }
+  if is_typed('p') { editor.pick_up_yarn() }
+  if is_typed('[') { editor.switch_yarn(-1) }
+  if is_typed(']') { editor.switch_yarn(1) }
   if is_typed('u') { editor.undo() }
   if is_typed('U') { editor.redo() }
 }

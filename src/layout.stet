@@ -71,7 +71,7 @@ fn band(
 }
 
 // Scrolls so that the cursor is in the middle, unless that would run off either end.
-fn first_shown(cursor: Size, total: Size, count: Size) -> Size {
+pub fn first_shown(cursor: Size, total: Size, count: Size) -> Size {
   claim if cursor < total and count >= 1 { result <= cursor < result + count }
   claim if total <= count { result == 0 } else { result + count <= total }
 

@@ -1,5 +1,6 @@
 // A row of neighboring ends or picks, and the drafts that come of working on it.
 import ./draft { Draft, Side, Thread, differs_only_in }
+import ./yarn { Yarn }
 
 pub data Selection { side: Side, start: Size, stop: Size } where start < stop
 
@@ -64,4 +65,12 @@ pub fn Selection.deleted(self, draft: Draft) -> Draft? {
 
   if @size() == draft.threads(@side).size { return none }
   draft.spliced(@side, @start, @stop, [])
+}
+
+pub fn Selection.colored(self, draft: Draft, yarn: Yarn) -> Draft {
+  require @is_in(draft)
+  spec selected = draft.threads(@side)[@start..@stop]
+  claim @became(selected.map(thread => Thread { slot: thread.slot, yarn }), draft, result)
+
+  draft.spliced(@side, @start, @stop, @threads(draft).map(thread => Thread { ..thread, yarn }))
 }

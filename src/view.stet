@@ -1,21 +1,46 @@
 // What the screen shows.
 import extra/term_ui as ui
-import extra/tui { Style }
+import extra/tui { Run, Style }
 import ./app { App }
+import ./dialogs
+import ./editor { Editor }
 import ./keys
+import ./layout
 import ./sheet
 import ./status
 
-const hints = "Tab next grid  Space toggle  v select  r repeat  m mirror  u undo  q quit"
+const hints = "Tab grid  Space toggle  v select  r repeat  m mirror  c color  u undo  q quit"
 
 // This runs again after every key, so it changes the state only inside a handler.
 pub fn show(edit app: App) {
   keys.handle(edit app)
   ui.canvas((edit frame) => sheet.draw(edit frame, app.editor))
-  ui.label(status.place(app.editor))
+  ui.row(gap: 1, () => {
+    ui.label(status.place(app.editor), width: :fill)
+    yarn_shelf(app.editor)
+  })
+
   if app.notice.is_empty() {
     ui.label(hints, style: Style { dim: true })
   } else {
     ui.label(app.notice, style: Style { bold: true })
   }
+
+  dialogs.show(edit app)
+}
+
+const yarns_shown = 12
+
+fn yarn_shelf(editor: Editor) {
+  (shelf, current) = editor.shelf()
+  first = layout.first_shown(current, shelf.size, yarns_shown)
+  var runs: List<Run> = [Run { text: "{editor.yarn.name()} " }]
+  for yarn in shelf[first..].first_items(yarns_shown) {
+    runs.push(Run {
+      text: if yarn == editor.yarn { "[]" } else { "  " },
+      style: sheet.on_yarn(yarn),
+    })
+  }
+
+  ui.styled_text(runs, wraps: false)
 }

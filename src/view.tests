@@ -1,6 +1,6 @@
 // These tests type into the whole view. A Session runs it with no terminal.
-import ./draft { Draft }
-import ./helpers { draft_of }
+import ./draft { Draft, Side }
+import ./helpers { draft_of, drawdown }
 import ./patterns { twill_ties }
 
 const left = "\x1b[D"
@@ -139,4 +139,33 @@ test "threads can be inserted and deleted, down to the last one" {
 test "undo takes back a whole repeat, and drops a selection that may no longer fit" {
   expect draft_after("aru") == twill()
   expect not screen_after("aru").contains("selected")
+}
+
+fn yarn_names(draft: Draft, side: Side) -> Text {
+  draft.threads(side).map(thread => thread.yarn.name()).join(" ")
+}
+
+test "c colors the selection, or one thread after another" {
+  expect yarn_names(draft_after("hcc"), :warp) == "indigo madder madder indigo"
+  expect yarn_names(draft_after("hcc"), :weft) == "natural natural natural natural"
+  expect yarn_names(draft_after("\t\tvjj[c"), :weft) == "rust rust rust natural"
+  expect drawdown(draft_after("ac")) == drawdown(twill())
+}
+
+test "a thread keeps its yarn when it's moved, repeated or mirrored" {
+  expect yarn_names(draft_after("cl3"), :warp) == "madder indigo indigo indigo"
+  expect yarn_names(draft_after("cvlmr"), :warp)
+    == "madder indigo madder madder indigo madder indigo indigo"
+}
+
+test "the shelf goes round, and a yarn can be picked up from a thread" {
+  expect screen_after("[[[[").contains("charcoal") and screen_after("[[[[]").contains("natural")
+  expect screen_after("p").contains("indigo")
+}
+
+test "any color can be typed, and stays on the shelf while the draft uses it" {
+  expect yarn_names(draft_after("y#123456\rc"), :warp) == "#123456 indigo indigo indigo"
+  expect screen_after("y#123456\rc][").contains("#123456")
+  expect screen_after("ytweed\r").contains("isn't a color")
+  expect yarn_names(draft_after("ysalmon{escape}c"), :warp) == "madder indigo indigo indigo"
 }

@@ -15,6 +15,42 @@ pub const charcoal = Yarn { red: 52, green: 52, blue: 58 }
 const black = Yarn { red: 0, green: 0, blue: 0 }
 const white = Yarn { red: 255, green: 255, blue: 255 }
 
+// The yarns that are always on the shelf.
+pub const stock: List<(Text, Yarn)> = [
+  ("natural", natural),
+  ("gold", gold),
+  ("rust", rust),
+  ("madder", madder),
+  ("rose", Yarn { red: 226, green: 150, blue: 160 }),
+  ("plum", Yarn { red: 112, green: 56, blue: 116 }),
+  ("indigo", indigo),
+  ("sky", sky),
+  ("teal", Yarn { red: 36, green: 132, blue: 132 }),
+  ("moss", moss),
+  ("walnut", Yarn { red: 110, green: 76, blue: 50 }),
+  ("charcoal", charcoal),
+]
+
+pub fn Yarn.name(self) -> Text {
+  for (name, yarn) in stock {
+    if yarn == self { return name }
+  }
+
+  "#{@red.hex(2)}{@green.hex(2)}{@blue.hex(2)}"
+}
+
+// Reads the name of a stock yarn, or any opaque color of CSS, such as "#8a5a2b" or "salmon".
+pub fn Yarn.parse(text: Str) -> Yarn? {
+  wanted = text.trim().lower_ascii()
+  for (name, yarn) in stock {
+    if name == wanted { return yarn }
+  }
+
+  color = try (colors.parse(wanted) else colors.parse("#{wanted}"))
+  if color.alpha() != 255 { return none }
+  Yarn { red: color.red(), green: color.green(), blue: color.blue() }
+}
+
 // How much light a color gives, from 0 to 1, as the web's accessibility guidelines define it.
 fn Yarn.luminance(self) -> F64 {
   0.2126 * colors.srgb_to_linear(F64(@red) / 255.0)

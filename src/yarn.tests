@@ -20,3 +20,12 @@ test "a mark is readable on yarn of any color" {
     }
   }
 }
+
+test "a yarn is found by its name" (yarn: Yarn) { expect Yarn.parse(yarn.name()) == yarn }
+
+test "a color can be typed in several ways" {
+  expect Yarn.parse(" Indigo ") == indigo
+  expect Yarn.parse("salmon") == Yarn { red: 250, green: 128, blue: 114 }
+  expect Yarn.parse("8A5A2B") == Yarn { red: 138, green: 90, blue: 43 }
+  for text in ["", "transparent", "#12", "tweed"] { expect Yarn.parse(text) is none }
+}
