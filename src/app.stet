@@ -1,12 +1,16 @@
 // The program's state. This module knows nothing about the screen.
-import ./draft { Draft }
+import ./draft { Draft, Face }
 import ./editor { Editor }
 import ./yarn { Yarn }
 
 pub type Dialog = yarn
 
+// How the cloth is drawn. Without its yarns, it shows only which thread is on top.
+pub data Look { face: Face = :face, shows_yarns: Bool = true }
+
 pub data App {
   editor: Editor,
+  look: Look = Look {},
   // What came of the last key. The next one clears it.
   notice: Text = "",
   dialog: Dialog? = none,

@@ -80,6 +80,10 @@ pub fn Draft.is_warp_up(self, end: Size, pick: Size) -> Bool {
 
 pub type Face = face | back
 
+pub fn Face.other(self) -> Face {
+  if self is :face { :back } else { :face }
+}
+
 // Returns the yarn that's seen at a crossing, from that face of the cloth.
 pub fn Draft.visible_yarn(self, face: Face, end: Size, pick: Size) -> Yarn {
   require end < @ends.size, pick < @picks.size

@@ -12,6 +12,8 @@ pub fn handle(edit app: App) {
 
   movement(edit app.editor)
   editing(edit app.editor) catch refusal { app.notice = refusal.message }
+  if is_typed('b') { app.look.face = app.look.face.other() }
+  if is_typed('w') { app.look.shows_yarns = not app.look.shows_yarns }
   if is_typed('y') { app.ask(:yarn) }
   if is_typed('q') { ui.quit() }
 }

@@ -16,10 +16,13 @@ data Options is cli.Cli {}
 // How long the program has to finish after a signal such as SIGTERM.
 const time_to_stop = 5s
 
+// No key uses Alt, so Esc and a quick second key are two keys.
+const screen_options = ui.Options { uses_mouse: false, uses_alt: false }
+
 // Takes over the terminal, runs the view until it ends, and then puts the terminal back.
 fn run_on_screen(edit app: App) -> ui.Ending {
   (ending, received) = terminal.full_screen(time_to_stop, screen => with ScreenIo = screen.io() {
-    ui.run(edit app, (edit draft, edit provider) => with ui.View = edit provider {
+    ui.run(edit app, screen_options, (edit draft, edit provider) => with ui.View = edit provider {
       view.show(edit draft)
     })
   })
@@ -32,6 +35,7 @@ fn run_on_screen(edit app: App) -> ui.Ending {
 fn main() -> u8 {
   _ = cli.read<Options>("weave") catch e { return cli.report(e) }
   var app = App.new(patterns.first_draft())
+  app.look.shows_yarns = terminal.palette(:output) is not (:plain | :no_color)
   ending = run_on_screen(edit app) catch e {
     return io.report(1, "weave: can't use the terminal: {e}")
   }

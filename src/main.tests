@@ -18,6 +18,14 @@ test "q quits, and the terminal is put back" {
   expect Stdout.out.contains("quit")
 }
 
+test "a terminal with no colors starts with the weave alone" {
+  run_as_written()
+  Env.vars["TERM"] = "xterm-256color"
+  Env.vars["NO_COLOR"] = "1"
+  Stdin.after(1s, "q")
+  expect main() == 0 and Stdout.out.contains("weave only")
+}
+
 test "Ctrl-C isn't a success" {
   run_as_written()
   Stdin.after(1s, "\x03")

@@ -1,5 +1,6 @@
 // Draws the draft: its four grids, their numbers, and the yarn of each thread.
 import extra/tui { Color, Frame, Style }
+import ./app { Look }
 import ./cursor { Cursor }
 import ./draft { Draft }
 import ./editor { Editor }
@@ -20,7 +21,7 @@ pub fn on_yarn(yarn: Yarn) -> Style {
   Style { color: color_of(yarn.ink()), background: color_of(yarn) }
 }
 
-pub fn draw(edit frame: Frame, editor: Editor) {
+pub fn draw(edit frame: Frame, editor: Editor, look: Look) {
   (draft, cursor) = (editor.draft, editor.cursor)
   layout = Layout.of(draft, cursor, frame.columns, frame.rows)
   for grid in Grid.all {
@@ -28,7 +29,7 @@ pub fn draw(edit frame: Frame, editor: Editor) {
     for row in rows.first..rows.stop() {
       for column in columns.first..columns.stop() {
         (x, y) = (columns.position(column), rows.position(row))
-        var square = square_at(draft, grid, column, row)
+        var square = square_at(draft, look, grid, column, row)
         if is_selected(editor, grid, column, row) { square = selected(square) }
         if cursor.is_on(grid, column, row) {
           square = under_cursor(square, grid)
@@ -45,13 +46,13 @@ pub fn draw(edit frame: Frame, editor: Editor) {
   draw_gutter(edit frame, draft, cursor, layout)
 }
 
-fn square_at(draft: Draft, grid: Grid, column: Size, row: Size) -> Square {
+fn square_at(draft: Draft, look: Look, grid: Grid, column: Size, row: Size) -> Square {
   (ends, picks) = (draft.ends.size, draft.picks.size)
   match grid {
     :threading => slot_square(row, draft.ends[column % ends].slot == row, column >= ends)
     :treadling => slot_square(column, draft.picks[row % picks].slot == column, row >= picks)
     :tie_up => if draft.tie_up[column][row] { filled(" o") } else { empty() }
-    :cloth => cloth_square(draft, column % ends, row % picks)
+    :cloth => cloth_square(draft, look, column % ends, row % picks)
   }
 }
 
@@ -69,8 +70,15 @@ fn slot_square(slot: Size, is_filled: Bool, is_later_repeat: Bool) -> Square {
   if is_filled { filled(number) } else { empty() }
 }
 
-fn cloth_square(draft: Draft, end: Size, pick: Size) -> Square {
-  Square { text: "  ", style: on_yarn(draft.visible_yarn(:face, end, pick)) }
+// The back isn't mirrored, so that each end stays under its place in the threading.
+fn cloth_square(draft: Draft, look: Look, end: Size, pick: Size) -> Square {
+  style = if look.shows_yarns {
+    on_yarn(draft.visible_yarn(look.face, end, pick))
+  } else {
+    Style { reverse: draft.is_warp_up(end, pick) == (look.face is :face) }
+  }
+
+  Square { text: "  ", style }
 }
 
 fn is_selected(editor: Editor, grid: Grid, column: Size, row: Size) -> Bool {

@@ -1,9 +1,10 @@
+import ./draft { Face }
 import ./helpers { draft_of }
 import ./patterns { twill_ties }
 
-fn drawn(draft: Draft, columns: Int, rows: Int) -> Frame {
+fn drawn(draft: Draft, columns: Int, rows: Int, look: Look = Look {}) -> Frame {
   var frame = Frame.new((columns, rows))
-  draw(edit frame, Editor.new(draft))
+  draw(edit frame, Editor.new(draft), look)
   frame
 }
 
@@ -46,13 +47,27 @@ test "the cloth is colored from the right, and repeats to fill the screen" {
   }
 }
 
+test "the back shows the other yarn at every crossing" {
+  frame = drawn(draft_of("1234", "#...", "1"), 34, 11, Look { face: :back })
+  expect style_at(frame, 24, 6).background == color_of(yarn.natural)
+  expect style_at(frame, 22, 6).background == color_of(yarn.indigo)
+}
+
+test "without the yarns, the warp is drawn solid where it's seen" {
+  for face in Face.all {
+    frame = drawn(draft_of("1234", "#...", "1"), 34, 11, Look { face, shows_yarns: false })
+    expect style_at(frame, 24, 6) == Style { reverse: face is :face }
+    expect style_at(frame, 22, 6) == Style { reverse: face is :back }
+  }
+}
+
 test "the grids scroll to keep the cursor on the screen" {
   var editor = Editor.new(draft_of("1234".repeat(50), twill_ties, "1234".repeat(50)))
   editor.move(-99, 0)
   editor.switch_grid(2)
   editor.move(0, 199)
   var frame = Frame.new((34, 10))
-  draw(edit frame, editor)
+  draw(edit frame, editor, Look {})
   expect lines_of(frame)[4..] == [
     " · · · 1 · · · 1 ·   1  o · · o",
     "       100      96      1 2 3 4",

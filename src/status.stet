@@ -1,6 +1,17 @@
 // The words above and below the draft.
+import ./app { App }
 import ./editor { Editor }
 import ./grids { slot_axis, thread_axis }
+
+// Gives the size of the draft and the loom, and says how the cloth is drawn.
+pub fn summary(app: App) -> Text {
+  draft = app.editor.draft
+  threads =
+    "{draft.ends.size.with_noun("end", "ends")} × {draft.picks.size.with_noun("pick", "picks")}"
+  loom =
+    "{draft.shafts.with_noun("shaft", "shafts")}, {draft.treadles.with_noun("treadle", "treadles")}"
+  "{threads}, {loom} · {app.look.face.name}{if app.look.shows_yarns { "" } else { ", weave only" }}"
+}
 
 // Says which square the cursor is on.
 pub fn place(editor: Editor) -> Text {

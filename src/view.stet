@@ -14,7 +14,8 @@ const hints = "Tab grid  Space toggle  v select  r repeat  m mirror  c color  u 
 // This runs again after every key, so it changes the state only inside a handler.
 pub fn show(edit app: App) {
   keys.handle(edit app)
-  ui.canvas((edit frame) => sheet.draw(edit frame, app.editor))
+  ui.label(status.summary(app), align: :right)
+  ui.canvas((edit frame) => sheet.draw(edit frame, app.editor, app.look))
   ui.row(gap: 1, () => {
     ui.label(status.place(app.editor), width: :fill)
     yarn_shelf(app.editor)

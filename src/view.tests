@@ -169,3 +169,9 @@ test "any color can be typed, and stays on the shelf while the draft uses it" {
   expect screen_after("ytweed\r").contains("isn't a color")
   expect yarn_names(draft_after("ysalmon{escape}c"), :warp) == "madder indigo indigo indigo"
 }
+
+test "b turns the cloth over, and w leaves out the yarns" {
+  expect screen_after("").contains("4 ends × 4 picks, 4 shafts, 4 treadles · face")
+  expect screen_after("bw").contains("· back, weave only")
+  expect screen_after("bwbw").contains("· face") and not screen_after("ww").contains("weave only")
+}
