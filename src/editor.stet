@@ -1,7 +1,7 @@
 // A draft that's being edited, and what the weaver can do to it. This module knows nothing about
 // the screen or about files.
 import ./cursor { Cursor }
-import ./draft { Draft, Side, Thread }
+import ./draft { Draft, Positive, Side, Thread }
 import ./grids { slot_axis, thread_axis }
 import ./selection { Selection }
 import ./yarn as yarns { Yarn }
@@ -16,6 +16,7 @@ pub table Refusal   | message: Str {
   no_thread_here    | "There's no thread here yet. Space or a digit adds one."
   too_short_to_turn | "Select two threads or more first: press v, and move."
   last_thread       | "A draft needs at least one end and one pick."
+  lowest_limit      | "The limit can't be below 1, which is plain weave."
   nothing_to_undo   | "There's nothing to undo."
   nothing_to_redo   | "There's nothing to redo."
 }
@@ -208,4 +209,10 @@ pub fn Editor.shelf(self) -> (List<Yarn>, Size) {
 pub fn Editor.switch_yarn(edit self, steps: Int) {
   (shelf, current) = @shelf()
   @yarn = shelf[(current + steps).floor_mod(shelf.size)]
+}
+
+pub fn Editor.adjust_max_float(edit self, by: Int) {
+  var next = @draft
+  next.max_float = Positive.of(next.max_float + by) else fail Refusal.lowest_limit
+  @change(next)
 }

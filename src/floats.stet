@@ -82,3 +82,13 @@ pub fn Survey.float_at(self, side: Side, thread: Size, crossing: Size) -> Float?
   run = try @runs(side, thread).first_where(run => run.covers(crossing, size))
   Float { side, thread, run }
 }
+
+// Counts the overlong floats of the threads before this one.
+fn Survey.count_before(self, side: Side, thread: Size) -> Size {
+  var count = 0
+  for earlier in 0..thread { count += @runs(side, earlier).size }
+  count
+}
+
+// Counts a side's overlong floats in one repeat.
+pub fn Survey.count(self, side: Side) -> Size { @count_before(side, @draft.threads(side).size) }

@@ -61,6 +61,8 @@ fn editing(edit editor: Editor) {
   if is_typed('p') { editor.pick_up_yarn() }
   if is_typed('[') { editor.switch_yarn(-1) }
   if is_typed(']') { editor.switch_yarn(1) }
+  if is_typed('+') or is_typed('=') { editor.adjust_max_float(1) }
+  if is_typed('-') { editor.adjust_max_float(-1) }
   if is_typed('u') { editor.undo() }
   if is_typed('U') { editor.redo() }
 }

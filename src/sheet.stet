@@ -4,6 +4,7 @@ import ./app { Look }
 import ./cursor { Cursor }
 import ./draft { Draft }
 import ./editor { Editor }
+import ./floats { Survey }
 import ./grids { Grid }
 import ./layout { Layout, square_width, warp_yarn_row }
 import ./yarn { Yarn }
@@ -21,7 +22,7 @@ pub fn on_yarn(yarn: Yarn) -> Style {
   Style { color: color_of(yarn.ink()), background: color_of(yarn) }
 }
 
-pub fn draw(edit frame: Frame, editor: Editor, look: Look) {
+pub fn draw(edit frame: Frame, editor: Editor, survey: Survey, look: Look) {
   (draft, cursor) = (editor.draft, editor.cursor)
   layout = Layout.of(draft, cursor, frame.columns, frame.rows)
   for grid in Grid.all {
@@ -29,7 +30,7 @@ pub fn draw(edit frame: Frame, editor: Editor, look: Look) {
     for row in rows.first..rows.stop() {
       for column in columns.first..columns.stop() {
         (x, y) = (columns.position(column), rows.position(row))
-        var square = square_at(draft, look, grid, column, row)
+        var square = square_at(survey, look, grid, column, row)
         if is_selected(editor, grid, column, row) { square = selected(square) }
         if cursor.is_on(grid, column, row) {
           square = under_cursor(square, grid)
@@ -46,13 +47,14 @@ pub fn draw(edit frame: Frame, editor: Editor, look: Look) {
   draw_gutter(edit frame, draft, cursor, layout)
 }
 
-fn square_at(draft: Draft, look: Look, grid: Grid, column: Size, row: Size) -> Square {
+fn square_at(survey: Survey, look: Look, grid: Grid, column: Size, row: Size) -> Square {
+  draft = survey.draft
   (ends, picks) = (draft.ends.size, draft.picks.size)
   match grid {
     :threading => slot_square(row, draft.ends[column % ends].slot == row, column >= ends)
     :treadling => slot_square(column, draft.picks[row % picks].slot == column, row >= picks)
     :tie_up => if draft.tie_up[column][row] { filled(" o") } else { empty() }
-    :cloth => cloth_square(draft, look, column % ends, row % picks)
+    :cloth => cloth_square(survey, look, column % ends, row % picks)
   }
 }
 
@@ -70,15 +72,30 @@ fn slot_square(slot: Size, is_filled: Bool, is_later_repeat: Bool) -> Square {
   if is_filled { filled(number) } else { empty() }
 }
 
+// A line runs the way that its float does. It's solid if the float lies on the face that's shown,
+// and dashed if it lies on the other.
+table float_mark(is_warp_seen: Bool, has_warp_float: Bool, has_weft_float: Bool) -> Str {
+  _     | false | false => "  "
+  true  | true  | false => "┃┃"
+  false | true  | false => "┆┆"
+  false | false | true  => "━━"
+  true  | false | true  => "╌╌"
+  true  | true  | true  => "╂╂"
+  false | true  | true  => "┿┿"
+}
+
 // The back isn't mirrored, so that each end stays under its place in the threading.
-fn cloth_square(draft: Draft, look: Look, end: Size, pick: Size) -> Square {
+fn cloth_square(survey: Survey, look: Look, end: Size, pick: Size) -> Square {
+  is_warp_seen = survey.draft.is_warp_up(end, pick) == (look.face is :face)
+  has_warp_float = survey.float_at(:warp, end, pick) is not none
+  has_weft_float = survey.float_at(:weft, pick, end) is not none
   style = if look.shows_yarns {
-    on_yarn(draft.visible_yarn(look.face, end, pick))
+    on_yarn(survey.draft.visible_yarn(look.face, end, pick))
   } else {
-    Style { reverse: draft.is_warp_up(end, pick) == (look.face is :face) }
+    Style { reverse: is_warp_seen }
   }
 
-  Square { text: "  ", style }
+  Square { text: float_mark(is_warp_seen, has_warp_float, has_weft_float), style }
 }
 
 fn is_selected(editor: Editor, grid: Grid, column: Size, row: Size) -> Bool {

@@ -4,7 +4,7 @@ import ./patterns { twill_ties }
 
 fn drawn(draft: Draft, columns: Int, rows: Int, look: Look = Look {}) -> Frame {
   var frame = Frame.new((columns, rows))
-  draw(edit frame, Editor.new(draft), look)
+  draw(edit frame, Editor.new(draft), Survey.of(draft), look)
   frame
 }
 
@@ -61,13 +61,46 @@ test "without the yarns, the warp is drawn solid where it's seen" {
   }
 }
 
+// Returns the marks on the cloth, with one character for each square.
+fn marks(draft: Draft, face: Face) -> List<Text> {
+  frame = drawn(draft, 32, 13, Look { face })
+  frame.text().lines()[6..].map(line => {
+    squares = line.pad_end(18).char_list()
+    List.filled_by(9, at => "{squares[2 * at]}").join("")
+  })
+}
+
+test "a weft float is marked along its whole length, across the join" {
+  draft = draft_of("1234321", twill_ties, "1234")
+  expect marks(draft, :face)[..4] == ["╌╌╌╌   ╌╌", "         ", "━━━━   ━━", "         "]
+  expect marks(draft, :back)[..4] == ["━━━━   ━━", "         ", "╌╌╌╌   ╌╌", "         "]
+}
+
+test "a warp float is marked solid on the face that it lies on, and dashed on the other" {
+  draft = draft_of("1234", twill_ties, "1234321")
+  expect marks(draft, :face).map(row => row.char_list()[7]) == "┃┃   ┃┃".char_list()
+  expect marks(draft, :face).map(row => row.char_list()[5]) == "┆┆   ┆┆".char_list()
+  expect marks(draft, :back).map(row => row.char_list()[7]) == "┆┆   ┆┆".char_list()
+}
+
+test "where a warp float and a weft float cross, both are marked" {
+  expect marks(draft_of("1", "####", "1"), :face)[0] == "╂".repeat(9)
+  expect marks(draft_of("1", "####", "1"), :back)[0] == "┿".repeat(9)
+}
+
+test "marks are white on dark yarn and black on light" {
+  frame = drawn(draft_of("1234321", twill_ties, "1234"), 32, 13)
+  expect style_at(frame, 0, 6).color == :rgb(255, 255, 255)
+  expect style_at(frame, 0, 8).color == :rgb(0, 0, 0)
+}
+
 test "the grids scroll to keep the cursor on the screen" {
   var editor = Editor.new(draft_of("1234".repeat(50), twill_ties, "1234".repeat(50)))
   editor.move(-99, 0)
   editor.switch_grid(2)
   editor.move(0, 199)
   var frame = Frame.new((34, 10))
-  draw(edit frame, editor, Look {})
+  draw(edit frame, editor, Survey.of(editor.draft), Look {})
   expect lines_of(frame)[4..] == [
     " · · · 1 · · · 1 ·   1  o · · o",
     "       100      96      1 2 3 4",

@@ -1,6 +1,7 @@
 // The words above and below the draft.
 import ./app { App }
 import ./editor { Editor }
+import ./floats { Survey }
 import ./grids { slot_axis, thread_axis }
 
 // Gives the size of the draft and the loom, and says how the cloth is drawn.
@@ -31,4 +32,12 @@ pub fn place(editor: Editor) -> Text {
   which = if thread < count { "{thread + 1} of {count}" } else { "{thread + 1} (new)" }
   slot = cursor.at(slot_axis(side)) + 1
   "{cursor.grid.title}: {side.thread_noun} {which}, {side.slot_noun} {slot}"
+}
+
+// Counts the floats that are over the limit. Returns none if there aren't any.
+pub fn warning(survey: Survey) -> Text? {
+  (warp, weft) = (survey.count(:warp), survey.count(:weft))
+  if warp + weft == 0 { return none }
+  floats = (warp + weft).with_noun("float", "floats")
+  "{floats} longer than {survey.draft.max_float}: {warp} warp, {weft} weft"
 }

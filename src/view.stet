@@ -4,6 +4,7 @@ import extra/tui { Run, Style }
 import ./app { App }
 import ./dialogs
 import ./editor { Editor }
+import ./floats { Survey }
 import ./keys
 import ./layout
 import ./sheet
@@ -14,8 +15,10 @@ const hints = "Tab grid  Space toggle  v select  r repeat  m mirror  c color  u 
 // This runs again after every key, so it changes the state only inside a handler.
 pub fn show(edit app: App) {
   keys.handle(edit app)
+  survey = Survey.of(app.editor.draft)
   ui.label(status.summary(app), align: :right)
-  ui.canvas((edit frame) => sheet.draw(edit frame, app.editor, app.look))
+  ui.canvas((edit frame) => sheet.draw(edit frame, app.editor, survey, app.look))
+  float_line(survey)
   ui.row(gap: 1, () => {
     ui.label(status.place(app.editor), width: :fill)
     yarn_shelf(app.editor)
@@ -28,6 +31,22 @@ pub fn show(edit app: App) {
   }
 
   dialogs.show(edit app)
+}
+
+fn float_line(survey: Survey) {
+  ui.row(gap: 1, () => {
+    if status.warning(survey) is some(warning) {
+      ui.label("! {warning}", style: Style { color: :red, bold: true }, width: :fill)
+    } else {
+      ui.label(
+        "No float is longer than {survey.draft.max_float}",
+        style: Style { color: :green },
+        width: :fill,
+      )
+    }
+
+    ui.label("+ - limit", style: Style { dim: true })
+  })
 }
 
 const yarns_shown = 12

@@ -175,3 +175,12 @@ test "b turns the cloth over, and w leaves out the yarns" {
   expect screen_after("bw").contains("· back, weave only")
   expect screen_after("bwbw").contains("· face") and not screen_after("ww").contains("weave only")
 }
+
+test "the warning follows every change to the draft or the limit" {
+  expect screen_after("").contains("No float is longer than 3")
+  expect screen_after("am").contains("2 floats longer than 3: 0 warp, 2 weft")
+  expect screen_after("am+").contains("No float is longer than 4")
+  expect screen_after("am+u").contains("2 floats longer than 3")
+  expect screen_after("--").contains("16 floats longer than 1: 8 warp, 8 weft")
+  expect screen_after("---").contains("can't be below 1")
+}
