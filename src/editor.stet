@@ -2,6 +2,7 @@
 // the screen or about files.
 import ./cursor { Cursor }
 import ./draft { Draft, Positive, Side, Thread }
+import ./floats { Float, Survey, Way }
 import ./grids { slot_axis, thread_axis }
 import ./selection { Selection }
 import ./yarn as yarns { Yarn }
@@ -17,6 +18,7 @@ pub table Refusal   | message: Str {
   too_short_to_turn | "Select two threads or more first: press v, and move."
   last_thread       | "A draft needs at least one end and one pick."
   lowest_limit      | "The limit can't be below 1, which is plain weave."
+  no_floats         | "No float is over the limit."
   nothing_to_undo   | "There's nothing to undo."
   nothing_to_redo   | "There's nothing to redo."
 }
@@ -31,6 +33,8 @@ pub type Editor {
   pub yarn: Yarn = yarns.madder,
   // The thread where the selection began. It reaches from there to the cursor.
   anchor: Size? = none,
+  // The float that the weaver last jumped to, which may have been mended since.
+  visited: Float? = none,
   past: List<Version> = [],
   future: List<Version> = [],
 }
@@ -124,7 +128,10 @@ fn Editor.target(self) -> Selection {
   Selection { side, start: here, stop: here + 1 }
 }
 
-pub fn Editor.deselect(edit self) { @anchor = none }
+pub fn Editor.deselect(edit self) {
+  @anchor = none
+  @visited = none
+}
 
 pub fn Editor.toggle_selecting(edit self) {
   @anchor = if @anchor is none { @target().start } else { none }
@@ -215,4 +222,20 @@ pub fn Editor.adjust_max_float(edit self, by: Int) {
   var next = @draft
   next.max_float = Positive.of(next.max_float + by) else fail Refusal.lowest_limit
   @change(next)
+}
+
+// Puts the cursor in the cloth, at the start of the next float that's over the limit.
+pub fn Editor.jump(edit self, way: Way) {
+  float = Survey.of(@draft).neighbor(@visited, way) else fail Refusal.no_floats
+  @visited = float
+  @anchor = none
+  @cursor.grid = :cloth
+  @go_to_thread(float.side, float.thread)
+  @go_to_thread(float.side.other(), float.run.start)
+}
+
+// Returns the float that the weaver jumped to, for as long as it's there.
+pub fn Editor.current_float(self, survey: Survey) -> Float? {
+  float = try @visited
+  if survey.has(float) { float } else { none }
 }

@@ -92,3 +92,53 @@ fn Survey.count_before(self, side: Side, thread: Size) -> Size {
 
 // Counts a side's overlong floats in one repeat.
 pub fn Survey.count(self, side: Side) -> Size { @count_before(side, @draft.threads(side).size) }
+
+pub fn Survey.total(self) -> Size { @count(:warp) + @count(:weft) }
+
+pub fn Survey.has(self, float: Float) -> Bool {
+  float.thread < @draft.threads(float.side).size and @runs(float.side, float.thread).has(float.run)
+}
+
+// Floats are in order of side, thread and start. This counts those that come before the place of
+// this one, which needn't be in the draft any longer.
+pub fn Survey.rank(self, float: Float) -> Size {
+  earlier = if float.side is :weft { @count(:warp) } else { 0 }
+  if float.thread >= @draft.threads(float.side).size { return earlier + @count(float.side) }
+  on_thread = @runs(float.side, float.thread).count(run => run.start < float.run.start)
+  earlier + @count_before(float.side, float.thread) + on_thread
+}
+
+fn Survey.float_of_rank(self, rank: Size) -> Float {
+  claim @has(result)
+
+  var left = rank
+  for side in Side.all {
+    for thread in 0..@draft.threads(side).size {
+      runs = @runs(side, thread)
+      if left < runs.size { return Float { side, thread, run: runs[left] } }
+      left -= runs.size
+    }
+  }
+
+  panic("the rank is below the total")
+}
+
+pub type Way = forward | backward
+
+// Returns the float that's next to this one, going round after the last. With none to start from,
+// that's the first or the last. Returns none if there are no floats.
+pub fn Survey.neighbor(self, from: Float?, way: Way) -> Float? {
+  claim if result is some(float) { @has(float) }
+
+  total = @total()
+  if total == 0 { return none }
+  rank = if from is some(float) { @rank(float) } else { 0 }
+
+  // If that float has been mended, the one after it has taken its rank.
+  step = match way {
+    :forward => if from is some(float) and @has(float) { 1 } else { 0 }
+    :backward => -1
+  }
+
+  @float_of_rank((rank + step).floor_mod(total))
+}

@@ -64,3 +64,44 @@ test "a crossing is flagged just where endless cloth has too long a stretch" (sm
     }
   }
 }
+
+fn every_float(survey: Survey) -> List<Float> {
+  var floats = List<Float>()
+  for side in Side.all {
+    for thread in 0..survey.draft.threads(side).size {
+      for run in survey.runs(side, thread) { floats.push(Float { side, thread, run }) }
+    }
+  }
+
+  floats
+}
+
+test "jumping visits every float once, either way, and then starts again" (small: SmallDraft) {
+  draft = small.draft()
+  survey = Survey.of(draft)
+  floats = every_float(survey)
+  expect survey.total() == floats.size
+  for (way, expected) in [(Way.forward, floats), (Way.backward, floats.reversed())] {
+    var at = survey.neighbor(none, way)
+    for float in expected {
+      expect at == float
+      at = survey.neighbor(at, way)
+    }
+
+    expect at == expected.first()
+  }
+}
+
+fn place_of(float: Float) -> (Int, Int, Int) { (Int(float.side), float.thread, float.run.start) }
+
+test "jumping carries on from a float that's gone" (before: SmallDraft, after: SmallDraft) {
+  (earlier, draft) = (before.draft(), after.draft())
+  survey = Survey.of(draft)
+  floats = every_float(survey)
+  for gone in every_float(Survey.of(earlier)).filter(float => not floats.has(float)) {
+    next = floats.first_where(float => place_of(float) >= place_of(gone)) else floats.first()
+    previous = floats.last_where(float => place_of(float) < place_of(gone)) else floats.last()
+    expect survey.neighbor(gone, :forward) == next
+    expect survey.neighbor(gone, :backward) == previous
+  }
+}

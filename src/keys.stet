@@ -63,6 +63,8 @@ fn editing(edit editor: Editor) {
   if is_typed(']') { editor.switch_yarn(1) }
   if is_typed('+') or is_typed('=') { editor.adjust_max_float(1) }
   if is_typed('-') { editor.adjust_max_float(-1) }
+  if is_typed('n') { editor.jump(:forward) }
+  if is_typed('N') { editor.jump(:backward) }
   if is_typed('u') { editor.undo() }
   if is_typed('U') { editor.redo() }
 }

@@ -1,7 +1,8 @@
 // Where the grids go on a screen of a given size.
 import ./cursor { Cursor }
 import ./draft { Draft }
-import ./grids { Axis }
+import ./floats { Float }
+import ./grids { Axis, thread_axis }
 
 // Two columns of a terminal are about as wide as a row is tall.
 pub const square_width = 2
@@ -35,7 +36,7 @@ pub data Layout {
 pub const warp_yarn_row = 0
 
 // The cloth gets all the room that the other grids don't need, and never less than about half.
-pub fn Layout.of(draft: Draft, cursor: Cursor, columns: Size, rows: Size) -> Layout {
+pub fn Layout.of(draft: Draft, columns: Size, rows: Size) -> Layout {
   gutter_width = "{max(draft.picks.size, draft.shafts)}".size + 2
   across = max((columns - gutter_width - 1 - square_width) / square_width, 2)
   down = max(rows - 2, 2)
@@ -45,10 +46,10 @@ pub fn Layout.of(draft: Draft, cursor: Cursor, columns: Size, rows: Size) -> Lay
   treadle_column = gutter_column + gutter_width
   ruler_row = warp_yarn_row + shafts + 1
   Layout {
-    ends: band(draft, cursor, :end, across - treadles, gutter_column - square_width, square_width),
-    picks: band(draft, cursor, :pick, down - shafts, ruler_row + 1, 1),
-    shafts: band(draft, cursor, :shaft, shafts, ruler_row - 1, 1),
-    treadles: band(draft, cursor, :treadle, treadles, treadle_column, square_width),
+    ends: band(:end, across - treadles, gutter_column - square_width, square_width),
+    picks: band(:pick, down - shafts, ruler_row + 1, 1),
+    shafts: band(:shaft, shafts, ruler_row - 1, 1),
+    treadles: band(:treadle, treadles, treadle_column, square_width),
     gutter_column,
     gutter_width,
     ruler_row,
@@ -56,18 +57,28 @@ pub fn Layout.of(draft: Draft, cursor: Cursor, columns: Size, rows: Size) -> Lay
   }
 }
 
-fn band(
-  draft: Draft,
-  cursor: Cursor,
-  axis: Axis,
-  count: Size,
-  origin: Int,
-  square_size: Int,
-) -> Band {
-  // Threads get room for one more, since that's where the next is added.
-  total = if axis is :end | :pick { axis.count(draft) + 1 } else { axis.count(draft) }
-  first = first_shown(cursor.at(axis), total, count)
-  Band { first, count, origin, stride: axis.step * square_size }
+// How far an axis scrolls. Threads get room for one more, since that's where the next is added, and
+// for the part of the current float that lies in the next repeat.
+fn extent(axis: Axis, draft: Draft, float: Float?) -> Size {
+  if axis is :shaft | :treadle { return axis.count(draft) }
+  if float is some(shown)
+      and axis == thread_axis(shown.side.other())
+      and shown.run.length is some(length) {
+    return max(axis.count(draft), shown.run.start + length) + 1
+  }
+
+  axis.count(draft) + 1
+}
+
+fn band(axis: Axis, count: Size, origin: Int, square_size: Int) -> Band {
+  Band { first: 0, count, origin, stride: axis.step * square_size }
+}
+
+pub fn Layout.scroll_to(edit self, draft: Draft, cursor: Cursor, float: Float?) {
+  for axis in Axis.all {
+    edit scrolled = @band(axis)
+    scrolled.first = first_shown(cursor.at(axis), extent(axis, draft, float), scrolled.count)
+  }
 }
 
 // Scrolls so that the cursor is in the middle, unless that would run off either end.
@@ -78,7 +89,7 @@ pub fn first_shown(cursor: Size, total: Size, count: Size) -> Size {
   max(min(cursor - count / 2, total - count), 0)
 }
 
-pub fn Layout.band(self, axis: Axis) -> Band {
+pub fn Layout.band(self, axis: Axis) -> edit Band {
   match axis {
     :end => @ends
     :pick => @picks

@@ -4,7 +4,7 @@ import ./app { Look }
 import ./cursor { Cursor }
 import ./draft { Draft }
 import ./editor { Editor }
-import ./floats { Survey }
+import ./floats { Float, Survey }
 import ./grids { Grid }
 import ./layout { Layout, square_width, warp_yarn_row }
 import ./yarn { Yarn }
@@ -24,13 +24,16 @@ pub fn on_yarn(yarn: Yarn) -> Style {
 
 pub fn draw(edit frame: Frame, editor: Editor, survey: Survey, look: Look) {
   (draft, cursor) = (editor.draft, editor.cursor)
-  layout = Layout.of(draft, cursor, frame.columns, frame.rows)
+  float = editor.current_float(survey)
+  var layout = Layout.of(draft, frame.columns, frame.rows)
+  layout.scroll_to(draft, cursor, float)
   for grid in Grid.all {
     (columns, rows) = (layout.band(grid.across), layout.band(grid.down))
     for row in rows.first..rows.stop() {
       for column in columns.first..columns.stop() {
         (x, y) = (columns.position(column), rows.position(row))
         var square = square_at(survey, look, grid, column, row)
+        if grid is :cloth and is_part_of(float, column, row) { square.text = current_float_mark }
         if is_selected(editor, grid, column, row) { square = selected(square) }
         if cursor.is_on(grid, column, row) {
           square = under_cursor(square, grid)
@@ -96,6 +99,16 @@ fn cloth_square(survey: Survey, look: Look, end: Size, pick: Size) -> Square {
   }
 
   Square { text: float_mark(is_warp_seen, has_warp_float, has_weft_float), style }
+}
+
+const current_float_mark = "◆◆"
+
+// Only the copy that starts in the first repeat counts.
+fn is_part_of(current: Float?, end: Size, pick: Size) -> Bool {
+  float = current else return false
+  (thread, crossing) = if float.side is :warp { (end, pick) } else { (pick, end) }
+  length = float.run.length else return thread == float.thread
+  thread == float.thread and float.run.start <= crossing < float.run.start + length
 }
 
 fn is_selected(editor: Editor, grid: Grid, column: Size, row: Size) -> Bool {

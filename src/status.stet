@@ -1,7 +1,8 @@
 // The words above and below the draft.
 import ./app { App }
+import ./draft { Draft }
 import ./editor { Editor }
-import ./floats { Survey }
+import ./floats { Float, Survey }
 import ./grids { slot_axis, thread_axis }
 
 // Gives the size of the draft and the loom, and says how the cloth is drawn.
@@ -34,10 +35,25 @@ pub fn place(editor: Editor) -> Text {
   "{cursor.grid.title}: {side.thread_noun} {which}, {side.slot_noun} {slot}"
 }
 
-// Counts the floats that are over the limit. Returns none if there aren't any.
-pub fn warning(survey: Survey) -> Text? {
+// Describes the current float, or else counts those over the limit. Returns none if there aren't
+// any.
+pub fn warning(survey: Survey, current: Float?) -> Text? {
+  if current is some(float) {
+    return "{survey.rank(float) + 1}/{survey.total()}: {describe(float, survey.draft)}"
+  }
+
   (warp, weft) = (survey.count(:warp), survey.count(:weft))
   if warp + weft == 0 { return none }
   floats = (warp + weft).with_noun("float", "floats")
   "{floats} longer than {survey.draft.max_float}: {warp} warp, {weft} weft"
+}
+
+fn describe(float: Float, draft: Draft) -> Text {
+  which = "{float.side.thread_noun} {float.thread + 1}"
+  length =
+    float.run.length else return "{which} lies on the {float.face().name}, and never interlaces"
+  crossed = float.side.other()
+  (count, stop) = (draft.threads(crossed).size, float.run.start + length)
+  span = "{float.run.start + 1} to {(stop - 1) % count + 1}{if stop > count { ", across the join" } else { "" }}"
+  "{which} floats on the {float.face().name} for {length} {crossed.thread_noun}s, {span}"
 }

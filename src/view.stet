@@ -4,7 +4,7 @@ import extra/tui { Run, Style }
 import ./app { App }
 import ./dialogs
 import ./editor { Editor }
-import ./floats { Survey }
+import ./floats { Float, Survey }
 import ./keys
 import ./layout
 import ./sheet
@@ -18,7 +18,7 @@ pub fn show(edit app: App) {
   survey = Survey.of(app.editor.draft)
   ui.label(status.summary(app), align: :right)
   ui.canvas((edit frame) => sheet.draw(edit frame, app.editor, survey, app.look))
-  float_line(survey)
+  float_line(survey, app.editor.current_float(survey))
   ui.row(gap: 1, () => {
     ui.label(status.place(app.editor), width: :fill)
     yarn_shelf(app.editor)
@@ -33,20 +33,26 @@ pub fn show(edit app: App) {
   dialogs.show(edit app)
 }
 
-fn float_line(survey: Survey) {
-  ui.row(gap: 1, () => {
-    if status.warning(survey) is some(warning) {
-      ui.label("! {warning}", style: Style { color: :red, bold: true }, width: :fill)
-    } else {
-      ui.label(
-        "No float is longer than {survey.draft.max_float}",
-        style: Style { color: :green },
-        width: :fill,
-      )
-    }
+fn float_line(survey: Survey, current: Float?) {
+  limit = survey.draft.max_float
+  warning = status.warning(survey, current) else return ui.styled_text(
+    runs: [
+      Run { text: "No float is longer than {limit}", style: Style { color: :green } },
+      Run { text: "   + - limit", style: Style { dim: true } },
+    ],
+    wraps: false,
+  )
 
-    ui.label("+ - limit", style: Style { dim: true })
-  })
+  ui.styled_text(
+    runs: [
+      Run { text: "! {warning}", style: Style { color: :red, bold: true } },
+      Run {
+        text: if current is none { "   n next  + - limit" } else { "" },
+        style: Style { dim: true },
+      },
+    ],
+    wraps: false,
+  )
 }
 
 const yarns_shown = 12

@@ -184,3 +184,27 @@ test "the warning follows every change to the draft or the limit" {
   expect screen_after("--").contains("16 floats longer than 1: 8 warp, 8 weft")
   expect screen_after("---").contains("can't be below 1")
 }
+
+test "n and N jump to each float in turn, and say what it is" {
+  first = "1/2: pick 1 floats on the back for 4 ends, 6 to 2, across the join"
+  second = "2/2: pick 3 floats on the face for 4 ends, 6 to 2, across the join"
+  expect screen_after("amn").contains(first)
+    and screen_after("amn").contains("Cloth: end 6, pick 1")
+  expect screen_after("amn").contains("◆◆◆◆◆◆[]")
+  expect screen_after("amnn").contains(second) and screen_after("amN").contains(second)
+  expect screen_after("amnnn").contains(first) and screen_after("amnnN").contains(first)
+  expect screen_after(" n").contains("end 1 lies on the back, and never interlaces")
+  expect screen_after("n").contains("No float is over the limit.")
+}
+
+test "a float stays singled out while it's being mended, until it's gone" {
+  expect screen_after("amn\t").contains("◆◆◆◆◆◆◆◆")
+  expect not screen_after("amn\t{end}x").contains("◆")
+  expect screen_after("amn{escape}").contains("2 floats longer")
+}
+
+test "a jump scrolls to show the part of a float that's past the join" {
+  var bench = Bench.new(draft_of("1234", twill_ties, "1123412341234123412341234321"))
+  screen = bench.press("N")
+  expect screen.contains("for 5 picks, 27 to 3, across the join") and screen.count("◆◆") == 4
+}
