@@ -2,19 +2,29 @@
 import extra/term_ui as ui
 import extra/tui { Style }
 import ./app { App }
+import ./draft { Loss, Side }
+import ./keys { is_typed }
 
 pub fn show(edit app: App) {
   dialog = app.dialog else return
   match dialog {
     :yarn => yarn_dialog(edit app)
+    :remove_slot(side, loss) => remove_slot_dialog(edit app, side, loss)
   }
 }
 
 // Ends every dialog with its keys.
-fn footer(edit app: App, keys: Str) {
+fn footer(edit app: App, hints: Str) {
   ui.label("")
-  ui.text("{keys}   Esc cancel", style: Style { dim: true })
+  ui.text("{hints}   Esc cancel", style: Style { dim: true })
   if ui.is_pressed(:escape) { app.dialog = none }
+}
+
+// Ends a dialog that asks a question, and returns true if the answer is yes.
+fn is_confirmed(edit app: App, action: Str) -> Bool {
+  footer(edit app, "y {action}")
+  if is_typed('n') { app.dialog = none }
+  is_typed('y')
 }
 
 fn yarn_dialog(edit app: App) {
@@ -24,5 +34,18 @@ fn yarn_dialog(edit app: App) {
     }
 
     footer(edit app, "Enter choose")
+  })
+}
+
+fn remove_slot_dialog(edit app: App, side: Side, loss: Loss) {
+  title = "Remove {side.slot_noun} {app.editor.draft.slot_count(side)}?"
+  ui.dialog("remove", title, () => {
+    threads = loss.threads.with_noun(side.thread_noun, "{side.thread_noun}s")
+    if loss.threads > 0 { ui.text("{threads} would be left with no {side.slot_noun}.") }
+    if loss.ties > 0 {
+      ui.text("{loss.ties.with_noun("tie", "ties")} would be lost.")
+    }
+
+    if is_confirmed(edit app, "remove it") { app.remove_slot(side, agreed: loss) }
   })
 }

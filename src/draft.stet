@@ -5,6 +5,8 @@
 // Everything is counted from 0 here, and from 1 on the screen.
 import ./yarn { Yarn }
 
+part loom
+
 pub table Side | thread_noun: Str | slot_noun: Str {
   warp         | "end"            | "shaft"
   weft         | "pick"           | "treadle"

@@ -1,7 +1,7 @@
 // A draft that's being edited, and what the weaver can do to it. This module knows nothing about
 // the screen or about files.
 import ./cursor { Cursor }
-import ./draft { Draft, Positive, Side, Thread }
+import ./draft { Draft, Loss, Positive, Side, Thread, keeps_work }
 import ./floats { Float, Survey, Way }
 import ./grids { slot_axis, thread_axis }
 import ./selection { Selection }
@@ -19,6 +19,7 @@ pub table Refusal   | message: Str {
   last_thread       | "A draft needs at least one end and one pick."
   lowest_limit      | "The limit can't be below 1, which is plain weave."
   no_floats         | "No float is over the limit."
+  last_slot         | "A loom needs at least one shaft and one treadle."
   nothing_to_undo   | "There's nothing to undo."
   nothing_to_redo   | "There's nothing to redo."
 }
@@ -238,4 +239,26 @@ pub fn Editor.jump(edit self, way: Way) {
 pub fn Editor.current_float(self, survey: Survey) -> Float? {
   float = try @visited
   if survey.has(float) { float } else { none }
+}
+
+pub fn Editor.add_slot(edit self, side: Side) { @change(@draft.with_slot_added(side)) }
+
+// Removes the last shaft or treadle, if what it holds is just what the weaver has agreed to lose.
+// Otherwise it changes nothing, and returns what they have to be asked about.
+pub fn Editor.remove_slot(edit self, side: Side, agreed: Loss) -> Loss? {
+  claim fails == ((old @draft).slot_count(side) == 1)
+  claim if succeeds and agreed == (old @draft).loss(side) {
+    result is none and @draft == (old @draft).without_last_slot(side)
+  } else {
+    @draft == old @draft and (fails or result == @draft.loss(side))
+  }
+
+  // Nothing is ever lost without asking.
+  claim if agreed == Loss {} { keeps_work(old @draft, @draft) }
+
+  if @draft.slot_count(side) == 1 { fail Refusal.last_slot }
+  loss = @draft.loss(side)
+  if loss != agreed { return loss }
+  @change(@draft.without_last_slot(side))
+  none
 }

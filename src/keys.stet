@@ -12,6 +12,10 @@ pub fn handle(edit app: App) {
 
   movement(edit app.editor)
   editing(edit app.editor) catch refusal { app.notice = refusal.message }
+  if is_typed('>') { app.editor.add_slot(:warp) }
+  if is_typed('<') { app.remove_slot(:warp) }
+  if is_typed(')') { app.editor.add_slot(:weft) }
+  if is_typed('(') { app.remove_slot(:weft) }
   if is_typed('b') { app.look.face = app.look.face.other() }
   if is_typed('w') { app.look.shows_yarns = not app.look.shows_yarns }
   if is_typed('y') { app.ask(:yarn) }

@@ -208,3 +208,40 @@ test "a jump scrolls to show the part of a float that's past the join" {
   screen = bench.press("N")
   expect screen.contains("for 5 picks, 27 to 3, across the join") and screen.count("◆◆") == 4
 }
+
+test "a shaft or a treadle is added empty, and an empty one goes without a question" {
+  expect draft_after(">") == draft_of("1234", "##... .##.. ..##. #..#.", "1234")
+  expect draft_after(")") == draft_of("1234", "{twill_ties} ....", "1234")
+  expect draft_after(">)<(") == twill()
+}
+
+test "removing one that's in use says what would be lost, and waits" {
+  screen = screen_after("ar<")
+  expect screen.contains("Remove shaft 4?")
+  expect screen.contains("2 ends would be left with no shaft.")
+  expect screen.contains("2 ties would be lost.")
+  expect screen_after("(").contains("1 pick would be left with no treadle.")
+  for keys in ["<", "<n", "<{escape}", "<<<", "<\r", "< ", "(", "(n"] {
+    expect draft_after(keys) == twill()
+  }
+}
+
+test "threads alone are work, and so are ties alone" {
+  expect screen_after(">5<").contains("1 end would be left")
+    and not screen_after(">5<").contains("be lost")
+  expect screen_after(">\tK <").contains("1 tie would be lost")
+  expect screen_after(")\t\t5(").contains("1 pick would be left")
+  expect screen_after(")\tL (").contains("1 tie would be lost")
+}
+
+test "after yes, only that shaft's or treadle's work goes, and undo brings it back" {
+  expect draft_after("<y") == draft_of("123.", "##. .## ..# #..", "1234")
+  expect draft_after("(y") == draft_of("1234", "##.. .##. ..##", "123.")
+  expect draft_after("<y(yuu") == twill()
+  expect screen_after("K<y").contains("shaft 3")
+}
+
+test "the last shaft and treadle stay" {
+  expect draft_after("<y<y<y(y(y(y") == draft_of("1...", "#", "1...")
+  expect screen_after("<y<y<y<").contains("needs at least one shaft")
+}

@@ -1,0 +1,83 @@
+// Adding and removing shafts and treadles.
+part of draft
+
+// Whether the treadle is tied to the shaft, on a loom that may have neither.
+pub spec fn Draft.has_tie(self, treadle: Int, shaft: Int) -> Bool {
+  0 <= treadle < @treadles and 0 <= shaft < @shafts and @tie_up[treadle][shaft]
+}
+
+// Whether all the threading, treadling, yarns and ties of one draft are in the other.
+pub spec fn keeps_work(before: Draft, after: Draft) -> Bool {
+  after.ends == before.ends
+    and after.picks == before.picks
+    and every treadle in 0..before.treadles {
+      every shaft in 0..before.shafts {
+        after.has_tie(treadle, shaft) == before.has_tie(treadle, shaft)
+      }
+    }
+}
+
+pub fn Draft.with_slot_added(self, side: Side) -> Draft {
+  claim result.slot_count(side) == @slot_count(side) + 1
+  claim result.slot_count(side.other()) == @slot_count(side.other())
+  claim keeps_work(self, result)
+
+  match side {
+    :warp => Draft { ..self, shafts: @shafts + 1, tie_up: @tie_up.map(ties => ties + [false]) }
+    :weft => Draft {
+      ..self,
+      treadles: @treadles + 1,
+      tie_up: @tie_up + [List.filled(@shafts, false)],
+    }
+  }
+}
+
+// The work that's on one shaft or treadle.
+pub data Loss { threads: Size = 0, ties: Size = 0 }
+
+// Returns what would be lost with the last shaft or treadle.
+pub fn Draft.loss(self, side: Side) -> Loss {
+  last = @slot_count(side) - 1
+  Loss {
+    threads: @threads(side).count(thread => thread.slot == last),
+    ties: match side {
+      :warp => @tie_up.count(ties => ties[last])
+      :weft => @tie_up[last].count(is_tied => is_tied)
+    },
+  }
+}
+
+// The threads of the last shaft or treadle keep their places and their yarns, and are left on none.
+pub fn Draft.without_last_slot(self, side: Side) -> Draft {
+  require @slot_count(side) > 1
+  claim result.slot_count(side) == @slot_count(side) - 1
+  claim result.slot_count(side.other()) == @slot_count(side.other())
+
+  // If the weaver is told of no loss, there's none.
+  claim if @loss(side) == Loss {} { keeps_work(self, result) }
+
+  // In any case, the other shafts and treadles keep all their work.
+  claim result.threads(side.other()) == @threads(side.other())
+  claim result.threads(side).size == @threads(side).size
+  claim every at, thread in @threads(side) {
+    result.threads(side)[at]
+      == if thread.slot == @slot_count(side) - 1 { Thread { ..thread, slot: none } } else { thread }
+  }
+
+  claim every treadle in 0..result.treadles {
+    every shaft in 0..result.shafts { result.has_tie(treadle, shaft) == @has_tie(treadle, shaft) }
+  }
+
+  last = @slot_count(side) - 1
+  freed = @threads(side)
+    .map(thread => if thread.slot == last { Thread { ..thread, slot: none } } else { thread })
+  match side {
+    :warp => Draft {
+      ..self,
+      shafts: last,
+      ends: freed,
+      tie_up: @tie_up.map(ties => ties[..last].list()),
+    }
+    :weft => Draft { ..self, treadles: last, picks: freed, tie_up: @tie_up[..last] }
+  }
+}
