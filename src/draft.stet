@@ -3,6 +3,7 @@
 // A warp thread is an *end*, and a weft thread is a *pick*. An end is threaded on a shaft, and a
 // pick is woven with a treadle. The two sides work alike, so either of those is called a *slot*.
 // Everything is counted from 0 here, and from 1 on the screen.
+import json { Json }
 import ./yarn { Yarn }
 
 part loom
@@ -42,6 +43,8 @@ pub type Draft {
   claim every pick in @picks { pick.fits(@treadles) }, "has a pick on a treadle that isn't there"
   claim @tie_up.size == @treadles and every ties in @tie_up { ties.size == @shafts },
     "has a tie-up of the wrong size"
+
+pub Draft is Json { is_saved = true }
 
 // Returns none unless the parts fit together. The tie-up gives the size of the loom.
 pub fn Draft.of(ends: [Thread], tie_up: [List<Bool>], picks: [Thread]) -> Draft? {

@@ -1,0 +1,45 @@
+// Drafts in files.
+import file_changes { Snapshot }
+import json
+import ./draft { Draft }
+
+fn encode(draft: Draft) -> Text {
+  // What's saved reads back as exactly the same draft.
+  claim decode(result) == draft
+
+  json.encode(draft)
+}
+
+fn decode(contents: [u8]) -> Draft { json.decode_saved<Draft>(contents) }
+
+// A file, and what it held when this program last read or wrote it.
+pub type DraftFile { path: Path, pub readonly name: Text, seen: Frozen<Snapshot> }
+
+pub data FileProblem { message: Text }
+
+// The file holds something that this program hasn't seen, and that saving would destroy.
+pub data WouldReplace {}
+
+// Returns the file and its draft, which is none if there's no such file yet.
+pub fn open(path: Path, name: Str) -> (DraftFile, Draft?) {
+  seen = file_changes.snapshot(path) catch e { fail FileProblem { message: "Can't open {e}" } }
+  draft = seen.bytes.map(contents => decode(contents)) catch e {
+    fail FileProblem { message: "{name} isn't a draft: {e}" }
+  }
+
+  (DraftFile { path, name, seen: Frozen.of(seen) }, draft)
+}
+
+// The file is replaced in one step, so a crash leaves either the old draft or the new one.
+pub fn DraftFile.save(edit self, draft: Draft, may_replace: Bool) {
+  contents = encode(draft).into_bytes()
+  {
+    expected = if may_replace { file_changes.snapshot(@path) } else { @seen.value }
+    expected.replace_if_unchanged(@path, contents)
+  } catch e {
+    if e.reason is :changed { fail WouldReplace {} }
+    fail FileProblem { message: "Not saved: {e}" }
+  }
+
+  @seen = Frozen.of(Snapshot { bytes: contents })
+}
