@@ -1,24 +1,43 @@
-// The program's state. This module knows nothing about the screen.
+// The program's state: the draft in its editor, the file that it belongs to, and any question that
+// the weaver is being asked. This module knows nothing about the screen.
 import ./draft { Draft, Face, Loss, Side }
 import ./editor { Editor }
+import ./storage { DraftFile, FileProblem, WouldReplace }
 import ./yarn { Yarn }
 
-pub type Dialog = yarn | remove_slot(Side, Loss)
+// Something that takes the weaver away from the current draft.
+pub type Departure = quit
+
+// Saving may be on the way to a departure, which then waits until the draft is safe.
+pub type Dialog =
+  | yarn
+  | remove_slot(Side, Loss)
+  | unsaved(Departure)
+  | file_name(then: Departure?)
+  | replace(DraftFile, then: Departure?)
 
 // How the cloth is drawn. Without its yarns, it shows only which thread is on top.
 pub data Look { face: Face = :face, shows_yarns: Bool = true }
 
 pub data App {
   editor: Editor,
+  file: DraftFile?,
+  // The draft as it was when it was opened or last saved.
+  baseline: Frozen<Draft>,
   look: Look = Look {},
   // What came of the last key. The next one clears it.
   notice: Text = "",
   dialog: Dialog? = none,
   // What has been typed into the dialog.
   typed: Text = "",
+  has_quit: Bool = false,
 }
 
-pub fn App.new(take draft: Draft) -> App { App { editor: Editor.new(draft) } }
+pub fn App.new(take draft: Draft, take file: DraftFile? = none) -> App {
+  App { editor: Editor.new(draft), file, baseline: Frozen.of(draft) }
+}
+
+pub fn App.is_modified(self) -> Bool { @editor.draft != @baseline.value }
 
 pub fn App.ask(edit self, take dialog: Dialog) {
   @dialog = dialog
@@ -35,4 +54,41 @@ pub fn App.remove_slot(edit self, side: Side, agreed: Loss = Loss {}) {
   @dialog = none
   unagreed = @editor.remove_slot(side, agreed) catch refusal { return @notice.add(refusal.message) }
   if unagreed is some(loss) { @ask(:remove_slot(side, loss)) }
+}
+
+pub fn App.request(edit self, departure: Departure) {
+  if @is_modified() { @ask(:unsaved(departure)) } else { @depart(departure) }
+}
+
+// Leaves the current draft, whether or not it has been saved.
+pub fn App.depart(edit self, departure: Departure) {
+  @dialog = none
+  match departure {
+    :quit => @has_quit = true
+  }
+}
+
+pub fn App.save(edit self, then: Departure? = none) {
+  file = @file else return @ask(:file_name(then))
+  @save_to(file, may_replace: false, then: then)
+}
+
+pub fn App.save_as_typed(edit self, then: Departure?) {
+  file = DraftFile.named(@typed) catch problem { return @notice.add(problem.message) }
+  @save_to(file, may_replace: false, then: then)
+}
+
+pub fn App.save_to(edit self, take file: DraftFile, may_replace: Bool, then: Departure?) {
+  @dialog = none
+  file.save(@editor.draft, may_replace) catch e {
+    return match e {
+      WouldReplace(_) => @ask(:replace(file, then))
+      FileProblem(problem) => @notice.add(problem.message)
+    }
+  }
+
+  @notice = "Saved {file.name}."
+  @file = file
+  @baseline = Frozen.of(@editor.draft)
+  if then is some(departure) { @depart(departure) }
 }

@@ -1,15 +1,19 @@
 // The dialogs, and their keys. Esc closes any of them, and changes nothing.
 import extra/term_ui as ui
 import extra/tui { Style }
-import ./app { App }
+import ./app { App, Departure }
 import ./draft { Loss, Side }
 import ./keys { is_typed }
+import ./storage { DraftFile }
 
 pub fn show(edit app: App) {
   dialog = app.dialog else return
   match dialog {
     :yarn => yarn_dialog(edit app)
     :remove_slot(side, loss) => remove_slot_dialog(edit app, side, loss)
+    :unsaved(departure) => unsaved_dialog(edit app, departure)
+    :file_name(then) => file_name_dialog(edit app, then)
+    :replace(file, then) => replace_dialog(edit app, file, then)
   }
 }
 
@@ -47,5 +51,33 @@ fn remove_slot_dialog(edit app: App, side: Side, loss: Loss) {
     }
 
     if is_confirmed(edit app, "remove it") { app.remove_slot(side, agreed: loss) }
+  })
+}
+
+fn unsaved_dialog(edit app: App, departure: Departure) {
+  ui.dialog("unsaved", "Save your changes?", () => {
+    ui.text("This draft has changes that aren't saved.")
+    if is_typed('s') { app.save(then: departure) }
+    if is_typed('d') { app.depart(departure) }
+    footer(edit app, "s save   d discard")
+  })
+}
+
+fn file_name_dialog(edit app: App, then: Departure?) {
+  ui.dialog("name", "Save as", () => {
+    if ui.text_input("name", edit app.typed, placeholder: "a name, such as tea-towel") {
+      app.save_as_typed(then)
+    }
+
+    footer(edit app, "Enter save in the current folder")
+  })
+}
+
+fn replace_dialog(edit app: App, file: DraftFile, then: Departure?) {
+  ui.dialog("replace", "Replace the file?", () => {
+    ui.text(
+      "{file.name} {if file.exists() { "was changed by another program" } else { "is already there" }}."
+    )
+    if is_confirmed(edit app, "replace it") { app.save_to(file, may_replace: true, then: then) }
   })
 }

@@ -19,7 +19,10 @@ pub fn handle(edit app: App) {
   if is_typed('b') { app.look.face = app.look.face.other() }
   if is_typed('w') { app.look.shows_yarns = not app.look.shows_yarns }
   if is_typed('y') { app.ask(:yarn) }
-  if is_typed('q') { ui.quit() }
+  if is_typed('s') { app.save() }
+  if is_typed('S') { app.ask(:file_name(none)) }
+  if is_typed('q') { app.request(:quit) }
+  if app.is_modified() and ui.is_pressed(:char('c'), mods: :ctrl) { app.request(:quit) }
 }
 
 pub fn is_typed(letter: Char) -> Bool { ui.is_pressed(:char(letter)) }

@@ -1,17 +1,21 @@
-// weave
+// weave [FILE]
 //
-// Edits a handweaving draft on the terminal.
+// Edits a handweaving draft on the terminal. If FILE isn't there yet, saving creates it.
 import cli
 import io
 import screen_io { ScreenIo }
+import system
 import terminal
 import extra/term_ui as ui
 import ./app { App }
 import ./patterns
+import ./storage
 import ./view
 
 // Edits a handweaving draft.
-data Options is cli.Cli {}
+data Options { file: cli.File? }
+
+Options is cli.Cli { file as "FILE" }
 
 // How long the program has to finish after a signal such as SIGTERM.
 const time_to_stop = 5s
@@ -32,15 +36,23 @@ fn run_on_screen(edit app: App) -> ui.Ending {
   ending
 }
 
+fn start(given: cli.File?) -> App {
+  named = given else return App.new(patterns.first_draft())
+  (file, saved) = storage.open(named.path(), named.text())
+  App.new(saved else patterns.first_draft(), file)
+}
+
 fn main() -> u8 {
-  _ = cli.read<Options>("weave") catch e { return cli.report(e) }
-  var app = App.new(patterns.first_draft())
+  options = cli.read<Options>("weave") catch e { return cli.report(e) }
+  var app = start(options.file) catch problem {
+    return io.report(1, "weave: {system.unquoted_line(problem.message)}")
+  }
+
   app.look.shows_yarns = terminal.palette(:output) is not (:plain | :no_color)
   ending = run_on_screen(edit app) catch e {
     return io.report(1, "weave: can't use the terminal: {e}")
   }
 
-  // Save the user's work however it ended, but act on what they chose only after a quit.
   match ending {
     :quit => 0
     :interrupted => 130  // as a shell reports Ctrl-C

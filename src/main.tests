@@ -1,9 +1,10 @@
 // These tests run the real main on a fake terminal. Time is simulated, so waiting takes no time.
 import sockets { FakeSignals }
-import system { FakeEnv, FakeLog, FakeStdin, FakeStdout }
+import system { FakeDisk, FakeEnv, FakeLog, FakeStdin, FakeStdout }
 import unix { FakeTerminal }
 
 with Env = FakeEnv.new(),
+  Fs, Disk, FileInfo, FileControl = FakeDisk.new(),
   Log = FakeLog.new(),
   Signals = FakeSignals.new(),
   Stdin = FakeStdin { input: [], stays_open: true },
@@ -42,4 +43,23 @@ test "the terminal is put back after SIGTERM" {
 test "it says so if there's no terminal" {
   Terminal.attached = false
   expect main() == 1 and Log.lines.any(line => line.contains("can't use the terminal"))
+}
+
+test "a file that's named is created by saving, and reopened by the next run" {
+  run_as_written()
+  Env.arguments = ["towel.draft"]
+  Stdin.after(1s, "arsq")
+  expect main() == 0
+  Stdout.out.clear()
+  Stdin.after(1s, "q")
+  expect main() == 0 and Stdout.out.contains("16 ends")
+}
+
+test "a file that isn't a draft is left alone" {
+  run_as_written()
+  Env.arguments = ["list.txt"]
+  Fs.files["list.txt"] = copy "shopping list".bytes
+  Stdin.after(1s, "sq")
+  expect main() == 1 and Fs.files["list.txt"] == "shopping list"
+  expect Log.lines.any(line => line.contains("list.txt isn't a draft"))
 }

@@ -5,6 +5,10 @@ import ./editor { Editor }
 import ./floats { Float, Survey }
 import ./grids { slot_axis, thread_axis }
 
+pub fn title(app: App) -> Text {
+  "{app.file?.name else "Untitled"}{if app.is_modified() { " *" } else { "" }}"
+}
+
 // Gives the size of the draft and the loom, and says how the cloth is drawn.
 pub fn summary(app: App) -> Text {
   draft = app.editor.draft

@@ -20,6 +20,20 @@ pub data FileProblem { message: Text }
 // The file holds something that this program hasn't seen, and that saving would destroy.
 pub data WouldReplace {}
 
+const extension = ".draft"
+
+// Returns a file in the current folder to save a draft in, from a name that the weaver has typed.
+pub fn DraftFile.named(typed: Str) -> DraftFile {
+  stem = typed.trim().trim_suffix(extension)
+  name = "{stem}{extension}"
+  path: Path = "./{name}"
+  if stem.is_empty() or not path.is_valid() {
+    fail FileProblem { message: "Type a name with no slash in it." }
+  }
+
+  DraftFile { path, name, seen: Frozen.of(Snapshot { bytes: none }) }
+}
+
 // Returns the file and its draft, which is none if there's no such file yet.
 pub fn open(path: Path, name: Str) -> (DraftFile, Draft?) {
   seen = file_changes.snapshot(path) catch e { fail FileProblem { message: "Can't open {e}" } }
@@ -29,6 +43,9 @@ pub fn open(path: Path, name: Str) -> (DraftFile, Draft?) {
 
   (DraftFile { path, name, seen: Frozen.of(seen) }, draft)
 }
+
+// Returns whether the file was there when this program last looked.
+pub fn DraftFile.exists(self) -> Bool { @seen.bytes is not none }
 
 // The file is replaced in one step, so a crash leaves either the old draft or the new one.
 pub fn DraftFile.save(edit self, draft: Draft, may_replace: Bool) {

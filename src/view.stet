@@ -10,13 +10,17 @@ import ./layout
 import ./sheet
 import ./status
 
-const hints = "Tab grid  Space toggle  v select  r repeat  m mirror  c color  u undo  q quit"
+const hints = "Tab grid  Space toggle  v select  r repeat  m mirror  c color  s save  q quit"
 
 // This runs again after every key, so it changes the state only inside a handler.
 pub fn show(edit app: App) {
   keys.handle(edit app)
   survey = Survey.of(app.editor.draft)
-  ui.label(status.summary(app), align: :right)
+  ui.row(gap: 1, () => {
+    ui.label(status.title(app), style: Style { bold: true }, width: :fill)
+    ui.label(status.summary(app))
+  })
+
   ui.canvas((edit frame) => sheet.draw(edit frame, app.editor, survey, app.look))
   float_line(survey, app.editor.current_float(survey))
   ui.row(gap: 1, () => {
@@ -31,6 +35,7 @@ pub fn show(edit app: App) {
   }
 
   dialogs.show(edit app)
+  if app.has_quit { ui.quit() }
 }
 
 fn float_line(survey: Survey, current: Float?) {

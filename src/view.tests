@@ -1,7 +1,11 @@
 // These tests type into the whole view. A Session runs it with no terminal.
+import system { FakeDisk }
 import ./draft { Draft, Side }
 import ./helpers { draft_of, drawdown }
 import ./patterns { twill_ties }
+import ./storage
+
+with Fs, Disk, FileInfo, FileControl = FakeDisk.new()
 
 const left = "\x1b[D"
 const up = "\x1b[A"
@@ -244,4 +248,57 @@ test "after yes, only that shaft's or treadle's work goes, and undo brings it ba
 test "the last shaft and treadle stay" {
   expect draft_after("<y<y<y(y(y(y") == draft_of("1...", "#", "1...")
   expect screen_after("<y<y<y<").contains("needs at least one shaft")
+}
+
+fn saved_draft(name: Str) -> Draft? { storage.open("./{name}", name).1 }
+
+test "the first save asks for a name, and later ones don't" {
+  run_as_written()
+  var bench = Bench.new(twill())
+  expect bench.press("4").contains("Untitled *")
+  expect bench.press("stowel\r").contains("Saved towel.draft.")
+  expect saved_draft("towel.draft") == threaded("4234")
+  expect bench.press("3").contains("towel.draft *") and not bench.press("s").contains("*")
+  expect saved_draft("towel.draft") == threaded("4334")
+  expect bench.press("u").contains("*") and not bench.press("U").contains("*")
+}
+
+test "a name that's taken is replaced only after yes" {
+  run_as_written()
+  _ = screen_after("stowel\r")
+  expect screen_after("4Stowel.draft\r").contains("towel.draft is already there.")
+  expect screen_after("4Stowel\rn").contains("Untitled *") and saved_draft("towel.draft") == twill()
+  _ = screen_after("4Stowel\ry")
+  expect saved_draft("towel.draft") == threaded("4234")
+}
+
+test "a name can't be blank, or lead out of the folder" {
+  for name in ["", " ", "../towel", "a/b"] {
+    expect screen_after("s{name}\r").contains("Type a name") and Fs.files.is_empty()
+  }
+}
+
+fn quits(keys: Str) -> Bool {
+  var bench = Bench.new(twill())
+  _ = bench.press(keys)
+  bench.session.has_quit()
+}
+
+test "quitting waits until changes are saved or given up" {
+  run_as_written()
+  expect quits("q") and quits("4uq") and quits("4qd")
+  for keys in ["4q", "4qq", "4\x03", "4q{escape}", "4qs", "4qs{escape}stowel\r"] {
+    expect not quits(keys)
+  }
+
+  expect quits("4qsscarf\r") and saved_draft("scarf.draft") == threaded("4234")
+  expect not quits("3qsscarf\r") and quits("3qsscarf\ry")
+  expect saved_draft("scarf.draft") == threaded("3234")
+}
+
+test "a save that fails says so, and doesn't quit" {
+  run_as_written()
+  Fs.free_bytes = 0
+  expect screen_after("4qstowel\r").contains("Not saved") and not quits("4qstowel\r")
+  expect screen_after("4stowel\r").contains("Untitled *")
 }
