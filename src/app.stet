@@ -2,16 +2,20 @@
 // the weaver is being asked. This module knows nothing about the screen.
 import ./draft { Draft, Face, Loss, Side }
 import ./editor { Editor }
+import ./patterns { Pattern }
 import ./storage { DraftFile, FileProblem, WouldReplace }
 import ./yarn { Yarn }
 
+pub type Source = ready_made(Pattern) | saved(name: Text)
+
 // Something that takes the weaver away from the current draft.
-pub type Departure = quit
+pub type Departure = quit | open(Source)
 
 // Saving may be on the way to a departure, which then waits until the draft is safe.
 pub type Dialog =
   | yarn
   | remove_slot(Side, Loss)
+  | open(List<Source>)
   | unsaved(Departure)
   | file_name(then: Departure?)
   | replace(DraftFile, then: Departure?)
@@ -28,8 +32,9 @@ pub data App {
   // What came of the last key. The next one clears it.
   notice: Text = "",
   dialog: Dialog? = none,
-  // What has been typed into the dialog.
+  // What has been typed into the dialog, or the row that's chosen in it.
   typed: Text = "",
+  chosen: Size = 0,
   has_quit: Bool = false,
 }
 
@@ -42,6 +47,7 @@ pub fn App.is_modified(self) -> Bool { @editor.draft != @baseline.value }
 pub fn App.ask(edit self, take dialog: Dialog) {
   @dialog = dialog
   @typed.clear()
+  @chosen = 0
 }
 
 pub fn App.take_typed_yarn(edit self) {
@@ -65,7 +71,35 @@ pub fn App.depart(edit self, departure: Departure) {
   @dialog = none
   match departure {
     :quit => @has_quit = true
+    :open(:ready_made(pattern)) => {
+      // The next save mustn't put a fresh start in place of a saved draft.
+      if @file is some(file) and file.exists() { @file = none }
+      @begin(pattern.draft())
+    }
+    :open(:saved(name)) => {
+      (file, draft) = storage.open_listed(name) catch problem {
+        return @notice.add(problem.message)
+      }
+
+      @file = file
+      @begin(draft)
+    }
   }
+}
+
+fn App.begin(edit self, take draft: Draft) {
+  @baseline = Frozen.of(draft)
+  @editor = Editor.new(draft)
+}
+
+pub fn App.choose_draft(edit self) {
+  names = storage.list_drafts() catch problem {
+    @notice.add(problem.message)
+    List<Text>()
+  }
+
+  ready_made = patterns.all.map(pattern => Source.ready_made(pattern))
+  @ask(:open(ready_made + names.map(name => Source.saved(name))))
 }
 
 pub fn App.save(edit self, then: Departure? = none) {

@@ -1,7 +1,7 @@
 // The dialogs, and their keys. Esc closes any of them, and changes nothing.
 import extra/term_ui as ui
 import extra/tui { Style }
-import ./app { App, Departure }
+import ./app { App, Departure, Source }
 import ./draft { Loss, Side }
 import ./keys { is_typed }
 import ./storage { DraftFile }
@@ -11,6 +11,7 @@ pub fn show(edit app: App) {
   match dialog {
     :yarn => yarn_dialog(edit app)
     :remove_slot(side, loss) => remove_slot_dialog(edit app, side, loss)
+    :open(sources) => open_dialog(edit app, sources)
     :unsaved(departure) => unsaved_dialog(edit app, departure)
     :file_name(then) => file_name_dialog(edit app, then)
     :replace(file, then) => replace_dialog(edit app, file, then)
@@ -51,6 +52,28 @@ fn remove_slot_dialog(edit app: App, side: Side, loss: Loss) {
     }
 
     if is_confirmed(edit app, "remove it") { app.remove_slot(side, agreed: loss) }
+  })
+}
+
+const sources_shown = 12
+
+fn open_dialog(edit app: App, sources: [Source]) {
+  ui.dialog("open", "Open a draft", () => {
+    height: ui.Length = :fixed(min(sources.size, sources_shown))
+    app.chosen = ui.list("drafts", sources.size, app.chosen, height: height, item: row => {
+      (title, kind) = match sources[row] {
+        :ready_made(pattern) => (pattern.title, "ready-made")
+        :saved(name) => (name, "saved")
+      }
+
+      ui.row(gap: 1, () => {
+        ui.label(title, width: :fill)
+        ui.label(kind, style: Style { dim: true })
+      })
+    })
+
+    if ui.is_pressed(:enter) { app.request(:open(sources[app.chosen])) }
+    footer(edit app, "↑ ↓ choose   Enter open")
   })
 }
 

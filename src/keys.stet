@@ -19,6 +19,7 @@ pub fn handle(edit app: App) {
   if is_typed('b') { app.look.face = app.look.face.other() }
   if is_typed('w') { app.look.shows_yarns = not app.look.shows_yarns }
   if is_typed('y') { app.ask(:yarn) }
+  if is_typed('o') { app.choose_draft() }
   if is_typed('s') { app.save() }
   if is_typed('S') { app.ask(:file_name(none)) }
   if is_typed('q') { app.request(:quit) }

@@ -39,7 +39,8 @@ fn run_on_screen(edit app: App) -> ui.Ending {
 fn start(given: cli.File?) -> App {
   named = given else return App.new(patterns.first_draft())
   (file, saved) = storage.open(named.path(), named.text())
-  App.new(saved else patterns.first_draft(), file)
+  if saved is some(draft) { return App.new(draft, file) }
+  App { ..App.new(patterns.first_draft(), file), notice: "{file.name} is new. Saving creates it." }
 }
 
 fn main() -> u8 {

@@ -63,3 +63,10 @@ test "a file that isn't a draft is left alone" {
   expect main() == 1 and Fs.files["list.txt"] == "shopping list"
   expect Log.lines.any(line => line.contains("list.txt isn't a draft"))
 }
+
+test "a ready-made draft can be saved under a new name from the command line" {
+  run_as_written()
+  Env.arguments = ["towel.draft"]
+  Stdin.after(1s, "o\rsq")
+  expect main() == 0 and storage.open_listed("towel.draft").1 == patterns.all[0].draft()
+}

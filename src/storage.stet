@@ -1,5 +1,6 @@
 // Drafts in files.
 import file_changes { Snapshot }
+import io
 import json
 import ./draft { Draft }
 
@@ -59,4 +60,15 @@ pub fn DraftFile.save(edit self, draft: Draft, may_replace: Bool) {
   }
 
   @seen = Frozen.of(Snapshot { bytes: contents })
+}
+
+// Returns the names of the drafts in the current folder.
+pub fn list_drafts() -> List<Text> {
+  names = io.list_names(".") catch e { fail FileProblem { message: "Can't list the drafts: {e}" } }
+  names.filter(name => name.ends_with(extension))
+}
+
+pub fn open_listed(name: Str) -> (DraftFile, Draft) {
+  (file, draft) = open("./{name}", name)
+  (file, draft else fail FileProblem { message: "{name} is no longer there." })
 }

@@ -10,7 +10,7 @@ import ./layout
 import ./sheet
 import ./status
 
-const hints = "Tab grid  Space toggle  v select  r repeat  m mirror  c color  s save  q quit"
+const hints = "Tab grid  Space toggle  v select  c color  o open  s save  q quit"
 
 // This runs again after every key, so it changes the state only inside a handler.
 pub fn show(edit app: App) {

@@ -8,6 +8,7 @@ import ./storage
 with Fs, Disk, FileInfo, FileControl = FakeDisk.new()
 
 const left = "\x1b[D"
+const down = "\x1b[B"
 const up = "\x1b[A"
 const shift_tab = "\x1b[Z"
 const escape = "\x1b"
@@ -301,4 +302,38 @@ test "a save that fails says so, and doesn't quit" {
   Fs.free_bytes = 0
   expect screen_after("4qstowel\r").contains("Not saved") and not quits("4qstowel\r")
   expect screen_after("4stowel\r").contains("Untitled *")
+}
+
+test "o offers the ready-made drafts, and those saved in the folder" {
+  run_as_written()
+  Fs.files["notes.txt"] = []
+  _ = screen_after("4stowel\r")
+  screen = screen_after("o")
+  expect screen.contains("Plain weave") and screen.contains("towel.draft")
+  expect not screen.contains("notes.txt")
+  expect draft_after("o\r") == patterns.all[0].draft()
+  expect draft_after("o{down}{down}\r") == patterns.all[2].draft()
+  expect draft_after("o{end}\r") == threaded("4234")
+  expect screen_after("o{end}\r").starts_with("towel.draft  ")
+}
+
+test "opening another draft waits until changes are saved or given up" {
+  run_as_written()
+  expect draft_after("4o\r") == threaded("4234") and draft_after("4o\r{escape}") == threaded("4234")
+  expect draft_after("4o\rd") == patterns.all[0].draft()
+  expect draft_after("4o\rstowel\r") == patterns.all[0].draft()
+  expect saved_draft("towel.draft") == threaded("4234")
+}
+
+test "a ready-made draft isn't saved over the draft that was open before it" {
+  run_as_written()
+  expect screen_after("4stowel\ro\rs").contains("Save as")
+  expect saved_draft("towel.draft") == threaded("4234")
+}
+
+test "a damaged file isn't opened, and the current draft stays" {
+  run_as_written()
+  Fs.files["torn.draft"] = copy `{"shafts":`.bytes
+  expect screen_after("o{end}\r").contains("torn.draft isn't a draft")
+  expect draft_after("4o{end}\rd") == threaded("4234")
 }
