@@ -23,7 +23,10 @@ pub fn handle(edit app: App) {
   if is_typed('s') { app.save() }
   if is_typed('S') { app.ask(:file_name(none)) }
   if is_typed('q') { app.request(:quit) }
-  if app.is_modified() and ui.is_pressed(:char('c'), mods: :ctrl) { app.request(:quit) }
+
+  // In a dialog, Ctrl-C is left to interrupt the program, so pressing it twice always gets out.
+  asks_first = app.is_modified() and app.dialog is none
+  if asks_first and ui.is_pressed(:char('c'), mods: :ctrl) { app.request(:quit) }
 }
 
 pub fn is_typed(letter: Char) -> Bool { ui.is_pressed(:char(letter)) }

@@ -8,6 +8,7 @@ import system
 import terminal
 import extra/term_ui as ui
 import ./app { App }
+import ./draft { Draft }
 import ./patterns
 import ./storage
 import ./view
@@ -43,6 +44,17 @@ fn start(given: cli.File?) -> App {
   App { ..App.new(patterns.first_draft(), file), notice: "{file.name} is new. Saving creates it." }
 }
 
+// Keeps changes that there was no chance to ask about, as when the terminal is closed. They don't
+// go in the draft's own file, since the weaver may not have wanted them.
+fn rescue(draft: Draft) {
+  name = storage.rescue(draft) catch e {
+    Console.print(storage.encode(draft))
+    return Log.line("weave: your changes couldn't be saved, so they're printed instead: {e}")
+  }
+
+  Log.line("weave: your unsaved changes are in {name}")
+}
+
 fn main() -> u8 {
   options = cli.read<Options>("weave") catch e { return cli.report(e) }
   var app = start(options.file) catch problem {
@@ -50,12 +62,15 @@ fn main() -> u8 {
   }
 
   app.look.shows_yarns = terminal.palette(:output) is not (:plain | :no_color)
-  ending = run_on_screen(edit app) catch e {
-    return io.report(1, "weave: can't use the terminal: {e}")
+  code: u8 = {
+    match run_on_screen(edit app) {
+      :quit => 0
+      :interrupted => 130  // as a shell reports Ctrl-C
+    }
+  } catch e {
+    io.report(1, "weave: can't use the terminal: {e}")
   }
 
-  match ending {
-    :quit => 0
-    :interrupted => 130  // as a shell reports Ctrl-C
-  }
+  if app.is_modified() and not app.has_quit { rescue(app.editor.draft) }
+  code
 }

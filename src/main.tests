@@ -70,3 +70,36 @@ test "a ready-made draft can be saved under a new name from the command line" {
   Stdin.after(1s, "o\rsq")
   expect main() == 0 and storage.open_listed("towel.draft").1 == patterns.all[0].draft()
 }
+
+test "changes are rescued after a hangup, and no earlier file is replaced" {
+  run_as_written()
+  Fs.files["recovered-1.draft"] = copy "earlier".bytes
+  Stdin.after(1s, "ar")
+  Signals.after(2s, :hup)
+  _ = main()
+  expect storage.open_listed("recovered-2.draft").1.ends.size == 16
+  expect Fs.files["recovered-1.draft"] == "earlier"
+  expect Log.lines.any(line => line.contains("recovered-2.draft"))
+}
+
+test "a second Ctrl-C leaves at once, and rescues the changes" {
+  run_as_written()
+  Stdin.after(1s, "ar\x03")
+  Stdin.after(2s, "\x03")
+  expect main() == 130 and Fs.files.has("recovered-1.draft")
+}
+
+test "changes that were discarded aren't rescued" {
+  run_as_written()
+  Stdin.after(1s, "arqd")
+  expect main() == 0 and Fs.files.is_empty()
+}
+
+test "changes that can't be rescued are printed" {
+  run_as_written()
+  Fs.free_bytes = 0
+  Stdin.after(1s, "ar")
+  Signals.after(2s, :term)
+  _ = main()
+  expect Stdout.out.contains(`{"shafts":4,`)
+}

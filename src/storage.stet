@@ -4,7 +4,7 @@ import io
 import json
 import ./draft { Draft }
 
-fn encode(draft: Draft) -> Text {
+pub fn encode(draft: Draft) -> Text {
   // What's saved reads back as exactly the same draft.
   claim decode(result) == draft
 
@@ -71,4 +71,18 @@ pub fn list_drafts() -> List<Text> {
 pub fn open_listed(name: Str) -> (DraftFile, Draft) {
   (file, draft) = open("./{name}", name)
   (file, draft else fail FileProblem { message: "{name} is no longer there." })
+}
+
+// Saves a draft in the current folder under a name that isn't taken, and returns that name.
+pub fn rescue(draft: Draft) -> Text {
+  var attempt = 1
+  loop {
+    name = "recovered-{attempt}{extension}"
+    io.save_new("./{name}", encode(draft)) catch io.Error { reason: :exists, .. } {
+      attempt += 1
+      continue
+    }
+
+    return name
+  }
 }
