@@ -13,6 +13,7 @@ pub type Departure = quit | open(Source)
 
 // Saving may be on the way to a departure, which then waits until the draft is safe.
 pub type Dialog =
+  | help
   | yarn
   | remove_slot(Side, Loss)
   | open(List<Source>)

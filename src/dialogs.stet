@@ -9,6 +9,7 @@ import ./storage { DraftFile }
 pub fn show(edit app: App) {
   dialog = app.dialog else return
   match dialog {
+    :help => help_dialog(edit app)
     :yarn => yarn_dialog(edit app)
     :remove_slot(side, loss) => remove_slot_dialog(edit app, side, loss)
     :open(sources) => open_dialog(edit app, sources)
@@ -30,6 +31,28 @@ fn is_confirmed(edit app: App, action: Str) -> Bool {
   footer(edit app, "y {action}")
   if is_typed('n') { app.dialog = none }
   is_typed('y')
+}
+
+fn help_dialog(edit app: App) {
+  ui.dialog("help", "Keys", width: :fixed(76), children: () => {
+    ui.row(gap: 3, () => for entries in keys.help { help_column(entries) })
+    ui.label("")
+    ui.label("Esc close", style: Style { dim: true })
+    if ui.is_pressed(:escape) or is_typed('?') or is_typed('q') { app.dialog = none }
+  })
+}
+
+fn help_column(entries: [(Text, Text)]) {
+  width = entries.map(((key, _)) => key.char_count()).max() else 0
+  ui.column(
+    () => for (key, action) in entries {
+      if key.is_empty() {
+        ui.label(action, style: Style { color: :cyan, bold: true })
+      } else {
+        ui.label("{key.pad_end(width)}  {action}")
+      }
+    }
+  )
 }
 
 fn yarn_dialog(edit app: App) {

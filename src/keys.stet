@@ -4,6 +4,45 @@ import extra/tui { Key }
 import ./app { App }
 import ./editor { Editor }
 
+// The help, as two columns of keys and what they do. A row with no keys is a heading.
+pub const help: [List<(Text, Text)>; 2] = [
+  [
+    ("", "Moving"),
+    ("arrows, hjkl", "move (with Shift, by 8)"),
+    ("Tab", "next grid (Shift: back)"),
+    ("Home End", "first or last thread"),
+    ("", "Editing"),
+    ("Space", "toggle the square"),
+    ("1-9 0", "type a shaft or treadle"),
+    ("i x", "insert, delete threads"),
+    ("v a Esc", "select, all, none"),
+    ("r", "repeat  123 → 123123"),
+    ("m", "mirror  123 → 12321"),
+    ("f", "flip    123 → 321"),
+    ("u U", "undo, redo"),
+    ("", "Loom"),
+    ("> <", "more, fewer shafts"),
+    (") (", "more, fewer treadles"),
+  ],
+  [
+    ("", "Color"),
+    ("c", "color the threads"),
+    ("[ ]", "choose a yarn"),
+    ("y p", "type one, pick one up"),
+    ("w", "weave only, no yarns"),
+    ("", "Floats"),
+    ("+ -", "longest acceptable"),
+    ("n N", "next, previous float"),
+    ("b", "turn the cloth over"),
+    ("┃ ━", "warp, weft on this face"),
+    ("┆ ╌", "on the other face"),
+    ("", "Drafts"),
+    ("o", "open ready-made or saved"),
+    ("s S", "save, save as"),
+    ("q", "quit"),
+  ],
+]
+
 pub fn handle(edit app: App) {
   ui.intercept_keys(_ => {
     app.notice.clear()
@@ -19,6 +58,7 @@ pub fn handle(edit app: App) {
   if is_typed('b') { app.look.face = app.look.face.other() }
   if is_typed('w') { app.look.shows_yarns = not app.look.shows_yarns }
   if is_typed('y') { app.ask(:yarn) }
+  if is_typed('?') { app.ask(:help) }
   if is_typed('o') { app.choose_draft() }
   if is_typed('s') { app.save() }
   if is_typed('S') { app.ask(:file_name(none)) }

@@ -10,7 +10,8 @@ import ./layout
 import ./sheet
 import ./status
 
-const hints = "Tab grid  Space toggle  v select  c color  o open  s save  q quit"
+const usual_hints = "? help  Tab grid  Space toggle  v select  c color  o open  s save  q quit"
+const selection_hints = "r repeat  m mirror  f flip  c color  x delete  Esc deselect"
 
 // This runs again after every key, so it changes the state only inside a handler.
 pub fn show(edit app: App) {
@@ -29,6 +30,7 @@ pub fn show(edit app: App) {
   })
 
   if app.notice.is_empty() {
+    hints = if app.editor.selection() is none { usual_hints } else { selection_hints }
     ui.label(hints, style: Style { dim: true })
   } else {
     ui.label(app.notice, style: Style { bold: true })

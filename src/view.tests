@@ -337,3 +337,13 @@ test "a damaged file isn't opened, and the current draft stays" {
   expect screen_after("o{end}\r").contains("torn.draft isn't a draft")
   expect draft_after("4o{end}\rd") == threaded("4234")
 }
+
+test "the help fits a small terminal, and the hints follow the selection" {
+  screen = screen_after("?")
+  for entries in keys.help {
+    for (_, action) in entries { expect screen.contains(action) }
+  }
+
+  expect not screen_after("?{escape}").contains("Keys")
+  expect screen_after("v").contains("m mirror") and screen_after("vv").contains("? help")
+}
