@@ -19,9 +19,9 @@ pub fn show(edit app: App) {
   }
 }
 
-// Ends every dialog with its keys.
+// Ends every dialog with what went wrong, if anything did, and its keys.
 fn footer(edit app: App, hints: Str) {
-  ui.label("")
+  ui.text(if app.notice.is_empty() { " " } else { app.notice }, style: Style { color: :red })
   ui.text("{hints}   Esc cancel", style: Style { dim: true })
   if ui.is_pressed(:escape) { app.dialog = none }
 }

@@ -29,7 +29,7 @@ pub fn show(edit app: App) {
     yarn_shelf(app.editor)
   })
 
-  if app.notice.is_empty() {
+  if app.notice.is_empty() or app.dialog is not none {
     hints = if app.editor.selection() is none { usual_hints } else { selection_hints }
     ui.label(hints, style: Style { dim: true })
   } else {

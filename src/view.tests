@@ -171,7 +171,7 @@ test "the shelf goes round, and a yarn can be picked up from a thread" {
 test "any color can be typed, and stays on the shelf while the draft uses it" {
   expect yarn_names(draft_after("y#123456\rc"), :warp) == "#123456 indigo indigo indigo"
   expect screen_after("y#123456\rc][").contains("#123456")
-  expect screen_after("ytweed\r").contains("isn't a color")
+  expect screen_after("ytweed\r").contains("│ That isn't a color")
   expect yarn_names(draft_after("ysalmon{escape}c"), :warp) == "madder indigo indigo indigo"
 }
 
