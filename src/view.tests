@@ -1,7 +1,9 @@
 // These tests type into the whole view. A Session runs it with no terminal.
+import random
 import system { FakeDisk }
+import extra/tui { Frame }
 import ./draft { Draft, Side }
-import ./helpers { draft_of, drawdown }
+import ./helpers { SmallDraft, draft_of, drawdown }
 import ./patterns { twill_ties }
 import ./storage
 
@@ -21,10 +23,14 @@ fn Bench.new(take draft: Draft) -> Bench {
   Bench { app: App.new(draft), session: ui.Session.new((80, 24)) }
 }
 
+fn Bench.frame(edit self) -> Frame {
+  @session.render((edit provider) => with ui.View = edit provider { show(edit @app) })
+}
+
 // Returns the text on the screen after these keys.
 fn Bench.press(edit self, keys: Str) -> Text {
   @session.send_keys(keys, uses_alt: false)
-  @session.render((edit provider) => with ui.View = edit provider { show(edit @app) }).text()
+  @frame().text()
 }
 
 fn twill() -> Draft { draft_of("1234", twill_ties, "1234") }
@@ -346,4 +352,67 @@ test "the help fits a small terminal, and the hints follow the selection" {
 
   expect not screen_after("?{escape}").contains("Keys")
   expect screen_after("v").contains("m mirror") and screen_after("vv").contains("? help")
+}
+
+// Every key that works on the draft. A y answers yes to a question, or else opens the yarn dialog.
+const editing_keys = "hjklHJKL\t\t  12345varmfixcp[]+-nNuU><)(ybw"
+
+// Types a generated key, and closes a dialog that would swallow the next ones.
+fn Bench.press_any(edit self, choice: u8) {
+  _ = @press("{Char(editing_keys[Int(choice) % editing_keys.size])}")
+  if @app.dialog is some(:yarn) { _ = @press(escape) }
+}
+
+test "whatever is typed, undo goes back through every draft" (
+  small: SmallDraft,
+  choices: List<u8>,
+) {
+  var bench = Bench.new(small.draft()), versions: List<Draft> = [small.draft()]
+  for choice in choices.first_items(60) {
+    key = editing_keys[Int(choice) % editing_keys.size]
+    bench.press_any(choice)
+    draft = bench.app.editor.draft
+    if draft == versions[versions.size - 1] { continue }
+    if key == 'u' { _ = versions.pop() } else { versions.push(draft) }
+    expect draft == versions[versions.size - 1]
+  }
+
+  _ = bench.press(escape)
+  for version in reverse versions {
+    expect bench.app.editor.draft == version
+    _ = bench.press("u")
+  }
+
+  expect bench.app.notice == "There's nothing to undo."
+}
+
+type Columns = Int where 20 <= it <= 100
+type Rows = Int where 8 <= it <= 30
+
+test "whatever is typed, the cursor is on the screen" (
+  choices: List<u8>,
+  columns: Columns,
+  rows: Rows,
+) {
+  var bench = Bench.new(draft_of("1234".repeat(9), twill_ties, "4321".repeat(5)))
+  bench.session.resize((columns, rows))
+  for choice in choices.first_items(60) {
+    bench.press_any(choice)
+    if bench.app.dialog is not none { continue }
+    expect bench.frame().cursor is some((column, row))
+      and 0 <= column < columns
+      and 0 < row < rows - 3
+  }
+}
+
+test "a long session of arbitrary keys, on screens of any size, can all be undone" {
+  var bench = Bench.new(twill()), rng = random.new(7)
+  for _ in 0..4000 {
+    bench.session.resize((rng.below(60), rng.below(20)))
+    bench.press_any(u8(rng.below(256)))
+  }
+
+  expect bench.app.is_modified()
+  _ = bench.press(escape + "u".repeat(4000))
+  expect bench.app.editor.draft == twill()
 }
