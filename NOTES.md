@@ -12,3 +12,19 @@
 4. Taking away a shaft or a treadle never loses threading, ties or treadling unless I've been told what would go, and have agreed.
 5. Repeating, mirroring or coloring threads leaves my other threads as they were, and undo brings back exactly what I had.
 6. A draft that I save reopens exactly as it was, and neither my unsaved changes nor another file is thrown away without asking.
+
+## Other rules
+- A float's length is the number of threads that it passes, and one that equals the limit is acceptable. One limit covers warp and weft. It starts at 3, can't be below 1, and is saved and undone with the draft.
+- Floats are counted once for each repeat, and visited in order of ends and then picks. After one is mended, the next jump carries on from where it was.
+- The back of the cloth isn't mirrored, so each end stays under its place in the threading.
+- With no selection, `r`, `c` and `x` work on the thread under the cursor. After `r` the copy is selected, and after `m` both halves are. Threads keep their yarns when they're copied.
+- A new thread takes the yarn of its neighbor.
+- The shaft or treadle that's removed is always the last. Its threads stay where they are, on none.
+- A draft has at least one end, pick, shaft and treadle, and there's no upper limit.
+- Undo goes back to when the draft was opened. Opening another draft starts it afresh.
+- A draft is saved as JSON, with shafts and treadles counted from 0. A file that's damaged, or has a field that this version doesn't know, is refused and left alone.
+- `S` and `o` work in the current folder, on names that end in .draft. A file anywhere else has to be named on the command line.
+- Saving asks first if another program has changed the file, or if a new name is taken.
+- A ready-made draft opens untitled, unless the command line named a file that doesn't exist yet.
+- Ctrl-C asks about unsaved changes, but in a dialog it leaves at once. Then, or if the terminal closes or a signal stops the program, unsaved changes go to the first free recovered-N.draft in the current folder. If that fails, they're printed.
+- A terminal with no colors starts with the weave alone, as after `w`.
