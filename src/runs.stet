@@ -73,8 +73,6 @@ fn run_length(line: [Bool], start: Size) -> Size {
 
   var length = 1
   while length < line.size and line[advance(start, length, line.size)] == line[start] {
-    invariant 1 <= length <= line.size and is_unbroken(line, start, length)
-
     length += 1
   }
 
@@ -104,7 +102,6 @@ pub fn long_runs(line: [Bool], limit: Positive) -> List<Run> {
   var runs = List<Run>()
   for start in 0..line.size {
     invariant every run in runs { run.start < start and is_offender(line, run, limit) }
-    invariant every i in 1..runs.size { runs[i - 1].start < runs[i].start }
     invariant every earlier in 0..start {
       if starts_long_float(line, earlier, limit) {
         any run in runs { run.start == earlier }

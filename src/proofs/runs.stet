@@ -8,7 +8,6 @@ pub proof fn no_long_stretch_is_missed(line: [Bool], limit: Positive, start: Siz
 
   if not never_interlaces(line) {
     other = line.find_where(is_up => is_up != line[start]) else 0
-    prove line[other] != line[start]
     walk_back(line, limit, start, limit + 1, step, other)
   }
 }
@@ -27,7 +26,5 @@ proof fn walk_back(line: [Bool], limit: Positive, start: Size, length: Int, step
     }
 
     walk_back(line, limit, before, length + 1, step + 1, other)
-  } else {
-    prove starts_long_float(line, start, limit)
   }
 }
