@@ -41,6 +41,7 @@ To try it, press `a` and `m` on the twill, which mirrors the whole threading. Fo
 
 ## What's only tested
 - All that's between those rules and the terminal: what each key does, which threads are selected, where squares and marks are drawn, and that marks contrast with the yarn.
+- The one-line helpers that the claims share with the code, which tell warp from weft and say whether a thread fits the loom.
 - The counts of floats, and that jumping visits each of them once.
 - The numbers in the question about removing a shaft or a treadle, and undoing many changes in a row.
 - Files: that you're asked before changes are dropped or a file is replaced, that a crash while saving leaves the old draft or the new one, and that unsaved changes are rescued if the terminal closes.

@@ -128,7 +128,7 @@ pub type Way = forward | backward
 // Returns the float that's next to this one, going round after the last. With none to start from,
 // that's the first or the last. Returns none if there are no floats.
 pub fn Survey.neighbor(self, from: Float?, way: Way) -> Float? {
-  claim if result is some(float) { @has(float) }
+  claim if result is some(float) { @has(float) } else { @total() == 0 }
 
   total = @total()
   if total == 0 { return none }
