@@ -14,6 +14,8 @@ pub table Side | thread_noun: Str | slot_noun: Str {
 }
 
 pub fn Side.other(self) -> Side {
+  claim result != self
+
   if self is :warp { :weft } else { :warp }
 }
 
@@ -25,6 +27,8 @@ const usual_max_float = 3
 pub data Thread { slot: Size?, yarn: Yarn }
 
 pub fn Thread.fits(self, slot_count: Size) -> Bool {
+  claim result == (@slot is none or any slot in 0..slot_count { @slot == slot })
+
   if @slot is some(slot) { slot < slot_count } else { true }
 }
 
@@ -57,11 +61,19 @@ pub fn Draft.of(ends: [Thread], tie_up: [List<Bool>], picks: [Thread]) -> Draft?
   Draft { shafts, treadles, ends, picks, tie_up, max_float: usual_max_float }
 }
 
+// Most other claims are worded with this and `slot_count`, and would share a slip in either. So
+// these two have claims that name the fields.
 pub fn Draft.threads(self, side: Side) -> [Thread] {
+  claim if side is :warp { result == @ends }
+  claim if side is :weft { result == @picks }
+
   if side is :warp { @ends } else { @picks }
 }
 
 pub fn Draft.slot_count(self, side: Side) -> Positive {
+  claim if side is :warp { result == @shafts }
+  claim if side is :weft { result == @treadles }
+
   if side is :warp { @shafts } else { @treadles }
 }
 
@@ -86,6 +98,8 @@ pub fn Draft.is_warp_up(self, end: Size, pick: Size) -> Bool {
 pub type Face = face | back
 
 pub fn Face.other(self) -> Face {
+  claim result != self
+
   if self is :face { :back } else { :face }
 }
 

@@ -60,7 +60,7 @@ pub fn Selection.deleted(self, draft: Draft) -> Draft? {
   claim if result is some(after) {
     @became([], draft, after)
   } else {
-    @size() == draft.threads(@side).size
+    @start == 0 and @stop == draft.threads(@side).size
   }
 
   if @size() == draft.threads(@side).size { return none }
