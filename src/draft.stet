@@ -137,10 +137,28 @@ pub fn Draft.spliced(self, side: Side, start: Size, stop: Size, threads: [Thread
   if side is :warp { Draft { ..self, ends: all } } else { Draft { ..self, picks: all } }
 }
 
+// Whether the one change is that this thread is in that slot. It keeps its yarn, or if it's new,
+// takes that of the last thread.
+pub spec fn sets_only_slot(
+  before: Draft,
+  after: Draft,
+  side: Side,
+  thread: Int,
+  slot: Size?,
+) -> Bool {
+  (had, has) = (before.threads(side), after.threads(side))
+  differs_only_in(side, before, after)
+    and 0 <= thread <= had.size
+    and has.size == max(had.size, thread + 1)
+    and has[thread] == Thread { slot, yarn: had[min(thread, had.size - 1)].yarn }
+    and every other in 0..had.size { other == thread or has[other] == had[other] }
+}
+
 // Puts a thread on a shaft or a treadle, or on none. The thread after the last is a new one, in the
 // same yarn as its neighbor.
 pub fn Draft.with_slot(self, side: Side, thread: Size, slot: Size?) -> Draft {
   require thread <= @threads(side).size, (slot else 0) < @slot_count(side)
+  claim sets_only_slot(self, result, side, thread, slot)
 
   threads = @threads(side)
   if thread == threads.size {
@@ -150,8 +168,25 @@ pub fn Draft.with_slot(self, side: Side, thread: Size, slot: Size?) -> Draft {
   @spliced(side, thread, thread + 1, [Thread { slot, yarn: threads[thread].yarn }])
 }
 
+// Whether the one change is that this treadle has been tied to that shaft, or untied from it.
+pub spec fn toggles_only_tie(before: Draft, after: Draft, treadle: Int, shaft: Int) -> Bool {
+  after.ends == before.ends
+    and after.picks == before.picks
+    and after.shafts == before.shafts
+    and after.treadles == before.treadles
+    and after.max_float == before.max_float
+    and after.has_tie(treadle, shaft) != before.has_tie(treadle, shaft)
+    and every column in 0..before.treadles {
+      every row in 0..before.shafts {
+        (column == treadle and row == shaft)
+          or after.has_tie(column, row) == before.has_tie(column, row)
+      }
+    }
+}
+
 pub fn Draft.with_tie_toggled(self, treadle: Size, shaft: Size) -> Draft {
   require treadle < @treadles, shaft < @shafts
+  claim toggles_only_tie(self, result, treadle, shaft)
 
   var tie_up = @tie_up
   tie_up[treadle][shaft] = not tie_up[treadle][shaft]
