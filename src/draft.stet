@@ -6,7 +6,7 @@
 import json { Json }
 import ./yarn { Yarn }
 
-part loom
+part loom, proofs/loom
 
 pub table Side | thread_noun: Str | slot_noun: Str {
   warp         | "end"            | "shaft"

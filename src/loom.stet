@@ -6,10 +6,11 @@ pub spec fn Draft.has_tie(self, treadle: Int, shaft: Int) -> Bool {
   0 <= treadle < @treadles and 0 <= shaft < @shafts and @tie_up[treadle][shaft]
 }
 
-// Whether all the threading, treadling, yarns and ties of one draft are in the other.
+// Whether the threading, treadling, yarns, ties and float limit of one draft are all in the other.
 pub spec fn keeps_work(before: Draft, after: Draft) -> Bool {
   after.ends == before.ends
     and after.picks == before.picks
+    and after.max_float == before.max_float
     and every treadle in 0..before.treadles {
       every shaft in 0..before.shafts {
         after.has_tie(treadle, shaft) == before.has_tie(treadle, shaft)
@@ -21,6 +22,13 @@ pub fn Draft.with_slot_added(self, side: Side) -> Draft {
   claim result.slot_count(side) == @slot_count(side) + 1
   claim result.slot_count(side.other()) == @slot_count(side.other())
   claim keeps_work(self, result)
+
+  // The new shaft or treadle comes with no ties, so it can go again without a question.
+  claim every treadle in 0..result.treadles {
+    every shaft in 0..result.shafts { result.has_tie(treadle, shaft) == @has_tie(treadle, shaft) }
+  }
+
+  claim result.loss(side) == Loss {}
 
   match side {
     :warp => Draft { ..self, shafts: @shafts + 1, tie_up: @tie_up.map(ties => ties + [false]) }
@@ -37,6 +45,14 @@ pub data Loss { threads: Size = 0, ties: Size = 0 }
 
 // Returns what would be lost with the last shaft or treadle.
 pub fn Draft.loss(self, side: Side) -> Loss {
+  claim if side is :warp {
+    result.threads == @ends.count(end => end.slot == @shafts - 1)
+      and result.ties == range_list(0, @treadles).count(treadle => @has_tie(treadle, @shafts - 1))
+  } else {
+    result.threads == @picks.count(pick => pick.slot == @treadles - 1)
+      and result.ties == range_list(0, @shafts).count(shaft => @has_tie(@treadles - 1, shaft))
+  }
+
   last = @slot_count(side) - 1
   Loss {
     threads: @threads(side).count(thread => thread.slot == last),
@@ -56,7 +72,8 @@ pub fn Draft.without_last_slot(self, side: Side) -> Draft {
   // If the weaver is told of no loss, there's none.
   claim if @loss(side) == Loss {} { keeps_work(self, result) }
 
-  // In any case, the other shafts and treadles keep all their work.
+  // In any case, the limit stays, and the other shafts and treadles keep all their work.
+  claim result.max_float == @max_float
   claim result.threads(side.other()) == @threads(side.other())
   claim result.threads(side).size == @threads(side).size
   claim every at, thread in @threads(side) {
