@@ -3,7 +3,9 @@
 // All the ends on one shaft interlace alike, and so do all the picks of one treadle. So the floats
 // are found once for each shaft and treadle, and a survey never visits the whole cloth.
 import ./draft { Draft, Face, Side }
-import ./runs { Run, long_runs }
+import ./runs { Run, has_long_stretch, is_empty_just_if_short, long_runs }
+
+part proofs/floats
 
 pub data Float { side: Side, thread: Size, run: Run }
 
@@ -85,15 +87,35 @@ pub fn Survey.float_at(self, side: Side, thread: Size, crossing: Size) -> Float?
 
 // Counts the overlong floats of the threads before this one.
 fn Survey.count_before(self, side: Side, thread: Size) -> Size {
+  require thread <= @draft.threads(side).size
+  claim result == range_list(0, thread).sum(earlier => @runs(side, earlier).size)
+
   var count = 0
   for earlier in 0..thread { count += @runs(side, earlier).size }
   count
 }
 
-// Counts a side's overlong floats in one repeat.
-pub fn Survey.count(self, side: Side) -> Size { @count_before(side, @draft.threads(side).size) }
+// Whether every thread of this side interlaces in time, wherever you start along it in cloth that
+// repeats for ever. This speaks only of the cloth, and not of how floats are found or counted.
+pub spec fn is_within_limit(draft: Draft, side: Side) -> Bool {
+  every thread in 0..draft.threads(side).size {
+    not has_long_stretch(thread_line(draft, side, thread), draft.max_float)
+  }
+}
 
-pub fn Survey.total(self) -> Size { @count(:warp) + @count(:weft) }
+// Counts a side's overlong floats in one repeat.
+pub fn Survey.count(self, side: Side) -> Size {
+  claim result == range_list(0, @draft.threads(side).size).sum(thread => @runs(side, thread).size)
+  claim (result == 0) == is_within_limit(@draft, side) by { has_runs_just_if_too_long(self, side) }
+
+  @count_before(side, @draft.threads(side).size)
+}
+
+pub fn Survey.total(self) -> Size {
+  claim (result == 0) == (is_within_limit(@draft, :warp) and is_within_limit(@draft, :weft))
+
+  @count(:warp) + @count(:weft)
+}
 
 pub fn Survey.has(self, float: Float) -> Bool {
   float.thread < @draft.threads(float.side).size and @runs(float.side, float.thread).has(float.run)

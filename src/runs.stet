@@ -34,6 +34,10 @@ pub spec fn starts_long_float(line: [Bool], start: Int, limit: Int) -> Bool {
   woven(line, start + line.size - 1) != woven(line, start) and is_unbroken(line, start, limit + 1)
 }
 
+pub spec fn has_long_stretch(line: [Bool], limit: Int) -> Bool {
+  any start in 0..line.size { is_unbroken(line, start, limit + 1) }
+}
+
 pub spec fn never_interlaces(line: [Bool]) -> Bool {
   every at in 0..line.size { line[at] == line[0] }
 }

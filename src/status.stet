@@ -2,7 +2,7 @@
 import ./app { App }
 import ./draft { Draft }
 import ./editor { Editor }
-import ./floats { Float, Survey }
+import ./floats { Float, Survey, is_within_limit }
 import ./grids { slot_axis, thread_axis }
 
 pub fn title(app: App) -> Text {
@@ -42,6 +42,10 @@ pub fn place(editor: Editor) -> Text {
 // Describes the current float, or else counts those over the limit. Returns none if there aren't
 // any.
 pub fn warning(survey: Survey, current: Float?) -> Text? {
+  // The weaver is told that no float is too long only if that's so, and then always.
+  spec is_sound = is_within_limit(survey.draft, :warp) and is_within_limit(survey.draft, :weft)
+  claim (result is none) == (is_sound and current is none)
+
   if current is some(float) {
     return "{survey.rank(float) + 1}/{survey.total()}: {describe(float, survey.draft)}"
   }

@@ -12,6 +12,19 @@ pub proof fn no_long_stretch_is_missed(line: [Bool], limit: Positive, start: Siz
   }
 }
 
+pub proof fn is_empty_just_if_short(line: [Bool], limit: Positive) {
+  require line.size >= 1
+  claim long_runs(line, limit).is_empty() == not has_long_stretch(line, limit)
+
+  prove every start in 0..line.size {
+    if is_unbroken(line, start, limit + 1) { not long_runs(line, limit).is_empty() }
+  } by {
+    no_long_stretch_is_missed(line, limit, start, 0)
+  }
+
+  if long_runs(line, limit).first() is some(run) { prove is_unbroken(line, run.start, limit + 1) }
+}
+
 // Grows the stretch backward until the thread interlaces, which it does at `other` if not before.
 proof fn walk_back(line: [Bool], limit: Positive, start: Size, length: Int, step: Int, other: Int) {
   require start < line.size, is_unbroken(line, start, length), length > limit, 0 <= step < length
