@@ -16,6 +16,12 @@ pub fn Float.face(self) -> Face {
   if @run.is_warp_up == (@side is :warp) { :face } else { :back }
 }
 
+// Ends come before picks. Then floats are in order of thread, and then of where they start on it.
+pub spec fn Float.precedes(self, other: Float) -> Bool {
+  if @side != other.side { return @side is :warp }
+  if @thread != other.thread { @thread < other.thread } else { @run.start < other.run.start }
+}
+
 // Says whether the warp is up at each crossing of one thread of the cloth.
 pub spec fn thread_line(draft: Draft, side: Side, thread: Size) -> [Bool] {
   match side {
@@ -88,7 +94,7 @@ pub fn Survey.float_at(self, side: Side, thread: Size, crossing: Size) -> Float?
 // Counts the overlong floats of the threads before this one.
 fn Survey.count_before(self, side: Side, thread: Size) -> Size {
   require thread <= @draft.threads(side).size
-  claim result == range_list(0, thread).sum(earlier => @runs(side, earlier).size)
+  claim result == @floats_before(side, thread)
 
   var count = 0
   for earlier in 0..thread { count += @runs(side, earlier).size }
@@ -113,17 +119,23 @@ pub fn Survey.count(self, side: Side) -> Size {
 
 pub fn Survey.total(self) -> Size {
   claim (result == 0) == (is_within_limit(@draft, :warp) and is_within_limit(@draft, :weft))
+  claim result == @float_count()
 
   @count(:warp) + @count(:weft)
 }
 
 pub fn Survey.has(self, float: Float) -> Bool {
+  claim result
+    == (float.thread < @draft.threads(float.side).size
+      and long_runs(thread_line(@draft, float.side, float.thread), @draft.max_float).has(float.run))
+
   float.thread < @draft.threads(float.side).size and @runs(float.side, float.thread).has(float.run)
 }
 
-// Floats are in order of side, thread and start. This counts those that come before the place of
-// this one, which needn't be in the draft any longer.
+// Counts the floats that precede this one, which needn't be in the draft any longer.
 pub fn Survey.rank(self, float: Float) -> Size {
+  claim result == @position(float)
+
   earlier = if float.side is :weft { @count(:warp) } else { 0 }
   if float.thread >= @draft.threads(float.side).size { return earlier + @count(float.side) }
   on_thread = @runs(float.side, float.thread).count(run => run.start < float.run.start)
@@ -131,12 +143,18 @@ pub fn Survey.rank(self, float: Float) -> Size {
 }
 
 fn Survey.float_of_rank(self, rank: Size) -> Float {
-  claim @has(result)
+  claim @has(result) and @position(result) == rank
 
   var left = rank
-  for side in Side.all {
+  for done, side in Side.all {
+    invariant left == rank - Side.all[..done].sum(each => @floats_on(each))
+
+    spec on_side = left
     for thread in 0..@draft.threads(side).size {
+      invariant left == on_side - @floats_before(side, thread)
+
       runs = @runs(side, thread)
+      proof runs_are_in_order(self, side, thread)
       if left < runs.size { return Float { side, thread, run: runs[left] } }
       left -= runs.size
     }
@@ -147,14 +165,54 @@ fn Survey.float_of_rank(self, rank: Size) -> Float {
 
 pub type Way = forward | backward
 
+// Whether going this way meets the first float before the second.
+pub spec fn Way.meets_first(self, first: Float, second: Float) -> Bool {
+  if self is :forward { first.precedes(second) } else { second.precedes(first) }
+}
+
+// Whether a jump can reach this float without going round. Going forward, that includes one that
+// has taken the place of a float that's been altered.
+pub spec fn Way.is_ahead(self, from: Float?, float: Float) -> Bool {
+  start = from else return true
+  if self is :forward {
+    float != start and not float.precedes(start)
+  } else {
+    float.precedes(start)
+  }
+}
+
+// Whether this is the nearest float that's ahead, or if there's none ahead, the first of them all.
+pub spec fn Survey.is_next(self, from: Float?, way: Way, float: Float) -> Bool {
+  @has(float) and every other: Float {
+    if @has(other) and other != float {
+      if way.is_ahead(from, float) == way.is_ahead(from, other) {
+        way.meets_first(float, other)
+      } else {
+        way.is_ahead(from, float)
+      }
+    }
+  }
+}
+
 // Returns the float that's next to this one, going round after the last. With none to start from,
 // that's the first or the last. Returns none if there are no floats.
 pub fn Survey.neighbor(self, from: Float?, way: Way) -> Float? {
-  claim if result is some(float) { @has(float) } else { @total() == 0 }
+  claim if result is some(float) { @is_next(from, way, float) } by {
+    if result is some(float) { next_position_is_next(self, from, way, float) }
+  }
+
+  claim if result is some(float) {
+    @has(float) and @position(float) == @next_position(from, way)
+  }
+
+  claim (result is none) == (is_within_limit(@draft, :warp) and is_within_limit(@draft, :weft))
 
   total = @total()
   if total == 0 { return none }
   rank = if from is some(float) { @rank(float) } else { 0 }
+  prove if from is some(float) { rank + Int(@has(float)) <= total } by {
+    if from is some(start) { position_is_in_range(self, start) }
+  }
 
   // If that float has been mended, the one after it has taken its rank.
   step = match way {

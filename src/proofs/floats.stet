@@ -9,3 +9,127 @@ proof fn has_runs_just_if_too_long(survey: Survey, side: Side) {
     is_empty_just_if_short(thread_line(draft, side, thread), draft.max_float)
   }
 }
+
+spec fn Survey.floats_of(self, side: Side, thread: Int) -> Int {
+  if 0 <= thread < @draft.threads(side).size { @runs(side, thread).size } else { 0 }
+}
+
+spec fn Survey.floats_before(self, side: Side, thread: Int) -> Int {
+  range_list(0, min(thread, @draft.threads(side).size)).sum(earlier => @floats_of(side, earlier))
+}
+
+spec fn Survey.floats_on(self, side: Side) -> Int {
+  @floats_before(side, @draft.threads(side).size)
+}
+
+spec fn Survey.float_count(self) -> Int { @floats_on(:warp) + @floats_on(:weft) }
+
+// Counts the floats on this one's own thread that start before it.
+spec fn Survey.position_on_thread(self, float: Float) -> Int {
+  if float.thread >= @draft.threads(float.side).size { return 0 }
+  @runs(float.side, float.thread).count(run => run.start < float.run.start)
+}
+
+// The lemmas below show that this numbers the floats from 0, in the order of `precedes`.
+spec fn Survey.position(self, float: Float) -> Int {
+  earlier = if float.side is :weft { @floats_on(:warp) } else { 0 }
+  earlier + @floats_before(float.side, float.thread) + @position_on_thread(float)
+}
+
+spec fn Survey.next_position(self, from: Float?, way: Way) -> Int {
+  here = if from is some(float) { @position(float) } else { 0 }
+  if way is :backward {
+    return if here == 0 { @float_count() - 1 } else { here - 1 }
+  }
+
+  next = if from is some(float) and @has(float) { here + 1 } else { here }
+  if next == @float_count() { 0 } else { next }
+}
+
+proof fn rising_starts(runs: [Run]) {
+  require every i in 1..runs.size { runs[i - 1].start < runs[i].start }
+  claim every j in 0..runs.size {
+    every i in 0..j { runs[i].start < runs[j].start }
+  }
+}
+
+proof fn runs_are_in_order(survey: Survey, side: Side, thread: Size) {
+  require thread < survey.draft.threads(side).size
+
+  spec runs = survey.runs(side, thread)
+  claim every j in 0..runs.size {
+    every i in 0..j { runs[i].start < runs[j].start }
+  }
+
+  claim every at in 0..runs.size { runs.count(run => run.start < runs[at].start) == at } by {
+    count_join(runs[..at], runs[at..], run => run.start < runs[at].start)
+  }
+
+  rising_starts(runs)
+}
+
+proof fn floats_before_grows(survey: Survey, side: Side, thread: Size, later: Int) {
+  require thread < later
+  claim 0 <= survey.floats_before(side, thread) <= survey.floats_before(side, later)
+  claim if thread < survey.draft.threads(side).size {
+    survey.floats_before(side, thread) + survey.runs(side, thread).size
+      <= survey.floats_before(side, later)
+  }
+}
+
+proof fn position_is_in_range(survey: Survey, float: Float) {
+  spec stop = survey.position(float) + Int(survey.has(float))
+  claim 0 <= survey.position(float) and stop <= survey.float_count()
+  claim if float.side is :warp {
+    stop <= survey.floats_on(:warp)
+  } else {
+    survey.position(float) >= survey.floats_on(:warp)
+  }
+
+  size = survey.draft.threads(float.side).size
+  if float.thread < size { floats_before_grows(survey, float.side, float.thread, size) }
+}
+
+proof fn position_follows_order(survey: Survey, first: Float, second: Float) {
+  claim if not second.precedes(first) { survey.position(first) <= survey.position(second) }
+  claim if first.precedes(second) and survey.has(first) {
+    survey.position(first) < survey.position(second)
+  }
+
+  claim if survey.has(first) and survey.has(second) {
+    first == second or first.precedes(second) or second.precedes(first)
+  }
+
+  position_is_in_range(survey, first)
+  position_is_in_range(survey, second)
+  if first.thread < second.thread {
+    floats_before_grows(survey, first.side, first.thread, second.thread)
+  }
+
+  if survey.has(first) { runs_are_in_order(survey, first.side, first.thread) }
+}
+
+proof fn next_position_is_next(survey: Survey, from: Float?, way: Way, float: Float) {
+  require survey.has(float), survey.position(float) == survey.next_position(from, way)
+  claim survey.is_next(from, way, float)
+
+  prove every other: Float {
+    if survey.has(other) and other != float {
+      if way.is_ahead(from, float) == way.is_ahead(from, other) {
+        way.meets_first(float, other)
+      } else {
+        way.is_ahead(from, float)
+      }
+    }
+  } by {
+    position_is_in_range(survey, other)
+    position_follows_order(survey, float, other)
+    position_follows_order(survey, other, float)
+    if from is some(start) {
+      position_follows_order(survey, start, float)
+      position_follows_order(survey, float, start)
+      position_follows_order(survey, start, other)
+      position_follows_order(survey, other, start)
+    }
+  }
+}
