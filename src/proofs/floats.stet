@@ -1,5 +1,37 @@
 part of floats
 
+// The harm that must never happen: the weaver jumps as many times as the warning counts floats, and
+// there's one that they haven't seen. Only the prover uses this, and it can start anywhere.
+pub fn tour(survey: Survey, from: Float?, way: Way) -> List<Float> {
+  // It has every offender, once each, and nothing else.
+  claim result.size == survey.total()
+  claim every float: Float { result.has(float) == survey.has(float) } by {
+    tour_has(survey, from, way, result, float)
+  }
+
+  claim every later in 0..result.size {
+    every at in 0..later { result[at] != result[later] }
+  }
+
+  // Then it starts again.
+  claim if result.last() is some(last) { survey.is_next(last, way, result[0]) } by {
+    if result.last() is some(end) { next_position_is_next(survey, end, way, result[0]) }
+  }
+
+  var seen = List<Float>()
+  for jumps in 0..survey.total() {
+    invariant seen.size == jumps and is_tour_so_far(survey, from, way, seen)
+
+    next = survey.neighbor(seen.last() else from, way) else break
+    seen.push(next)
+    prove every float in seen { 0 <= survey.position(float) < survey.float_count() } by {
+      position_is_in_range(survey, float)
+    }
+  }
+
+  seen
+}
+
 proof fn has_runs_just_if_too_long(survey: Survey, side: Side) {
   spec draft = survey.draft
   claim every thread in 0..draft.threads(side).size {
@@ -109,6 +141,14 @@ proof fn position_follows_order(survey: Survey, first: Float, second: Float) {
   if survey.has(first) { runs_are_in_order(survey, first.side, first.thread) }
 }
 
+proof fn position_is_unique(survey: Survey, one: Float, other: Float) {
+  require survey.has(one), survey.has(other), survey.position(one) == survey.position(other)
+  claim one == other
+
+  position_follows_order(survey, one, other)
+  position_follows_order(survey, other, one)
+}
+
 proof fn next_position_is_next(survey: Survey, from: Float?, way: Way, float: Float) {
   require survey.has(float), survey.position(float) == survey.next_position(from, way)
   claim survey.is_next(from, way, float)
@@ -131,5 +171,32 @@ proof fn next_position_is_next(survey: Survey, from: Float?, way: Way, float: Fl
       position_follows_order(survey, start, other)
       position_follows_order(survey, other, start)
     }
+  }
+}
+
+// Counts the jumps from the first float of a tour to this one.
+spec fn jumps_to(survey: Survey, from: Float?, way: Way, float: Float) -> Int {
+  offset = survey.position(float) - survey.next_position(from, way)
+  ahead = if way is :forward { offset } else { -offset }
+  if ahead < 0 { ahead + survey.float_count() } else { ahead }
+}
+
+spec fn is_tour_so_far(survey: Survey, from: Float?, way: Way, seen: [Float]) -> Bool {
+  (seen.is_empty() or survey.position(seen[0]) == survey.next_position(from, way))
+    and every at, float in seen {
+      survey.has(float) and jumps_to(survey, from, way, float) == at
+    }
+}
+
+proof fn tour_has(survey: Survey, from: Float?, way: Way, seen: [Float], float: Float) {
+  require is_tour_so_far(survey, from, way, seen), seen.size == survey.float_count()
+  claim seen.has(float) == survey.has(float)
+
+  if survey.has(float) {
+    position_is_in_range(survey, float)
+    position_is_in_range(survey, seen[0])
+    met = seen[jumps_to(survey, from, way, float)]
+    position_is_in_range(survey, met)
+    position_is_unique(survey, met, float)
   }
 }
