@@ -52,7 +52,8 @@ pub fn App.ask(edit self, take dialog: Dialog) {
 }
 
 pub fn App.take_typed_yarn(edit self) {
-  @editor.yarn = Yarn.parse(@typed) else return @notice.add("That isn't a color that I know.")
+  typed = Yarn.parse(@typed) else return @notice.add("That isn't a color that I know.")
+  @editor.choose_yarn(typed)
   @dialog = none
 }
 

@@ -31,7 +31,7 @@ pub type Editor {
   pub readonly draft: Draft,
   pub readonly cursor: Cursor = Cursor {},
   // The yarn that the weaver colors threads with.
-  pub yarn: Yarn = yarns.madder,
+  pub readonly yarn: Yarn = yarns.madder,
   // The thread where the selection began. It reaches from there to the cursor.
   anchor: Size? = none,
   // The float that the weaver last jumped to, which may have been mended since.
@@ -39,8 +39,32 @@ pub type Editor {
   past: List<Version> = [],
   future: List<Version> = [],
 }
+  // A command that changes the draft is one step to undo, on top of all the earlier ones. One that
+  // doesn't leaves both undo and redo alone.
+  claim every pub method except [undo, redo] {
+    if @draft == old @draft {
+      @undoable() == (old self).undoable() and @redoable() == (old self).redoable()
+    } else {
+      @undoable() == (old self).undoable() + [old @draft] and @redoable().is_empty()
+    }
+  }
 
-pub fn Editor.new(take draft: Draft) -> Editor { Editor { draft } }
+  // A command that's refused changes nothing.
+  claim every pub method {
+    if fails { identical(self, old self) }
+  }
+
+// The drafts that undo can bring back, with the next one last.
+pub spec fn Editor.undoable(self) -> [Draft] { @past.map(version => version.draft.value) }
+
+// The same for redo.
+pub spec fn Editor.redoable(self) -> [Draft] { @future.map(version => version.draft.value) }
+
+pub fn Editor.new(take draft: Draft) -> Editor {
+  claim result.draft == draft and result.undoable().is_empty() and result.redoable().is_empty()
+
+  Editor { draft }
+}
 
 pub fn Editor.move(edit self, right: Int, down: Int) { @cursor.move(right, down, @draft) }
 
@@ -75,12 +99,24 @@ fn Editor.restore(edit self, version: Version) -> Version {
 }
 
 pub fn Editor.undo(edit self) {
+  claim fails == (old self).undoable().is_empty()
+  claim if succeeds {
+    @undoable() + [@draft] == (old self).undoable()
+      and @redoable() == (old self).redoable() + [old @draft]
+  }
+
   version = @past.pop() else fail Refusal.nothing_to_undo
   left = @restore(version)
   @future.push(left)
 }
 
 pub fn Editor.redo(edit self) {
+  claim fails == (old self).redoable().is_empty()
+  claim if succeeds {
+    @redoable() + [@draft] == (old self).redoable()
+      and @undoable() == (old self).undoable() + [old @draft]
+  }
+
   version = @future.pop() else fail Refusal.nothing_to_redo
   left = @restore(version)
   @past.push(left)
@@ -194,6 +230,8 @@ pub fn Editor.color(edit self) {
   @change(target.colored(@draft, @yarn))
   if @anchor is none { @go_to_thread(target.side, target.stop) }
 }
+
+pub fn Editor.choose_yarn(edit self, yarn: Yarn) { @yarn = yarn }
 
 pub fn Editor.pick_up_yarn(edit self) {
   side = @side()
