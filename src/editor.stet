@@ -1,8 +1,11 @@
 // A draft that's being edited, and what the weaver can do to it. This module knows nothing about
 // the screen or about files.
 import ./cursor { Cursor }
-import ./draft { Draft, Loss, Positive, Side, Thread, keeps_work }
-import ./floats { Float, Survey, Way }
+import ./draft {
+  Draft, Loss, Positive, Side, Thread, keeps_work, sets_only_slot, toggles_only_tie,
+  differs_only_in,
+}
+import ./floats { Float, Survey, Way, is_within_limit }
 import ./grids { slot_axis, thread_axis }
 import ./selection { Selection }
 import ./yarn as yarns { Yarn }
@@ -48,6 +51,24 @@ pub type Editor {
       @undoable() == (old self).undoable() + [old @draft] and @redoable().is_empty()
     }
   }
+
+  // Moving, selecting, jumping and choosing a yarn leave the draft alone. Each of the other
+  // commands claims just what it does to it.
+  claim every pub method except [
+    toggle,
+    type_slot,
+    repeat,
+    mirror,
+    flip,
+    delete,
+    insert,
+    color,
+    adjust_max_float,
+    add_slot,
+    remove_slot,
+    undo,
+    redo,
+  ] { @draft == old @draft }
 
   // A command that's refused changes nothing.
   claim every pub method {
@@ -122,12 +143,32 @@ pub fn Editor.redo(edit self) {
   @past.push(left)
 }
 
+// The side, thread and slot of the cursor's square, if it's in the threading or the treadling. This
+// doesn't use the tables in grids.stet, so that the claims check those too.
+pub spec fn Editor.square(self) -> (Side, Size, Size)? {
+  match @cursor.grid {
+    :threading => (Side.warp, @cursor.end, @cursor.shaft)
+    :treadling => (Side.weft, @cursor.pick, @cursor.treadle)
+    :tie_up | :cloth => none
+  }
+}
+
 // Returns the side whose threads the cursor is among.
 fn Editor.side(self) -> Side { @cursor.grid.side else fail Refusal.needs_threads }
 
 // Fills or clears the square under the cursor. A thread has one filled square at most, so filling
 // another one moves it.
 pub fn Editor.toggle(edit self) {
+  claim fails == (old @cursor.grid is :cloth)
+  claim if old @cursor.grid is :tie_up {
+    toggles_only_tie(old @draft, @draft, old @cursor.treadle, old @cursor.shaft)
+  }
+
+  claim if (old self).square() is some((side, thread, slot)) {
+    was_filled = (old @draft).threads(side).get(thread)?.slot == slot
+    sets_only_slot(old @draft, @draft, side, thread, if was_filled { none } else { slot })
+  }
+
   if @cursor.grid is :tie_up {
     return @change(@draft.with_tie_toggled(@cursor.treadle, @cursor.shaft))
   }
@@ -140,6 +181,12 @@ pub fn Editor.toggle(edit self) {
 
 // Puts the cursor's thread on this shaft or treadle, and goes on to the next thread.
 pub fn Editor.type_slot(edit self, slot: Size) {
+  claim if (old self).square() is some((side, thread, _)) and slot < (old @draft).slot_count(side) {
+    succeeds and sets_only_slot(old @draft, @draft, side, thread, slot)
+  } else {
+    fails
+  }
+
   side = @side()
   if slot >= @draft.slot_count(side) { fail Refusal.no_such_slot }
   thread = @cursor.at(thread_axis(side))
@@ -150,14 +197,37 @@ pub fn Editor.type_slot(edit self, slot: Size) {
 }
 
 pub fn Editor.selection(self) -> Selection? {
+  claim (result is none) == (@anchor is none or @square() is none)
+
+  // It has the threads from the anchor to the cursor, in either direction, and no others.
+  claim if result is some(selected)
+      and @anchor is some(anchor)
+      and @square() is some((side, here, _)) {
+    selected.side == side and every thread in 0..@draft.threads(side).size {
+      if anchor < @draft.threads(side).size {
+        (selected.start <= thread < selected.stop)
+          == (anchor <= thread <= here or here <= thread <= anchor)
+      }
+    }
+  }
+
   side = try @cursor.grid.side
   anchor = try @anchor
   here = min(@cursor.at(thread_axis(side)), @draft.threads(side).size - 1)
   Selection { side, start: min(anchor, here), stop: max(anchor, here) + 1 }
 }
 
-// Returns the threads that a command works on: the selection, or else the one under the cursor.
+// The threads that a command works on: the selection, or else the one under the cursor.
+pub spec fn Editor.chosen(self) -> Selection? {
+  if @selection() is some(selection) { return selection }
+  (side, thread, _) = try @square()
+  if thread == @draft.threads(side).size { return none }
+  Selection { side, start: thread, stop: thread + 1 }
+}
+
 fn Editor.target(self) -> Selection {
+  claim if succeeds { @chosen() == result } else { @chosen() is none }
+
   if @selection() is some(selection) { return selection }
   side = @side()
   here = @cursor.at(thread_axis(side))
@@ -186,6 +256,12 @@ fn Editor.go_to_thread(edit self, side: Side, thread: Size) {
 
 // The selection moves to the copy, so that each press adds one more.
 pub fn Editor.repeat(edit self) {
+  claim if (old self).chosen() is some(chosen) {
+    succeeds and @draft == chosen.repeated(old @draft)
+  } else {
+    fails
+  }
+
   target = @target()
   @change(target.repeated(@draft))
   if @anchor is not none { @anchor = target.stop }
@@ -194,6 +270,12 @@ pub fn Editor.repeat(edit self) {
 
 // Afterward both halves are selected, ready to be repeated.
 pub fn Editor.mirror(edit self) {
+  claim if (old self).chosen() is some(chosen) and chosen.stop - chosen.start >= 2 {
+    succeeds and @draft == chosen.mirrored(old @draft)
+  } else {
+    fails
+  }
+
   target = @target()
   if target.size() < 2 { fail Refusal.too_short_to_turn }
   @change(target.mirrored(@draft))
@@ -202,12 +284,24 @@ pub fn Editor.mirror(edit self) {
 }
 
 pub fn Editor.flip(edit self) {
+  claim if (old self).chosen() is some(chosen) and chosen.stop - chosen.start >= 2 {
+    succeeds and @draft == chosen.flipped(old @draft)
+  } else {
+    fails
+  }
+
   target = @target()
   if target.size() < 2 { fail Refusal.too_short_to_turn }
   @change(target.flipped(@draft))
 }
 
 pub fn Editor.delete(edit self) {
+  claim if (old self).chosen() is some(chosen) and chosen.deleted(old @draft) is some(left) {
+    succeeds and @draft == left
+  } else {
+    fails
+  }
+
   target = @target()
   @change(target.deleted(@draft) else fail Refusal.last_thread)
   @anchor = none
@@ -217,6 +311,17 @@ pub fn Editor.delete(edit self) {
 // Adds a thread with no shaft or treadle at the cursor, in the yarn of the one that it pushes
 // along.
 pub fn Editor.insert(edit self) {
+  claim if (old self).square() is some((side, thread, _)) {
+    had = (old @draft).threads(side)
+    succeeds
+      and differs_only_in(side, old @draft, @draft)
+      and @draft.threads(side).without(thread) == had
+      and @draft.threads(side)[thread]
+        == Thread { slot: none, yarn: (had.get(thread) else had[had.size - 1]).yarn }
+  } else {
+    fails
+  }
+
   side = @side()
   here = @cursor.at(thread_axis(side))
   yarn = @draft.threads(side)[min(here, @draft.threads(side).size - 1)].yarn
@@ -226,6 +331,12 @@ pub fn Editor.insert(edit self) {
 
 // With no selection, the cursor goes on to the next thread, so that each press widens a stripe.
 pub fn Editor.color(edit self) {
+  claim if (old self).chosen() is some(chosen) {
+    succeeds and @draft == chosen.colored(old @draft, old @yarn)
+  } else {
+    fails
+  }
+
   target = @target()
   @change(target.colored(@draft, @yarn))
   if @anchor is none { @go_to_thread(target.side, target.stop) }
@@ -258,13 +369,34 @@ pub fn Editor.switch_yarn(edit self, steps: Int) {
 }
 
 pub fn Editor.adjust_max_float(edit self, by: Int) {
+  claim if succeeds { @draft.max_float == old @draft.max_float + by }
+  claim @draft.ends == old @draft.ends and @draft.picks == old @draft.picks
+  claim @draft.tie_up == old @draft.tie_up
+
   var next = @draft
   next.max_float = Positive.of(next.max_float + by) else fail Refusal.lowest_limit
   @change(next)
 }
 
+pub spec fn Editor.is_at_start_of(self, float: Float) -> Bool {
+  start = if float.side is :warp {
+    (float.thread, float.run.start)
+  } else {
+    (float.run.start, float.thread)
+  }
+
+  @cursor.grid is :cloth and (@cursor.end, @cursor.pick) == start
+}
+
 // Puts the cursor in the cloth, at the start of the next float that's over the limit.
 pub fn Editor.jump(edit self, way: Way) {
+  claim fails == (is_within_limit(@draft, :warp) and is_within_limit(@draft, :weft))
+  claim if succeeds {
+    @visited is some(float)
+      and Survey.of(@draft).is_next(old @visited, way, float)
+      and @is_at_start_of(float)
+  }
+
   float = Survey.of(@draft).neighbor(@visited, way) else fail Refusal.no_floats
   @visited = float
   @anchor = none
@@ -279,7 +411,11 @@ pub fn Editor.current_float(self, survey: Survey) -> Float? {
   if survey.has(float) { float } else { none }
 }
 
-pub fn Editor.add_slot(edit self, side: Side) { @change(@draft.with_slot_added(side)) }
+pub fn Editor.add_slot(edit self, side: Side) {
+  claim @draft == (old @draft).with_slot_added(side)
+
+  @change(@draft.with_slot_added(side))
+}
 
 // Removes the last shaft or treadle, if what it holds is just what the weaver has agreed to lose.
 // Otherwise it changes nothing, and returns what they have to be asked about.
