@@ -21,6 +21,7 @@ pub table Refusal   | message: Str {
   too_short_to_turn | "Select two threads or more first: press v, and move."
   last_thread       | "A draft needs at least one end and one pick."
   lowest_limit      | "The limit can't be below 1, which is plain weave."
+  highest_limit     | "The limit can't go any higher."
   no_floats         | "No float is over the limit."
   last_slot         | "A loom needs at least one shaft and one treadle."
   nothing_to_undo   | "There's nothing to undo."
@@ -369,12 +370,22 @@ pub fn Editor.switch_yarn(edit self, steps: Int) {
 }
 
 pub fn Editor.adjust_max_float(edit self, by: Int) {
-  claim if succeeds { @draft.max_float == old @draft.max_float + by }
+  spec wanted = old @draft.max_float + by
+  claim if wanted < 1 {
+    fails Refusal.lowest_limit
+  } else if wanted > 1 << 56 {
+    fails Refusal.highest_limit
+  } else {
+    succeeds and @draft.max_float == wanted
+  }
+
   claim @draft.ends == old @draft.ends and @draft.picks == old @draft.picks
   claim @draft.tie_up == old @draft.tie_up
 
+  limit = @draft.max_float + by
+  if limit < 1 { fail Refusal.lowest_limit }
   var next = @draft
-  next.max_float = Positive.of(next.max_float + by) else fail Refusal.lowest_limit
+  next.max_float = Positive.of(limit) else fail Refusal.highest_limit
   @change(next)
 }
 

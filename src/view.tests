@@ -196,6 +196,13 @@ test "the warning follows every change to the draft or the limit" {
   expect screen_after("---").contains("can't be below 1")
 }
 
+test "the largest limit that a file can hold isn't said to be too low" {
+  var draft = twill()
+  draft.max_float = 1 << 56
+  var bench = Bench.new(draft)
+  expect bench.press("+").contains("can't go any higher") and bench.app.editor.draft == draft
+}
+
 test "n and N jump to each float in turn, and say what it is" {
   first = "1/2: pick 1 floats on the back for 4 ends, 6 to 2, across the join"
   second = "2/2: pick 3 floats on the face for 4 ends, 6 to 2, across the join"
