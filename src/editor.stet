@@ -76,6 +76,27 @@ pub type Editor {
     if fails { identical(self, old self) }
   }
 
+  // The cursor and the selection never leave the draft. A private helper may see them outside it.
+  claim every pub method {
+    if (old self).is_inside() { @is_inside() }
+  }
+
+  // Mending a float doesn't lose the weaver's place among the others.
+  claim every pub method except [jump, deselect] { @visited == old @visited }
+
+// The place after the last thread counts as inside, in the grid where a thread can be added there.
+pub spec fn Editor.is_inside(self) -> Bool {
+  @cursor.shaft < @draft.shafts
+    and @cursor.treadle < @draft.treadles
+    and @cursor.end < @draft.ends.size + Int(@cursor.grid is :threading)
+    and @cursor.pick < @draft.picks.size + Int(@cursor.grid is :treadling)
+    and if @anchor is some(anchor) {
+      @square() is some((side, _, _)) and anchor < @draft.threads(side).size
+    } else {
+      true
+    }
+}
+
 // The drafts that undo can bring back, with the next one last.
 pub spec fn Editor.undoable(self) -> [Draft] { @past.map(version => version.draft.value) }
 
@@ -84,6 +105,7 @@ pub spec fn Editor.redoable(self) -> [Draft] { @future.map(version => version.dr
 
 pub fn Editor.new(take draft: Draft) -> Editor {
   claim result.draft == draft and result.undoable().is_empty() and result.redoable().is_empty()
+  claim result.is_inside()
 
   Editor { draft }
 }
