@@ -1,6 +1,6 @@
 // The program's state: the draft in its editor, the file that it belongs to, and any question that
 // the weaver is being asked. This module knows nothing about the screen.
-import ./draft { Draft, Face, Loss, Side }
+import ./draft { Draft, Face, Loss, Side, keeps_work }
 import ./editor { Editor }
 import ./patterns { Pattern }
 import ./storage { DraftFile, FileProblem, WouldReplace }
@@ -45,6 +45,13 @@ pub fn App.new(take draft: Draft, take file: DraftFile? = none) -> App {
 
 pub fn App.is_modified(self) -> Bool { @editor.draft != @baseline.value }
 
+// Whether the weaver still has the same draft in front of them, and it counts as no more saved.
+pub spec fn stays(before: App, after: App) -> Bool {
+  after.editor.draft == before.editor.draft
+    and after.baseline.value == before.baseline.value
+    and after.has_quit == before.has_quit
+}
+
 pub fn App.ask(edit self, take dialog: Dialog) {
   @dialog = dialog
   @typed.clear()
@@ -59,12 +66,25 @@ pub fn App.take_typed_yarn(edit self) {
 
 // Asks first, unless the weaver has already agreed to what would be lost.
 pub fn App.remove_slot(edit self, side: Side, agreed: Loss = Loss {}) {
+  spec had = old @editor.draft
+  claim agreed == had.loss(side) or @editor.draft == had
+  claim if agreed == Loss {} { keeps_work(had, @editor.draft) }
+  claim if agreed != had.loss(side) and had.slot_count(side) > 1 {
+    @dialog is some(:remove_slot(asked, told)) and asked == side and told == had.loss(side)
+  } else {
+    @dialog is none
+  }
+
   @dialog = none
   unagreed = @editor.remove_slot(side, agreed) catch refusal { return @notice.add(refusal.message) }
   if unagreed is some(loss) { @ask(:remove_slot(side, loss)) }
 }
 
 pub fn App.request(edit self, departure: Departure) {
+  claim if old @editor.draft != old @baseline.value {
+    stays(old self, self) and @dialog is some(:unsaved(asked)) and asked == departure
+  }
+
   if @is_modified() { @ask(:unsaved(departure)) } else { @depart(departure) }
 }
 
@@ -115,6 +135,13 @@ pub fn App.save_as_typed(edit self, then: Departure?) {
 }
 
 pub fn App.save_to(edit self, take file: DraftFile, may_replace: Bool, then: Departure?) {
+  // The draft is neither left nor counted as saved unless it has been written.
+  claim before DraftFile.save(_, draft, replaces) {
+    draft == old @editor.draft and replaces == may_replace
+  }
+
+  claim stays(old self, self) or DraftFile.save returned _
+
   @dialog = none
   file.save(@editor.draft, may_replace) catch e {
     return match e {

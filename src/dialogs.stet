@@ -3,10 +3,28 @@ import extra/term_ui as ui
 import extra/tui { Style }
 import ./app { App, Departure, Source }
 import ./draft { Loss, Side }
+import ./editor { Editor }
 import ./keys { is_typed }
 import ./storage { DraftFile }
 
 pub fn show(edit app: App) {
+  // Work is given up only by the key that agrees to it, in the dialog that asked about it.
+  spec question = old app.dialog
+  claim before App.depart(left, _) {
+    left.editor.draft == left.baseline.value
+      or (question is some(:unsaved(_)) and last is_typed('d') returned true)
+  }
+
+  claim before Editor.remove_slot(_, side, agreed) {
+    question is some(:remove_slot(asked, told))
+      and (asked, told) == (side, agreed)
+      and last is_typed('y') returned true
+  }
+
+  claim before App.save_to(_, _, may_replace, _) {
+    not may_replace or (question is some(:replace(_, _)) and last is_typed('y') returned true)
+  }
+
   dialog = app.dialog else return
   match dialog {
     :help => help_dialog(edit app)

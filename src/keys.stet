@@ -2,6 +2,7 @@
 import extra/term_ui as ui
 import extra/tui { Key }
 import ./app { App }
+import ./draft { Loss }
 import ./editor { Editor }
 
 // The help, as two columns of keys and what they do. A row with no keys is a heading.
@@ -44,6 +45,11 @@ pub const help: [List<(Text, Text)>; 2] = [
 ]
 
 pub fn handle(edit app: App) {
+  // No key gives up any work by itself. That takes an answer in a dialog.
+  claim before App.depart(left, _) { left.editor.draft == left.baseline.value }
+  claim before Editor.remove_slot(_, _, agreed) { agreed == Loss {} }
+  claim before App.save_to(_, _, may_replace, _) { not may_replace }
+
   ui.intercept_keys(_ => {
     app.notice.clear()
     false

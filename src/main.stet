@@ -2,6 +2,7 @@
 //
 // Edits a handweaving draft on the terminal. If FILE isn't there yet, saving creates it.
 import cli
+import file_changes
 import io
 import screen_io { ScreenIo }
 import system
@@ -12,6 +13,14 @@ import ./draft { Draft }
 import ./patterns
 import ./storage
 import ./view
+
+// Only saving a draft can replace a file.
+claim never uses files except [
+  files.read,
+  file_changes.snapshot,
+  io.save_new,
+  storage.DraftFile.save,
+]
 
 // Edits a handweaving draft.
 data Options { file: cli.File? }

@@ -50,6 +50,14 @@ pub fn DraftFile.exists(self) -> Bool { @seen.bytes is not none }
 
 // The file is replaced in one step, so a crash leaves either the old draft or the new one.
 pub fn DraftFile.save(edit self, draft: Draft, may_replace: Bool) {
+  // Without consent, it replaces only what this program last read or wrote.
+  claim before Snapshot.replace_if_unchanged(replaced, _, written, _) {
+    decode(written) == draft and (may_replace or replaced.bytes == old @seen.bytes)
+  }
+
+  claim if succeeds { Snapshot.replace_if_unchanged returned _ }
+  claim never uses files except [file_changes.snapshot, Snapshot.replace_if_unchanged]
+
   contents = encode(draft).into_bytes()
   {
     expected = if may_replace { file_changes.snapshot(@path) } else { @seen.value }
