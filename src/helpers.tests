@@ -21,24 +21,32 @@ pub fn drawdown(draft: Draft) -> Text {
     .join(" ")
 }
 
-type SmallSlot = Size where it <= 3
+type SmallCount = Size where 1 <= it <= 12
 type SmallLimit = Size where 1 <= it <= 5
+type SmallThreads = List<(u8, yarn.Yarn)> where it.size >= 1
 
-// What a test generates to get a draft with 3 shafts and 4 treadles.
+// What a test generates to get a draft with up to 12 shafts and 12 treadles.
 pub data SmallDraft {
-  ends: List<(SmallSlot, yarn.Yarn)>,
-  picks: List<(SmallSlot?, yarn.Yarn)>,
-  tie_up: [[Bool; 3]; 4],
+  shafts: SmallCount,
+  treadles: SmallCount,
+  ends: SmallThreads,
+  picks: SmallThreads,
+  tie_up: [[Bool; 12]; 12],
   max_float: SmallLimit,
 }
 
+// The slot after the last stands for having none.
+fn threads_of(choices: SmallThreads, slot_count: SmallCount) -> List<Thread> {
+  choices.first_items(40).map(((choice, color)) => {
+    slot = Int(choice) % (slot_count + 1)
+    Thread { slot: if slot < slot_count { slot } else { none }, yarn: color }
+  })
+}
+
 pub fn SmallDraft.draft(self) -> Draft {
-  first = [Thread { slot: 0, yarn: yarn.indigo }]
-  ends = @ends.first_items(20)
-    .map(((slot, color)) => Thread { slot: if slot < 3 { slot } else { none }, yarn: color })
-  picks = @picks.first_items(20).map(((slot, color)) => Thread { slot, yarn: color })
-  tie_up = @tie_up.map(ties => ties.list())
-  var draft = Draft.of(ends + first, tie_up, picks + first) else panic("the draft isn't valid")
+  (ends, picks) = (threads_of(@ends, @shafts), threads_of(@picks, @treadles))
+  tie_up = @tie_up[..@treadles].map(ties => ties[..@shafts].list())
+  var draft = Draft.of(ends, tie_up, picks) else panic("the draft isn't valid")
   draft.max_float = @max_float
   draft
 }
