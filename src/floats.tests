@@ -1,4 +1,4 @@
-import ./helpers { SmallDraft, draft_of }
+import ./helpers { SmallDraft, draft_of, stretch_through }
 import ./patterns { twill_ties }
 
 fn floats_at(draft: Draft, end: Size, pick: Size) -> List<(Side, Face, Size?)> {
@@ -26,30 +26,6 @@ test "a float that's only too long where two repeats meet is found" {
 test "a thread with no shaft or treadle floats for ever" {
   expect floats_at(draft_of("12.", "#. .#", "12"), 2, 0) == [(:warp, :back, none)]
   expect floats_at(draft_of("12", "#. .#", "12."), 0, 2) == [(:weft, :face, none)]
-}
-
-// Weaves the cloth from the three grids, and counts the crossings that are like this one in a
-// straight line through it, looking as far as the limit each way.
-fn stretch_through(draft: Draft, end: Int, pick: Int, across: Int, down: Int) -> Int {
-  var length = 1
-  for direction in [-1, 1] {
-    for distance in 1..=draft.max_float {
-      step = direction * distance
-      if is_lifted(draft, end + across * step, pick + down * step) != is_lifted(draft, end, pick) {
-        break
-      }
-
-      length += 1
-    }
-  }
-
-  length
-}
-
-fn is_lifted(draft: Draft, end: Int, pick: Int) -> Bool {
-  shaft = draft.ends[end.floor_mod(draft.ends.size)].slot else return false
-  treadle = draft.picks[pick.floor_mod(draft.picks.size)].slot else return false
-  draft.tie_up[treadle][shaft]
 }
 
 test "a crossing is flagged just where endless cloth has too long a stretch" (small: SmallDraft) {

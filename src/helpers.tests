@@ -1,4 +1,5 @@
-// Short ways to write drafts in tests.
+// Short ways to write drafts in tests, and a plain model of their cloth.
+import random { Rng }
 import ./draft { Draft, Thread }
 import ./patterns { Pattern }
 import ./yarn
@@ -19,6 +20,30 @@ pub fn drawdown(draft: Draft) -> Text {
       row
     })
     .join(" ")
+}
+
+// Weaves the cloth from the three grids, and counts the crossings that are like this one in a
+// straight line through it, looking as far as the limit each way.
+pub fn stretch_through(draft: Draft, end: Int, pick: Int, across: Int, down: Int) -> Int {
+  var length = 1
+  for direction in [-1, 1] {
+    for distance in 1..=draft.max_float {
+      step = direction * distance
+      if is_lifted(draft, end + across * step, pick + down * step) != is_lifted(draft, end, pick) {
+        break
+      }
+
+      length += 1
+    }
+  }
+
+  length
+}
+
+pub fn is_lifted(draft: Draft, end: Int, pick: Int) -> Bool {
+  shaft = draft.ends[end.floor_mod(draft.ends.size)].slot else return false
+  treadle = draft.picks[pick.floor_mod(draft.picks.size)].slot else return false
+  draft.tie_up[treadle][shaft]
 }
 
 type SmallCount = Size where 1 <= it <= 12
@@ -48,5 +73,30 @@ pub fn SmallDraft.draft(self) -> Draft {
   tie_up = @tie_up[..@treadles].map(ties => ties[..@shafts].list())
   var draft = Draft.of(ends, tie_up, picks) else panic("the draft isn't valid")
   draft.max_float = @max_float
+  draft
+}
+
+fn random_byte(edit rng: Rng) -> u8 { u8(rng.below(256)) }
+
+fn random_threads(edit rng: Rng, slot_count: Size, has_gaps: Bool) -> List<Thread> {
+  List.filled_by(1 + rng.below(if rng.below(2) == 0 { 8 } else { 120 }), _ => Thread {
+    slot: if has_gaps and rng.below(8) == 0 { none } else { rng.below(slot_count) },
+    yarn: yarn.Yarn {
+      red: random_byte(edit rng),
+      green: random_byte(edit rng),
+      blue: random_byte(edit rng),
+    },
+  })
+}
+
+// Generated values lean toward the small. These drafts are often larger than a screen, and hardly
+// any two of their threads have one color.
+pub fn random_draft(edit rng: Rng) -> Draft {
+  (shafts, treadles, has_gaps) = (1 + rng.below(12), 1 + rng.below(12), rng.below(3) == 0)
+  ends = random_threads(edit rng, shafts, has_gaps)
+  picks = random_threads(edit rng, treadles, has_gaps)
+  tie_up = List.filled_by(treadles, _ => List.filled_by(shafts, _ => rng.below(2) == 0))
+  var draft = Draft.of(ends, tie_up, picks) else panic("the draft isn't valid")
+  draft.max_float = 1 + rng.below(if rng.below(2) == 0 { 5 } else { 30 })
   draft
 }

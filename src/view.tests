@@ -1,37 +1,13 @@
-// These tests type into the whole view. A Session runs it with no terminal.
+// These tests type into the whole view.
 import random
 import system { FakeDisk }
-import extra/tui { Frame }
+import ./bench { Bench, down, end, escape, home, left, shift_tab, up }
 import ./draft { Draft, Side }
 import ./helpers { SmallDraft, draft_of, drawdown }
 import ./patterns { twill_ties }
 import ./storage
 
 with Fs, Disk, FileInfo, FileControl = FakeDisk.new()
-
-const left = "\x1b[D"
-const down = "\x1b[B"
-const up = "\x1b[A"
-const shift_tab = "\x1b[Z"
-const escape = "\x1b"
-const home = "\x1b[H"
-const end = "\x1b[F"
-
-data Bench { app: App, session: ui.Session }
-
-fn Bench.new(take draft: Draft) -> Bench {
-  Bench { app: App.new(draft), session: ui.Session.new((80, 24)) }
-}
-
-fn Bench.frame(edit self) -> Frame {
-  @session.render((edit provider) => with ui.View = edit provider { show(edit @app) })
-}
-
-// Returns the text on the screen after these keys.
-fn Bench.press(edit self, keys: Str) -> Text {
-  @session.send_keys(keys, uses_alt: false)
-  @frame().text()
-}
 
 fn twill() -> Draft { draft_of("1234", twill_ties, "1234") }
 

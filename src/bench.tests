@@ -1,0 +1,30 @@
+// Runs the whole view with no terminal, for tests to type into.
+import extra/term_ui as ui
+import extra/tui { Frame }
+import ./app { App }
+import ./draft { Draft }
+import ./view
+
+pub const left = "\x1b[D"
+pub const down = "\x1b[B"
+pub const up = "\x1b[A"
+pub const shift_tab = "\x1b[Z"
+pub const escape = "\x1b"
+pub const home = "\x1b[H"
+pub const end = "\x1b[F"
+
+pub data Bench { app: App, session: ui.Session }
+
+pub fn Bench.new(take draft: Draft) -> Bench {
+  Bench { app: App.new(draft), session: ui.Session.new((80, 24)) }
+}
+
+pub fn Bench.frame(edit self) -> Frame {
+  @session.render((edit provider) => with ui.View = edit provider { view.show(edit @app) })
+}
+
+// Returns the text on the screen after these keys.
+pub fn Bench.press(edit self, keys: Str) -> Text {
+  @session.send_keys(keys, uses_alt: false)
+  @frame().text()
+}
