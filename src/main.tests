@@ -82,6 +82,16 @@ test "changes are rescued after a hangup, and no earlier file is replaced" {
   expect Log.lines.any(line => line.contains("recovered-2.draft"))
 }
 
+test "changes are rescued if the input ends, even in the middle of a question" {
+  run_as_written()
+  Stdin.input = copy each("+", "+q", "+qs").bytes
+  Stdin.stays_open = false
+  _ = main()
+  var expected = patterns.first_draft()
+  expected.max_float = 4
+  expect storage.open_listed("recovered-1.draft").1 == expected
+}
+
 test "a second Ctrl-C leaves at once, and rescues the changes" {
   run_as_written()
   Stdin.after(1s, "ar\x03")

@@ -65,6 +65,17 @@ test "digits thread one end after another, and add ends past the last" {
   expect draft_after("H ") == draft_of("12341", twill_ties, "1234")
 }
 
+test "each digit has its own shaft, and 0 is the tenth" {
+  slots = draft_after(">>>>>>1234567890").ends.filter_map(thread => thread.slot)
+  expect slots == [0, 1, 2, 3, 4, 5, 6, 7, 8, 9]
+}
+
+test "Enter, Delete and = do what Space, x and + do" {
+  for (other, usual) in [("\r", " "), ("\x1b[3~", "x"), ("=", "+")] {
+    expect draft_after(other) == draft_after(usual) and draft_after(other) != twill()
+  }
+}
+
 test "a key that can't work says why, until the next one" {
   expect screen_after("5").contains("doesn't have that shaft") and draft_after("5") == twill()
   expect screen_after("\t1").contains("works in the threading")
@@ -235,6 +246,35 @@ test "after yes, only that shaft's or treadle's work goes, and undo brings it ba
   expect screen_after("K<y").contains("shaft 3")
 }
 
+fn placed_threads(draft: Draft) -> Int {
+  (draft.ends + draft.picks).count(thread => thread.slot is not none)
+}
+
+fn tie_count(draft: Draft) -> Int { draft.tie_up.sum(ties => ties.count(is_tied => is_tied)) }
+
+// Reads the number that begins a line of the dialog, which is 0 if there's no such line.
+fn number_told(screen: Str, phrase: Str) -> Int? {
+  line = screen.lines().first_where(line => line.contains(phrase)) else return 0
+  (try line.cut_text("│ ").1).cut(' ').0.to_int()
+}
+
+test "the question on the screen tells just what a yes takes away" (small: SmallDraft, side: Side) {
+  var bench = Bench.new(small.draft())
+  for slot in reverse 2..=small.draft().slot_count(side) {
+    before = bench.app.editor.draft
+    screen = bench.press(if side is :warp { "<" } else { "(" })
+    if screen.contains("Remove {if side is :warp { "shaft" } else { "treadle" }} {slot}?") {
+      expect bench.app.editor.draft == before
+      _ = bench.press("y")
+    }
+
+    after = bench.app.editor.draft
+    expect after.slot_count(side) == slot - 1
+    expect number_told(screen, "would be left") == placed_threads(before) - placed_threads(after)
+    expect number_told(screen, "would be lost") == tie_count(before) - tie_count(after)
+  }
+}
+
 test "the last shaft and treadle stay" {
   expect draft_after("<y<y<y(y(y(y") == draft_of("1...", "#", "1...")
   expect screen_after("<y<y<y<").contains("needs at least one shaft")
@@ -339,6 +379,14 @@ test "the help fits a small terminal, and the hints follow the selection" {
 
 // Every key that works on the draft. A y answers yes to a question, or else opens the yarn dialog.
 const editing_keys = "hjklHJKL\t\t  12345varmfixcp[]+-nNuU><)(ybw"
+
+test "no key reaches the draft from behind a dialog" {
+  run_as_written()
+  for opening in ["?", "y", "<", "o", "q", "S"] {
+    expect draft_after("4{opening}{editing_keys.replace("y", "").replace("n", "")}")
+      == threaded("4234")
+  }
+}
 
 // Types a generated key, and closes a dialog that would swallow the next ones.
 fn Bench.press_any(edit self, choice: u8) {
