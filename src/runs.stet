@@ -106,6 +106,8 @@ pub fn long_runs(line: [Bool], limit: Positive) -> List<Run> {
   var runs = List<Run>()
   for start in 0..line.size {
     invariant every run in runs { run.start < start and is_offender(line, run, limit) }
+
+    // Every overlong float that starts before here has been found.
     invariant every earlier in 0..start {
       if starts_long_float(line, earlier, limit) {
         any run in runs { run.start == earlier }

@@ -68,6 +68,7 @@ spec fn Survey.position(self, float: Float) -> Int {
   earlier + @floats_before(float.side, float.thread) + @position_on_thread(float)
 }
 
+// The position that a jump has to land on.
 spec fn Survey.next_position(self, from: Float?, way: Way) -> Int {
   here = if from is some(float) { @position(float) } else { 0 }
   if way is :backward {
@@ -78,13 +79,6 @@ spec fn Survey.next_position(self, from: Float?, way: Way) -> Int {
   if next == @float_count() { 0 } else { next }
 }
 
-proof fn rising_starts(runs: [Run]) {
-  require every i in 1..runs.size { runs[i - 1].start < runs[i].start }
-  claim every j in 0..runs.size {
-    every i in 0..j { runs[i].start < runs[j].start }
-  }
-}
-
 proof fn runs_are_in_order(survey: Survey, side: Side, thread: Size) {
   require thread < survey.draft.threads(side).size
 
@@ -93,11 +87,7 @@ proof fn runs_are_in_order(survey: Survey, side: Side, thread: Size) {
     every i in 0..j { runs[i].start < runs[j].start }
   }
 
-  claim every at in 0..runs.size { runs.count(run => run.start < runs[at].start) == at } by {
-    count_join(runs[..at], runs[at..], run => run.start < runs[at].start)
-  }
-
-  rising_starts(runs)
+  claim every at in 0..runs.size { runs.count(run => run.start < runs[at].start) == at }
 }
 
 proof fn floats_before_grows(survey: Survey, side: Side, thread: Size, later: Int) {
@@ -149,6 +139,7 @@ proof fn position_is_unique(survey: Survey, one: Float, other: Float) {
   position_follows_order(survey, other, one)
 }
 
+// Counting one place along gives the nearest float, since positions follow the order.
 proof fn next_position_is_next(survey: Survey, from: Float?, way: Way, float: Float) {
   require survey.has(float), survey.position(float) == survey.next_position(from, way)
   claim survey.is_next(from, way, float)

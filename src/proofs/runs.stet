@@ -12,6 +12,7 @@ pub proof fn no_long_stretch_is_missed(line: [Bool], limit: Positive, start: Siz
   }
 }
 
+// A thread has no run reported exactly when it has no stretch that's over the limit.
 pub proof fn is_empty_just_if_short(line: [Bool], limit: Positive) {
   require line.size >= 1
   claim long_runs(line, limit).is_empty() == not has_long_stretch(line, limit)
@@ -21,8 +22,6 @@ pub proof fn is_empty_just_if_short(line: [Bool], limit: Positive) {
   } by {
     no_long_stretch_is_missed(line, limit, start, 0)
   }
-
-  if long_runs(line, limit).first() is some(run) { prove is_unbroken(line, run.start, limit + 1) }
 }
 
 // Grows the stretch backward until the thread interlaces, which it does at `other` if not before.
