@@ -21,7 +21,7 @@ pub fn show(edit app: App) {
       and last is_typed('y') returned true
   }
 
-  claim before App.save_to(_, _, may_replace, _) {
+  claim before DraftFile.save(_, _, may_replace) {
     not may_replace or (question is some(:replace(_, _)) and last is_typed('y') returned true)
   }
 

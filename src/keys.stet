@@ -4,6 +4,7 @@ import extra/tui { Key }
 import ./app { App }
 import ./draft { Loss }
 import ./editor { Editor }
+import ./storage { DraftFile }
 
 // The help, as two columns of keys and what they do. A row with no keys is a heading.
 pub const help: [List<(Text, Text)>; 2] = [
@@ -48,7 +49,7 @@ pub fn handle(edit app: App) {
   // No key gives up any work by itself. That takes an answer in a dialog.
   claim before App.depart(left, _) { left.editor.draft == left.baseline.value }
   claim before Editor.remove_slot(_, _, agreed) { agreed == Loss {} }
-  claim before App.save_to(_, _, may_replace, _) { not may_replace }
+  claim before DraftFile.save(_, _, may_replace) { not may_replace }
 
   ui.intercept_keys(_ => {
     app.notice.clear()
