@@ -142,6 +142,10 @@ pub fn App.save_to(edit self, take file: DraftFile, may_replace: Bool, then: Dep
 
   claim stays(old self, self) or DraftFile.save returned _
 
+  // It always tries, and after a write no change counts as unsaved.
+  claim DraftFile.save called
+  claim if DraftFile.save returned _ { @baseline.value == @editor.draft }
+
   @dialog = none
   file.save(@editor.draft, may_replace) catch e {
     return match e {
