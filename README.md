@@ -32,16 +32,22 @@ A float that's too long has a line along it, in black or white to suit the yarn:
 To try it, press `a` and `m` on the twill, which mirrors the whole threading. Four floats appear where the repeats join, since the first and last ends are now both on shaft 1. `n` jumps to one. Tab, End and `x` delete the last end, and they're gone.
 
 ## What's proved
-- The warp is on top exactly where the pressed treadle lifts its shaft, and the back shows the other yarn.
-- In cloth that repeats for ever, every stretch of an end or a pick that's longer than the limit is found, on either face and across the join. Everything that's found is such a float, with its true start, length and face.
-- Removing a shaft or a treadle with no loss agreed to changes no thread and no tie. If you do agree, all the work on the other shafts and treadles is kept.
-- Repeating, mirroring, flipping, coloring or deleting a range of threads gives just the threads that it should, and changes nothing else in the draft.
-- Undoing a change brings back the draft from before it, and redoing it brings back the one from after.
-- The text that's saved for a draft reads back as the same draft, and no draft has a thread on a shaft or a treadle that isn't there.
+The proofs hold for drafts of any size. Each item ends with where they stop.
+
+- **The cloth.** The warp is on top exactly where the pressed treadle lifts its shaft, and the back shows the other yarn. Drawing it is only tested.
+- **Floats.** In cloth that repeats for ever, every stretch of an end or a pick that's longer than the limit is found, on either face and across the join. Everything that's found is such a float, with its true start, length and face, and is counted once. With no float singled out, there's a warning exactly when some thread has such a stretch. Drawing the marks, wording the warning, and showing "No float is longer than 3" when there's none are only tested.
+- **Jumps.** A jump puts the cursor at the start of the very next or previous float, even if the one that you came from has been mended. It's refused only if there are none. Jumping one way, from anywhere, meets every float once and then starts again. Scrolling there, and its number on the screen, are only tested.
+- **Edits.** Toggling a square or typing a thread changes that thread or tie, and nothing else in the draft. Repeating, mirroring, flipping, coloring, inserting and deleting give just the threads that they should, in place of the selection or at the cursor. Each is refused only when it can't apply, and then nothing changes. Moving and selecting never change the draft, and the cursor and the selection stay inside it. Which key gives which command, and where a command other than a jump leaves the cursor and the selection, are only tested.
+- **Shafts and treadles.** A new one comes empty. Removing one takes exactly as many threads and ties as you agreed to lose, and keeps the limit and all the other work. One that holds any work goes only by `y` in the dialog that has those numbers, or by undo and redo. Printing the numbers there is only tested.
+- **Undo.** Every command that changes the draft adds one step to undo, and keeps all the earlier ones. Undoing any number of steps brings back the draft that you had then, and redoing them brings back the latest. Where the cursor goes is only tested.
+- **Files.** The text that's saved reads back as the same draft, and no draft has a thread on a shaft or a treadle that isn't there. Only saving can replace a file. It has the standard library check that the file is as the editor last saw it, unless you've pressed `y` at "Replace the file?". If the write fails, you stay in the draft, and it's still unsaved. That check, the write itself and which file is used are only tested.
+- **Unsaved changes.** If the draft differs from the editor's copy of what was last opened or saved, quitting or opening another asks first, and goes ahead only after a save or `d`. That this copy always matches what was opened or saved, and that there's no other way to lose the draft, are only tested.
+
+It isn't proved that a command can't panic. Indexes, sums and each function's `require` lines are checked at run time where the compiler can't rule out a failure. If one fails during a key, the editor goes back to how it was before that key.
 
 ## What's only tested
-- All that's between those rules and the terminal: what each key does, which threads are selected, where squares and marks are drawn, and that marks contrast with the yarn.
-- The one-line helpers that the claims share with the code, which tell warp from weft and say whether a thread fits the loom.
-- The counts of floats, and that jumping visits each of them once.
-- The numbers in the question about removing a shaft or a treadle, and undoing many changes in a row.
-- Files: that you're asked before changes are dropped or a file is replaced, that a crash while saving leaves the old draft or the new one, and that unsaved changes are rescued if the terminal closes.
+- Each square's color and mark, the three grids beside it and the warning are compared with a plain model. That's done on generated drafts, scrolled, on both faces, with the yarns and without.
+- Generated runs of editing, saving, opening and quitting are compared with a plain model, while another program changes the files and the disk fills up.
+- On generated drafts, the numbers in the question about a shaft or a treadle are what a yes takes away. Under generated keys, undo goes back through every draft and the cursor stays on the screen.
+- A crash while saving leaves the old draft or the new one, and of two windows that save one file, the later has to ask.
+- Examples check what each key does, the numbers along the grids, that marks contrast with the yarn in 24-bit color, and that unsaved changes are rescued if the terminal closes.
