@@ -125,6 +125,19 @@ test "m mirrors the selection about its last thread, and f flips it in place" {
   expect screen_after("m").contains("Select two threads or more")
 }
 
+test "holding m down stops doubling the draft, and says why" {
+  side = each(Side.all)
+  var bench = Bench.new(twill())
+  _ = bench.press(if side is :warp { "a" } else { "\t\ta" })
+  for _ in 0..30 {
+    _ = bench.press("m")
+    expect bench.app.editor.draft.threads(side).size <= 100_000
+  }
+
+  expect bench.app.editor.draft.threads(side).size == 98_305
+  expect bench.press("").contains("more than 100,000")
+}
+
 test "threads can be inserted and deleted, down to the last one" {
   expect draft_after("hi") == threaded("1.234")
   expect draft_after("Hi") == threaded("1234.")
