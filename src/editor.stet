@@ -71,6 +71,14 @@ pub type Editor {
     redo,
   ] { @draft == old @draft }
 
+  // A key that's held down can't multiply the draft until the editor freezes. Past this size, a
+  // command adds one thread at most.
+  claim every pub method except [undo, redo] {
+    every side: Side {
+      @draft.threads(side).size <= max((old @draft).threads(side).size + 1, 100_000)
+    }
+  }
+
   // A command that's refused changes nothing.
   claim every pub method {
     if fails { identical(self, old self) }
