@@ -21,7 +21,7 @@
 - Enter, Delete and `=` do what Space, `x` and `+` do.
 - A new thread takes the yarn of its neighbor.
 - The shaft or treadle that's removed is always the last. Its threads stay where they are, on none.
-- A draft has at least one end, pick, shaft and treadle, and there's no upper limit.
+- A draft has at least one end, pick, shaft and treadle. `r` and `m` are refused if they'd make more than 100,000 ends or picks. Nothing else has an upper limit.
 - Undo goes back to when the draft was opened. Opening another draft starts it afresh.
 - A draft is saved as JSON, with shafts and treadles counted from 0. A file that's damaged, or has a field that this version doesn't know, is refused and left alone.
 - `S` and `o` work in the current folder, on names that end in .draft. A file anywhere else has to be named on the command line.

@@ -19,6 +19,7 @@ pub table Refusal   | message: Str {
   no_such_slot      | "The loom doesn't have that shaft or treadle."
   no_thread_here    | "There's no thread here yet. Space or a digit adds one."
   too_short_to_turn | "Select two threads or more first: press v, and move."
+  too_many_threads  | "That would make more than 100,000 ends or picks."
   last_thread       | "A draft needs at least one end and one pick."
   lowest_limit      | "The limit can't be below 1, which is plain weave."
   highest_limit     | "The limit can't go any higher."
@@ -285,15 +286,27 @@ fn Editor.go_to_thread(edit self, side: Side, thread: Size) {
   @cursor.go_to(thread_axis(side), thread, @draft)
 }
 
+// Far more than any loom holds, and few enough that the editor still keeps up with the keys.
+const max_threads = 100_000
+
+// Whether this many copies of threads can be added to a side.
+fn Editor.has_room(self, side: Side, copies: Int) -> Bool {
+  claim result == (@draft.threads(side).size + copies <= 100_000)
+
+  copies <= max_threads - @draft.threads(side).size
+}
+
 // The selection moves to the copy, so that each press adds one more.
 pub fn Editor.repeat(edit self) {
-  claim if (old self).chosen() is some(chosen) {
+  claim if (old self).chosen() is some(chosen)
+      and (old self).has_room(chosen.side, chosen.stop - chosen.start) {
     succeeds and @draft == chosen.repeated(old @draft)
   } else {
     fails
   }
 
   target = @target()
+  if not @has_room(target.side, target.size()) { fail Refusal.too_many_threads }
   @change(target.repeated(@draft))
   if @anchor is not none { @anchor = target.stop }
   @go_to_thread(target.side, target.stop + target.size() - 1)
@@ -301,7 +314,9 @@ pub fn Editor.repeat(edit self) {
 
 // Afterward both halves are selected, ready to be repeated.
 pub fn Editor.mirror(edit self) {
-  claim if (old self).chosen() is some(chosen) and chosen.stop - chosen.start >= 2 {
+  claim if (old self).chosen() is some(chosen)
+      and chosen.stop - chosen.start >= 2
+      and (old self).has_room(chosen.side, chosen.stop - chosen.start - 1) {
     succeeds and @draft == chosen.mirrored(old @draft)
   } else {
     fails
@@ -309,6 +324,7 @@ pub fn Editor.mirror(edit self) {
 
   target = @target()
   if target.size() < 2 { fail Refusal.too_short_to_turn }
+  if not @has_room(target.side, target.size() - 1) { fail Refusal.too_many_threads }
   @change(target.mirrored(@draft))
   @anchor = target.start
   @go_to_thread(target.side, target.stop + target.size() - 2)

@@ -138,6 +138,14 @@ test "holding m down stops doubling the draft, and says why" {
   expect bench.press("").contains("more than 100,000")
 }
 
+test "copies can reach 100,000 threads, and single threads can be added past that" {
+  (keys, ends) =
+    each(("vhr", 100_000), ("vhhr", 99_998), ("vhhm", 100_000), ("vhhhm", 99_998), ("iii", 100_001))
+  var bench = Bench.new(threaded("12".repeat(49_999)))
+  _ = bench.press(keys)
+  expect bench.app.editor.draft.ends.size == ends
+}
+
 test "threads can be inserted and deleted, down to the last one" {
   expect draft_after("hi") == threaded("1.234")
   expect draft_after("Hi") == threaded("1234.")

@@ -1,5 +1,6 @@
 // Types into the built program, PROGRAM, on a terminal of its own, and checks what it draws.
 // It builds a draft far larger than any loom's, finds a float in it, saves it and reopens it.
+// Then it holds down the key that doubles it.
 import exec
 import net
 import settings
@@ -52,5 +53,9 @@ fn main() {
     ("N", float),
     ("s", "Saved towel.draft."),
   ])
-  run([("", "65,535 ends × 32,768 picks"), ("N", float)])
+  run([
+    ("", "65,535 ends × 32,768 picks"),
+    ("N", float),
+    ("\ta{"m".repeat(30)}", "more than 100,000"),
+  ])
 }
