@@ -229,6 +229,23 @@ test "a float stays singled out while it's being mended, until it's gone" {
   expect screen_after("amn{escape}").contains("2 floats longer")
 }
 
+// Picks 3, 4 and 5 each have two floats, which start at ends 1 and 5.
+fn screen_among_floats(keys: Str) -> Text {
+  var bench = Bench.new(draft_of("12345678", "....#### ####.... #.#.#.#. .#.#.#.#", "3412134"))
+  bench.press(keys)
+}
+
+test "deleting the pick of a float doesn't skip a float of the next pick" {
+  expect screen_among_floats("nn").contains("2/6: pick 3 floats on the back for 4 ends, 5 to 8")
+  expect screen_among_floats("nn{shift_tab}xn")
+    .contains("1/4: pick 3 floats on the back for 4 ends, 1 to 4")
+}
+
+test "a float stays singled out when the threads before it are renumbered" {
+  expect screen_among_floats("nnn{shift_tab}{home}x").contains("3/6: pick 3 floats on the back")
+  expect screen_among_floats("nnn{shift_tab}{home}r").contains("3/6: pick 5 floats on the back")
+}
+
 test "a jump scrolls to show the part of a float that's past the join" {
   var bench = Bench.new(draft_of("1234", twill_ties, "1123412341234123412341234321"))
   screen = bench.press("N")
