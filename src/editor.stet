@@ -5,7 +5,7 @@ import ./draft {
   Draft, Loss, Positive, Side, Thread, keeps_work, sets_only_slot, toggles_only_tie,
   differs_only_in,
 }
-import ./floats { Float, Survey, Way, is_within_limit }
+import ./floats { Float, Shift, Survey, Way, is_within_limit }
 import ./grids { slot_axis, thread_axis }
 import ./selection { Selection }
 import ./yarn as yarns { Yarn }
@@ -92,6 +92,22 @@ pub type Editor {
 
   // Mending a float doesn't lose the weaver's place among the others.
   claim every pub method except [jump, deselect] { @visited == old @visited }
+
+  // Only these commands renumber threads, and each claims what that does to the weaver's place.
+  claim every pub method except [repeat, mirror, delete, insert, undo, redo] {
+    every side: Side {
+      (had, has) = ((old @draft).threads(side), @draft.threads(side))
+      has.size == had.size or has[..has.size - 1] == had
+    }
+  }
+
+// Whether the weaver still has their place among the floats, if they had one, now that threads have
+// been added or deleted here.
+pub spec fn Editor.has_kept_place(self, before: Editor, side: Side, at: Size) -> Bool {
+  place = before.visited else return @visited is none
+  added = @draft.threads(side).size - before.draft.threads(side).size
+  @visited is some(kept) and Shift { side, at, added }.keeps_place(place, kept)
+}
 
 // The place after the last thread counts as inside, in the grid where a thread can be added there.
 pub spec fn Editor.is_inside(self) -> Bool {
@@ -300,7 +316,9 @@ fn Editor.has_room(self, side: Side, copies: Int) -> Bool {
 pub fn Editor.repeat(edit self) {
   claim if (old self).chosen() is some(chosen)
       and (old self).has_room(chosen.side, chosen.stop - chosen.start) {
-    succeeds and @draft == chosen.repeated(old @draft)
+    succeeds
+      and @draft == chosen.repeated(old @draft)
+      and @has_kept_place(old self, chosen.side, chosen.stop)
   } else {
     fails
   }
@@ -317,7 +335,9 @@ pub fn Editor.mirror(edit self) {
   claim if (old self).chosen() is some(chosen)
       and chosen.stop - chosen.start >= 2
       and (old self).has_room(chosen.side, chosen.stop - chosen.start - 1) {
-    succeeds and @draft == chosen.mirrored(old @draft)
+    succeeds
+      and @draft == chosen.mirrored(old @draft)
+      and @has_kept_place(old self, chosen.side, chosen.stop)
   } else {
     fails
   }
@@ -344,7 +364,7 @@ pub fn Editor.flip(edit self) {
 
 pub fn Editor.delete(edit self) {
   claim if (old self).chosen() is some(chosen) and chosen.deleted(old @draft) is some(left) {
-    succeeds and @draft == left
+    succeeds and @draft == left and @has_kept_place(old self, chosen.side, chosen.start)
   } else {
     fails
   }
@@ -365,6 +385,7 @@ pub fn Editor.insert(edit self) {
       and @draft.threads(side).without(thread) == had
       and @draft.threads(side)[thread]
         == Thread { slot: none, yarn: (had.get(thread) else had[had.size - 1]).yarn }
+      and @has_kept_place(old self, side, thread)
   } else {
     fails
   }

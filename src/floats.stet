@@ -181,6 +181,30 @@ pub spec fn Way.is_ahead(self, from: Float?, float: Float) -> Bool {
   }
 }
 
+// Threads of one side that are added before the one at `at`, or if `added` is negative, deleted
+// from there on.
+pub data Shift { side: Side, at: Size, added: Int }
+
+// Whether the thread that had the first number is still there, and has the second.
+pub spec fn Shift.renumbers(self, side: Side, before: Int, after: Int) -> Bool {
+  if side != @side or before < @at { after == before } else { after == before + @added >= @at }
+}
+
+// Whether the weaver's place among the floats is as good after the shift as it was before. Each
+// thread stays ahead of it or behind it, and on its own thread, so does each crossing.
+pub spec fn Shift.keeps_place(self, before: Float, after: Float) -> Bool {
+  every was: Float, now: Float {
+    is_on_own_thread = was.side == before.side and was.thread == before.thread
+    if now.side == was.side
+        and now.run.length != 0
+        and @renumbers(was.side, was.thread, now.thread)
+        and (not is_on_own_thread or @renumbers(was.side.other(), was.run.start, now.run.start)) {
+      (not before.precedes(was) or Way.forward.is_ahead(after, now))
+        and (not was.precedes(before) or Way.backward.is_ahead(after, now))
+    }
+  }
+}
+
 // Whether this is the nearest float that's ahead, or if there's none ahead, the first of them all.
 pub spec fn Survey.is_next(self, from: Float?, way: Way, float: Float) -> Bool {
   @has(float) and every other: Float {
