@@ -15,7 +15,7 @@
 
 ## Other rules
 - A float's length is the number of threads that it passes, and one that equals the limit is acceptable. One limit covers warp and weft. It starts at 3, can't be below 1, and is saved and undone with the draft.
-- Floats are counted once for each repeat, and visited in order of ends and then picks. After one is mended, the next jump carries on from where it was. After Esc, jumping starts afresh.
+- Floats are counted once for each repeat, and visited in order of ends and then picks. After one is mended, the next jump carries on from where it was, even if threads were added or deleted. Undoing or redoing such a step goes back to the place that you had with that draft. A float that an edit makes or moves behind you waits for the next round. After Esc, jumping starts afresh.
 - The back of the cloth isn't mirrored, so each end stays under its place in the threading.
 - With no selection, `r`, `c` and `x` work on the thread under the cursor. After `r` the copy is selected, and after `m` both halves are. Threads keep their yarns when they're copied.
 - Enter, Delete and `=` do what Space, `x` and `+` do.

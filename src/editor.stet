@@ -29,8 +29,9 @@ pub table Refusal   | message: Str {
   nothing_to_redo   | "There's nothing to redo."
 }
 
-// A version of the draft, and where the change that led away from it was made.
-data Version { draft: Frozen<Draft>, cursor: Cursor }
+// A version of the draft, where the change that led away from it was made, and the weaver's place
+// among its floats.
+data Version { draft: Frozen<Draft>, cursor: Cursor, visited: Float? }
 
 pub type Editor {
   pub readonly draft: Draft,
@@ -90,16 +91,28 @@ pub type Editor {
     if (old self).is_inside() { @is_inside() }
   }
 
-  // Mending a float doesn't lose the weaver's place among the others.
-  claim every pub method except [jump, deselect] { @visited == old @visited }
-
-  // Only these commands renumber threads, and each claims what that does to the weaver's place.
+  // Only these commands renumber threads, and each claims what that does to the weaver's place
+  // among the floats.
   claim every pub method except [repeat, mirror, delete, insert, undo, redo] {
     every side: Side {
       (had, has) = ((old @draft).threads(side), @draft.threads(side))
       has.size == had.size or has[..has.size - 1] == had
     }
   }
+
+  // No other edit changes that place, so mending a float doesn't lose it.
+  claim every pub method except [jump, deselect, repeat, mirror, delete, insert, undo, redo] {
+    @visited == old @visited
+  }
+
+  // Undo can bring it back, along with the draft whose numbers it uses.
+  claim every pub method except [undo] {
+    if @draft != old @draft { @past.last()?.visited == old @visited }
+  }
+
+fn is_same_size(one: Draft, other: Draft) -> Bool {
+  one.ends.size == other.ends.size and one.picks.size == other.picks.size
+}
 
 // Whether the weaver still has their place among the floats, if they had one, now that threads have
 // been added or deleted here.
@@ -149,9 +162,17 @@ fn Editor.change(edit self, take next: Draft) {
   claim @draft == next
 
   if next == @draft { return }
-  @past.push(Version { draft: Frozen.of(replace(edit @draft, next)), cursor: @cursor })
+  left = Frozen.of(replace(edit @draft, next))
+  @past.push(Version { draft: left, cursor: @cursor, visited: @visited })
   @future.clear()
   @cursor.fit(@draft)
+}
+
+// For an edit that adds or deletes threads at this one, and so renumbers those after it.
+fn Editor.change_threads(edit self, side: Side, at: Size, take next: Draft) {
+  shift = Shift { side, at, added: next.threads(side).size - @draft.threads(side).size }
+  @change(next)
+  if @visited is some(float) { @visited = float.shifted(shift) }
 }
 
 // Goes to a version, and returns the one that it has left.
@@ -159,8 +180,10 @@ fn Editor.restore(edit self, version: Version) -> Version {
   left = Version {
     draft: Frozen.of(replace(edit @draft, version.draft.value)),
     cursor: version.cursor,
+    visited: @visited,
   }
 
+  if not is_same_size(@draft, left.draft.value) { @visited = version.visited }
   @anchor = none
   @cursor = version.cursor
   @cursor.fit(@draft)
@@ -172,6 +195,9 @@ pub fn Editor.undo(edit self) {
   claim if succeeds {
     @undoable() + [@draft] == (old self).undoable()
       and @redoable() == (old self).redoable() + [old @draft]
+      and @future.last()?.visited == old @visited
+      and @visited
+        == if is_same_size(@draft, old @draft) { old @visited } else { (old @past).last()?.visited }
   }
 
   version = @past.pop() else fail Refusal.nothing_to_undo
@@ -184,6 +210,12 @@ pub fn Editor.redo(edit self) {
   claim if succeeds {
     @redoable() + [@draft] == (old self).redoable()
       and @undoable() == (old self).undoable() + [old @draft]
+      and @visited
+        == if is_same_size(@draft, old @draft) {
+          old @visited
+        } else {
+          (old @future).last()?.visited
+        }
   }
 
   version = @future.pop() else fail Refusal.nothing_to_redo
@@ -325,7 +357,7 @@ pub fn Editor.repeat(edit self) {
 
   target = @target()
   if not @has_room(target.side, target.size()) { fail Refusal.too_many_threads }
-  @change(target.repeated(@draft))
+  @change_threads(target.side, target.stop, target.repeated(@draft))
   if @anchor is not none { @anchor = target.stop }
   @go_to_thread(target.side, target.stop + target.size() - 1)
 }
@@ -345,7 +377,7 @@ pub fn Editor.mirror(edit self) {
   target = @target()
   if target.size() < 2 { fail Refusal.too_short_to_turn }
   if not @has_room(target.side, target.size() - 1) { fail Refusal.too_many_threads }
-  @change(target.mirrored(@draft))
+  @change_threads(target.side, target.stop, target.mirrored(@draft))
   @anchor = target.start
   @go_to_thread(target.side, target.stop + target.size() - 2)
 }
@@ -370,7 +402,7 @@ pub fn Editor.delete(edit self) {
   }
 
   target = @target()
-  @change(target.deleted(@draft) else fail Refusal.last_thread)
+  @change_threads(target.side, target.start, target.deleted(@draft) else fail Refusal.last_thread)
   @anchor = none
   @go_to_thread(target.side, min(target.start, @draft.threads(target.side).size - 1))
 }
@@ -393,7 +425,7 @@ pub fn Editor.insert(edit self) {
   side = @side()
   here = @cursor.at(thread_axis(side))
   yarn = @draft.threads(side)[min(here, @draft.threads(side).size - 1)].yarn
-  @change(@draft.spliced(side, here, here, [Thread { slot: none, yarn }]))
+  @change_threads(side, here, @draft.spliced(side, here, here, [Thread { slot: none, yarn }]))
   @anchor = none
 }
 

@@ -205,6 +205,26 @@ pub spec fn Shift.keeps_place(self, before: Float, after: Float) -> Bool {
   }
 }
 
+// Returns the same place under its new numbers. If it was just where the shift is, what's left is a
+// float of no length there, so that the next jump meets whatever has come to that spot.
+pub fn Float.shifted(self, shift: Shift) -> Float {
+  claim shift.keeps_place(self, result)
+
+  first_moved = shift.at + max(-shift.added, 0)
+  if shift.side == @side {
+    if @thread < shift.at { return self }
+    if @thread >= first_moved { return Float { ..self, thread: @thread + shift.added } }
+    return Float { ..self, thread: shift.at, run: Run { ..@run, start: 0, length: 0 } }
+  }
+
+  if @run.start < shift.at { return self }
+  if @run.start > shift.at and @run.start >= first_moved {
+    return Float { ..self, run: Run { ..@run, start: @run.start + shift.added } }
+  }
+
+  Float { ..self, run: Run { ..@run, start: shift.at, length: 0 } }
+}
+
 // Whether this is the nearest float that's ahead, or if there's none ahead, the first of them all.
 pub spec fn Survey.is_next(self, from: Float?, way: Way, float: Float) -> Bool {
   @has(float) and every other: Float {

@@ -246,6 +246,27 @@ test "a float stays singled out when the threads before it are renumbered" {
   expect screen_among_floats("nnn{shift_tab}{home}r").contains("3/6: pick 5 floats on the back")
 }
 
+test "so it does when the ends before its start are" {
+  expect screen_among_floats("nn\t{home}r")
+    .contains("2/6: pick 3 floats on the back for 4 ends, 6 to 9")
+}
+
+test "of two ends that never interlace, deleting one leaves the other to jump to" {
+  for keys in ["iin\txn", "iin\tx\t\t{home}in"] {
+    expect screen_after("{end}i{home}{keys}").contains(": end 1 lies on the back")
+  }
+}
+
+test "undo and redo of a deletion take the place among the floats along" {
+  expect screen_among_floats("nn{shift_tab}xu").contains("2/6: pick 3")
+  expect screen_among_floats("nnn{shift_tab}{home}xu").contains("3/6: pick 4")
+  expect screen_among_floats("nnn{shift_tab}{home}xuU").contains("3/6: pick 3")
+}
+
+test "undo of any other edit leaves that place alone" {
+  expect screen_among_floats("cnnnu").contains("3/6: pick 4")
+}
+
 test "a jump scrolls to show the part of a float that's past the join" {
   var bench = Bench.new(draft_of("1234", twill_ties, "1123412341234123412341234321"))
   screen = bench.press("N")
