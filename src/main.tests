@@ -55,6 +55,16 @@ test "a file that's named is created by saving, and reopened by the next run" {
   expect main() == 0 and Stdout.out.contains("16 ends")
 }
 
+test "a long path doesn't hide that the file is new, that it's unsaved, or why" {
+  run_as_written()
+  Env.arguments = ["documents/weaving/guild-exhibition-2027/tea-towels/rosepath-in-blue.draft"]
+  Stdin.after(1s, "2")
+  Stdin.after(2s, "s")
+  Stdin.after(3s, "qd")
+  expect main() == 0
+  expect Stdout.out.contains(each("is new", "*", "no such file or folder"))
+}
+
 test "a file that isn't a draft is left alone" {
   run_as_written()
   Env.arguments = ["list.txt"]
