@@ -1,6 +1,7 @@
 // These tests type into the whole view.
 import random
 import system { FakeDisk }
+import ./app { App }
 import ./bench { Bench, down, end, escape, home, left, shift_tab, up }
 import ./draft { Draft, Side }
 import ./helpers { SmallDraft, draft_of, drawdown }
@@ -390,6 +391,28 @@ test "a save that fails says so, and doesn't quit" {
   Fs.free_bytes = 0
   expect screen_after("4qstowel\r").contains("Not saved") and not quits("4qstowel\r")
   expect screen_after("4stowel\r").contains("Untitled *")
+}
+
+type NameLength = Size where 1 <= it <= 200
+
+test "whatever a file is called, the screen says if it's saved, and why not" (
+  length: NameLength,
+  columns: Columns,
+  is_wide_letter: Bool,
+) {
+  run_as_written()
+  name = if is_wide_letter { "織".repeat(length.ceil_div(3)) } else { "w".repeat(length) }
+  var bench = Bench.new(twill())
+  bench.app = App.new(twill(), storage.open("./{name}", name).0)
+  bench.session.resize((columns, 24))
+  expect not bench.press("w").contains("*") and bench.press("4").lines()[0].contains("*")
+  expect not bench.press("s").contains("*")
+
+  bench.session.resize((80, 24))
+  Fs.free_bytes = 0
+  screen = bench.press("3s")
+  expect screen.contains("Not saved") and screen.contains("the disk is full")
+  expect screen.lines()[0].contains("*")
 }
 
 test "o offers the ready-made drafts, and those saved in the folder" {
