@@ -50,7 +50,7 @@ fn start(given: cli.File?) -> App {
   named = given else return App.new(patterns.first_draft())
   (file, saved) = storage.open(named.path(), named.text())
   if saved is some(draft) { return App.new(draft, file) }
-  App { ..App.new(patterns.first_draft(), file), notice: "{file.name} is new. Saving creates it." }
+  App { ..App.new(patterns.first_draft(), file), notice: "This file is new. Saving creates it." }
 }
 
 // Keeps changes that there was no chance to ask about, as when the terminal is closed. They don't

@@ -5,8 +5,10 @@ import ./editor { Editor }
 import ./floats { Float, Survey, is_within_limit }
 import ./grids { slot_axis, thread_axis }
 
-pub fn title(app: App) -> Text {
-  "{app.file?.name else "Untitled"}{if app.is_modified() { " *" } else { "" }}"
+pub fn title(app: App) -> Text { "{app.file?.name else "Untitled"}" }
+
+pub fn unsaved_mark(app: App) -> Str {
+  if app.is_modified() { " *" } else { "" }
 }
 
 // Gives the size of the draft and the loom, and says how the cloth is drawn.

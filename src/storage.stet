@@ -64,7 +64,9 @@ pub fn DraftFile.save(edit self, draft: Draft, may_replace: Bool) {
     expected.replace_if_unchanged(@path, contents)
   } catch e {
     if e.reason is :changed { fail WouldReplace {} }
-    fail FileProblem { message: "Not saved: {e}" }
+
+    // The name comes last, since a long one is cut off at the edge of the screen.
+    fail FileProblem { message: "Not saved: {e.reason} ({@name})" }
   }
 
   @seen = Frozen.of(Snapshot { bytes: contents })

@@ -17,11 +17,7 @@ const selection_hints = "r repeat  m mirror  f flip  c color  x delete  Esc dese
 pub fn show(edit app: App) {
   keys.handle(edit app)
   survey = Survey.of(app.editor.draft)
-  ui.row(gap: 1, () => {
-    ui.label(status.title(app), style: Style { bold: true }, width: :fill)
-    ui.label(status.summary(app))
-  })
-
+  title_line(app)
   ui.canvas((edit frame) => sheet.draw(edit frame, app.editor, survey, app.look))
   float_line(survey, app.editor.current_float(survey))
   ui.row(gap: 1, () => {
@@ -38,6 +34,18 @@ pub fn show(edit app: App) {
 
   dialogs.show(edit app)
   if app.has_quit { ui.quit() }
+}
+
+// If there's too little room, the title is cut short and then the summary, but never the mark.
+fn title_line(app: App) {
+  (mark, summary) = (status.unsaved_mark(app), " {status.summary(app)}")
+  bold = Style { bold: true }
+  ui.with_size(height: :fixed(1), children: (columns, _) => ui.row(() => {
+    room = max(columns - mark.size - tui.display_width(summary), 1)
+    ui.label(status.title(app), style: bold, width: :at_most(room))
+    ui.label(mark, style: bold, width: :fixed(mark.size))
+    ui.label(summary, align: :right, width: :fill)
+  }))
 }
 
 fn float_line(survey: Survey, current: Float?) {

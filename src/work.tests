@@ -191,7 +191,8 @@ fn check(model: Model, edit bench: Bench) {
 
   // A dialog may cover the title, so that isn't read from the screen.
   star = if model.draft == model.kept { "" } else { " *" }
-  expect status.title(bench.app) == "{model.name else "Untitled"}{star}"
+  expect status.title(bench.app) + status.unsaved_mark(bench.app)
+    == "{model.name else "Untitled"}{star}"
 
   screen = bench.press("")
   expect screen.contains("Save your changes?") == (model.question is :unsaved)
