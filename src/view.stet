@@ -3,18 +3,33 @@ import extra/term_ui as ui
 import extra/tui { Run, Style }
 import ./app { App }
 import ./dialogs
+import ./draft { Loss }
 import ./editor { Editor }
 import ./floats { Float, Survey }
-import ./keys
+import ./keys { is_typed }
 import ./layout
 import ./sheet
 import ./status
+import ./storage { DraftFile }
 
 const usual_hints = "? help  Tab grid  Space toggle  v select  c color  o open  s save  q quit"
 const selection_hints = "r repeat  m mirror  f flip  c color  x delete  Esc deselect"
 
 // This runs again after every key, so it changes the state only inside a handler.
 pub fn show(edit app: App) {
+  // Wherever a key is handled, only `d` or `y` gives up work. dialogs.show says in which dialog.
+  claim before App.depart(left, _) {
+    left.editor.draft == left.baseline.value or last is_typed('d') returned true
+  }
+
+  claim before Editor.remove_slot(_, _, agreed) {
+    agreed == Loss {} or last is_typed('y') returned true
+  }
+
+  claim before DraftFile.save(_, _, may_replace) {
+    not may_replace or last is_typed('y') returned true
+  }
+
   keys.handle(edit app)
   survey = Survey.of(app.editor.draft)
   title_line(app)
