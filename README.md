@@ -36,7 +36,7 @@ The proofs hold for drafts of any size. Each item ends with where they stop.
 
 - **The cloth.** The warp is on top exactly where the pressed treadle lifts its shaft, and the back shows the other yarn. Drawing it is only tested.
 - **Floats.** In cloth that repeats for ever, every stretch of an end or a pick that's longer than the limit is found, on either face and across the join. Everything that's found is such a float, with its true start, length and face, and is counted once. With no float singled out, there's a warning exactly when some thread has such a stretch. Drawing the marks, wording the warning, and showing "No float is longer than 3" when there's none are only tested.
-- **Jumps.** A jump puts the cursor at the start of the very next or previous float, even if the one that you came from has been mended. If you add or delete threads, those that were ahead of you stay ahead, and those behind stay behind. A jump is refused only if there are none. Jumping one way, from anywhere, meets every float once and then starts again. Scrolling there, and its number on the screen, are only tested.
+- **Jumps.** A jump puts the cursor at the start of the very next or previous float, even if the one that you came from has been mended. If you add or delete threads, those that were ahead of you stay ahead, and those behind stay behind. A jump is refused only if there are none. Jumping one way, from anywhere and with no edits in between, meets every float once and then starts again. Scrolling there, and its number on the screen, are only tested.
 - **Edits.** Toggling a square or typing a thread changes that thread or tie, and nothing else in the draft. Repeating, mirroring, flipping, coloring, inserting and deleting give just the threads that they should, in place of the selection or at the cursor. Each is refused only when it can't apply, or when a repeat or a mirror would make more than 100,000 ends or picks, and then nothing changes. Moving and selecting never change the draft, and the cursor and the selection stay inside it. Which key gives which command, and where a command other than a jump leaves the cursor and the selection, are only tested.
 - **Shafts and treadles.** A new one comes empty. Removing one takes exactly as many threads and ties as you agreed to lose, and keeps the limit and all the other work. One that holds any work goes only by `y` in the dialog that has those numbers, or by undo and redo. Printing the numbers there is only tested.
 - **Undo.** Every command that changes the draft adds one step to undo, and keeps all the earlier ones. Undoing any number of steps brings back the draft that you had then, and redoing them brings back the latest. Where the cursor goes is only tested.
@@ -50,4 +50,5 @@ It isn't proved that a command can't panic. Indexes, sums and each function's `r
 - Generated runs of editing, saving, opening and quitting are compared with a plain model, while another program changes the files and the disk fills up.
 - On generated drafts, the numbers in the question about a shaft or a treadle are what a yes takes away. Under generated keys, undo goes back through every draft and the cursor stays on the screen.
 - A crash while saving leaves the old draft or the new one, and of two windows that save one file, the later has to ask.
-- Examples check what each key does, the numbers along the grids, that marks contrast with the yarn in 24-bit color, and that unsaved changes are rescued if the terminal closes.
+- With generated names and screen widths, the screen shows whether the draft is saved, and why a save failed.
+- Examples check what each key does, the numbers along the grids, that marks contrast with the yarn in 24-bit color, and that unsaved changes are rescued to the current folder if the terminal closes.
