@@ -1,14 +1,8 @@
 # Notes
 
 ## Open questions
-- **Can a pick press two treadles, or an end go through two shafts?** The spec speaks of "the pressed treadle" and "its shaft", so each has one at most. Skeleton tie-ups and lift plans can't be written.
-- **Is an end on no shaft, or a pick with no treadle, part of the cloth?** It's taken to be. Nothing lifts there, so the weft shows on top, and that thread is flagged as a float that never ends.
-- **What is "one repeat"?** The whole threading by the whole treadling. The cloth is taken to repeat in both directions with no selvedge, so a join is checked even if the weaver means to weave the draft only once.
-- **Are 100,000 ends or picks enough?** The spec gives no limit. `r` and `m` stop there, because holding `m` down doubles the draft until the editor freezes.
 - **Do warnings have to be readable with only 16 colors?** A mark is black or white to suit the true yarn, and such a terminal shows the nearest color that it has. With xterm's, marks on moss have a contrast of about 2 to 1, and on some blues they're nearly invisible. `w` shows them plainly. The alternative is to start such terminals with the weave alone.
 - **Where should unsaved changes go if the terminal closes and the current folder can't be written?** They're printed to a terminal that's gone, so they're lost. The alternative is to let the program write in the home folder, or beside the draft.
-- **Should a draft be usable through a symbolic link?** One in the current folder that leads out of it is refused, even on the command line. One that stays inside opens with `o`, but then can't be saved under that name. Allowing them would let whoever made the link choose which file is replaced.
-- **Should the back be mirrored, as real cloth is when it's turned over?** It isn't, so that each end stays under its place in the threading. So a twill's diagonal leans the same way on both faces, unlike on the woven cloth.
 
 ## Rules that must always hold
 1. The warp shows on top exactly where the pressed treadle lifts its shaft.
@@ -19,16 +13,21 @@
 6. A draft that I save reopens exactly as it was, and neither my unsaved changes nor another file is thrown away without asking.
 
 ## Other rules
+- An end is on one shaft at most, and a pick on one treadle at most. So skeleton tie-ups and lift plans can't be written.
+- A thread on none is flagged as an endless float, since that catches a missed thread. Nothing lifts there, so the weft shows on top.
+- One repeat is the whole threading by the whole treadling, with no selvedge. So the joins are checked even if you mean to weave the draft only once.
+- The back isn't mirrored, so that each end stays under its place in the threading.
 - A float's length is the number of threads that it passes, and one that equals the limit is acceptable. One limit covers warp and weft. It starts at 3, can't be below 1, and is saved and undone with the draft.
 - Floats are counted once for each repeat, and visited in order of ends and then picks. After one is mended, the next jump carries on from where it was, even if threads were added or deleted. Undoing or redoing such a step goes back to the place that you had with that draft. A float that an edit makes or moves behind you waits for the next round. After Esc, jumping starts afresh.
 - With no selection, `r`, `c` and `x` work on the thread under the cursor. After `r` the copy is selected, and after `m` both halves are. Threads keep their yarns when they're copied.
 - Enter, Delete and `=` do what Space, `x` and `+` do. Alt with a letter is read as Esc and then that letter.
 - A new thread takes the yarn of its neighbor.
 - The shaft or treadle that's removed is always the last. Its threads stay where they are, on none.
-- A draft has at least one end, pick, shaft and treadle. `r` and `m` are refused if they'd make more than 100,000 ends or picks. Nothing else has an upper limit.
+- A draft has at least one end, pick, shaft and treadle. `r` and `m` are refused if they'd make more than 100,000 ends or picks, which is enough. Nothing else has an upper limit.
 - Undo goes back to when the draft was opened. Opening another draft starts it afresh.
 - A draft is saved as JSON, with shafts and treadles counted from 0. A file that's damaged, or has a field that this version doesn't know, is refused and left alone.
 - `S` and `o` work in the current folder, on names that end in .draft. A file anywhere else has to be named on the command line.
+- A symbolic link in the current folder that leads out of it is refused, even on the command line. One that stays inside opens with `o`, but can't be saved under that name. Otherwise whoever made the link could choose which file is replaced.
 - Saving asks first if another program has changed the file, or if a new name is taken.
 - A ready-made draft opens untitled, unless the command line named a file that doesn't exist yet.
 - Ctrl-C asks about unsaved changes, but in a dialog it leaves at once. Then, or if the terminal closes or a signal stops the program, unsaved changes go to the first free recovered-N.draft in the current folder. If that fails, they're printed.

@@ -12,6 +12,8 @@ The threading is at the top and reads from right to left, the tie-up is in the c
 
 A float that's too long has a line along it, in black or white to suit the yarn: `┃` for warp and `━` for weft if it's on the face that you're looking at, and `┆` or `╌` if it's on the other. The one that you've jumped to is drawn with `◆`.
 
+`b` shows the back. It isn't mirrored, as real cloth is when you turn it over, so that each end stays under its place in the threading. A twill therefore leans the same way on both faces.
+
 | Keys | |
 |-|-|
 | arrows or `hjkl`, Home, End | Move. With Shift, an arrow or a letter moves by 8 |
