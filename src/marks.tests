@@ -1,0 +1,96 @@
+// These tests run the whole program on terminals with few colors and with many, and measure the
+// colors that it really sends.
+import extra/tui { Run }
+import server/scenarios { HostProcess, read_file, start_command, wait }
+import ./main
+import ./patterns
+import ./storage
+import ./xterm
+import ./yarn { Yarn }
+
+const colors_16: List<Text> = ["TERM=xterm"]
+const colors_256: List<Text> = ["TERM=xterm-256color"]
+const true_color: List<Text> = ["TERM=xterm-256color", "COLORTERM=truecolor"]
+
+fn on_terminal(settings: [Text], scene: fn(HostProcess)) {
+  scenarios.run(
+    main.main,
+    autostart: false,
+    settings: settings.map(setting => setting[..]),
+    scene: () => {
+      window = start_command("", has_terminal: true)
+      wait(1s)
+      scene(window)
+      window.signal(:kill)
+    },
+  )
+}
+
+// Returns the rows of the screen after these keys.
+fn press(window: HostProcess, keys: Str) -> List<List<Run>> {
+  window.type_text(keys)
+  wait(1s)
+  var pane = tui.Pane.new(80, 24, 0)
+  _ = pane.push(window.terminal_output().bytes)
+  pane.frame(0).runs()
+}
+
+// It lowers the limit too, so that every square of the cloth is marked.
+fn dye_warp(window: HostProcess, color: Str) -> List<List<Run>> {
+  rows = press(window, "y{color}\rac\x1b--")
+  expect rows[21][0].text.contains("64 floats longer than 1")
+  rows
+}
+
+// Only yarn is drawn with a background.
+fn on_yarns(row: [Run]) -> List<Run> { row.filter(run => run.style.background is not :usual) }
+
+// Checks all that's drawn on a yarn, which has to include this mark.
+fn check_marks(rows: [List<Run>], mark: Str) {
+  runs = rows.flat_map(row => on_yarns(row))
+  expect runs.any(run => run.text.contains(mark))
+  for run in runs { expect xterm.contrast(run.style) >= 4.5 }
+}
+
+const first_pick_row = 7
+const shelf_row = 22
+
+test "with 16 colors, the cloth is in color and its marks can be read" with scenarios {
+  color = each("#0873d6", "moss", "rust")
+  on_terminal(colors_16, window => {
+    rows = dye_warp(window, color)
+    expect Set.of(on_yarns(rows[first_pick_row]).map(run => xterm.shown(run.style.background))).size
+      == 2
+    check_marks(rows, "╂")
+    check_marks(press(window, "n"), "◆")
+    check_marks(press(window, "b"), "┿")
+  })
+}
+
+test "with 256 colors, the marks can be read and the draft keeps its true yarn" with scenarios {
+  on_terminal(colors_256, window => {
+    rows = dye_warp(window, "#c73994")
+    check_marks(rows, "╂")
+    check_marks([rows[shelf_row]], "[]")
+    _ = press(window, "stowel\r")
+    dyed = patterns.Pattern { ..patterns.all[1], warp: [Yarn { red: 199, green: 57, blue: 148 }] }
+    var expected = dyed.draft()
+    expected.max_float = 1
+    expect read_file("towel.draft") == storage.encode(expected)
+  })
+}
+
+test "with 24-bit color, each yarn is shown exactly" with scenarios {
+  on_terminal(true_color, window => {
+    squares = on_yarns(dye_warp(window, "moss")[first_pick_row])
+    expect squares.size > 1
+    for run in squares {
+      expect run.style
+        == if run.text.contains("╂") {
+          tui.Style { color: :rgb(255, 255, 255), background: :rgb(78, 112, 58) }
+        } else {
+          tui.Style { color: :rgb(0, 0, 0), background: :rgb(238, 228, 204) }
+        }
+    }
+  })
+}
