@@ -1,5 +1,6 @@
 // These tests run the whole program on terminals with few colors and with many, and measure the
 // colors that it really sends.
+import random { Rng }
 import extra/tui { Run }
 import server/scenarios { HostProcess, read_file, start_command, wait }
 import ./main
@@ -47,7 +48,7 @@ fn on_yarns(row: [Run]) -> List<Run> { row.filter(run => run.style.background is
 
 // Checks all that's drawn on a yarn, which has to include this mark.
 fn check_marks(rows: [List<Run>], mark: Str) {
-  runs = rows.flat_map(row => on_yarns(row))
+  runs = rows.flat_map(row => on_yarns(row)).filter(run => not run.text.is_blank())
   expect runs.any(run => run.text.contains(mark))
   for run in runs { expect xterm.contrast(run.style) >= 4.5 }
 }
@@ -92,5 +93,28 @@ test "with 24-bit color, each yarn is shown exactly" with scenarios {
           tui.Style { color: :rgb(0, 0, 0), background: :rgb(238, 228, 204) }
         }
     }
+  })
+}
+
+// Generated numbers lean toward the ends of their range, and those colors are the easy ones.
+fn random_color(edit rng: Rng) -> Text { "#{rng.below(1 << 24).hex(6)}" }
+
+test "whatever is drawn on any yarn can be read, with any colors" (seed: u32) with scenarios {
+  var rng = random.new(seed)
+  on_terminal(each(colors_16, colors_256, true_color), window => {
+    _ = dye_warp(window, random_color(edit rng))
+
+    // Each pick gets a yarn of its own.
+    _ = press(window, "\t\t")
+    for _ in 0..8 {
+      rows = press(window, "y{random_color(edit rng)}\rcj")
+      check_marks([rows[shelf_row]], "[]")
+    }
+
+    check_marks(press(window, ""), "╂")
+    jumped = press(window, "n")
+    check_marks(jumped, "◆")
+    check_marks(jumped[..shelf_row], "[]")
+    check_marks(press(window, "b"), "┿")
   })
 }
