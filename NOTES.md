@@ -1,7 +1,6 @@
 # Notes
 
 ## Open questions
-- **Do warnings have to be readable with only 16 colors?** A mark is black or white to suit the true yarn, and such a terminal shows the nearest color that it has. With xterm's, marks on moss have a contrast of about 2 to 1, and on some blues they're nearly invisible. `w` shows them plainly. The alternative is to start such terminals with the weave alone.
 - **Where should unsaved changes go if the terminal closes and the current folder can't be written?** They're printed to a terminal that's gone, so they're lost. The alternative is to let the program write in the home folder, or beside the draft.
 
 ## Rules that must always hold
@@ -11,6 +10,7 @@
 4. Taking away a shaft or a treadle never loses threading, ties or treadling unless I've been told what would go, and have agreed.
 5. Repeating, mirroring or coloring threads leaves my other threads as they were, and undo brings back exactly what I had.
 6. A draft that I save reopens exactly as it was, and neither my unsaved changes nor another file is thrown away without asking.
+7. I can read a float's mark on any yarn, however many colors my terminal has.
 
 ## Other rules
 - An end is on one shaft at most, and a pick on one treadle at most. So skeleton tie-ups and lift plans can't be written.
@@ -32,3 +32,4 @@
 - A ready-made draft opens untitled, unless the command line named a file that doesn't exist yet.
 - Ctrl-C asks about unsaved changes, but in a dialog it leaves at once. Then, or if the terminal closes or a signal stops the program, unsaved changes go to the first free recovered-N.draft in the current folder. If that fails, they're printed.
 - A terminal with no colors starts with the weave alone, as after `w`.
+- With 256 colors, a yarn is shown in the nearest of the 240 that themes usually leave alone. With 16, it's shown in the nearest hue, or in black, gray or white if it has little color.

@@ -12,6 +12,11 @@ The threading is at the top and reads from right to left, the tie-up is in the c
 
 A float that's too long has a line along it, in black or white to suit the yarn: `┃` for warp and `━` for weft if it's on the face that you're looking at, and `┆` or `╌` if it's on the other. The one that you've jumped to is drawn with `◆`.
 
+With only 16 or 256 colors, each yarn is shown in a color near its own, and the draft keeps its true yarns. On any terminal with colors, what's drawn on a yarn contrasts with the color that's shown by at least 4.5 to 1 (the WCAG ratio). There are limits:
+- That's measured by xterm's standard palette, and a terminal's own theme can change the contrast. The screen behind an open dialog is dimmed, marks and all.
+- With few colors, two yarns can look alike.
+- Whatever the colors, `w` shows the weave and its marks plainly.
+
 `b` shows the back. It isn't mirrored, as real cloth is when you turn it over, so that each end stays under its place in the threading. A twill therefore leans the same way on both faces.
 
 | Keys | |
@@ -53,4 +58,5 @@ It isn't proved that a command can't panic. Indexes, sums and each function's `r
 - On generated drafts, the numbers in the question about a shaft or a treadle are what a yes takes away. Under generated keys, undo goes back through every draft and the cursor stays on the screen.
 - A crash while saving leaves the old draft or the new one, and of two windows that save one file, the later has to ask.
 - With generated names and screen widths, the screen shows whether the draft is saved, and why a save failed.
-- Examples check what each key does, the numbers along the grids, that marks contrast with the yarn in 24-bit color, and that unsaved changes are rescued to the current folder if the terminal closes.
+- The contrast of marks is measured in what the program sends to terminals with 16, 256 and 24-bit color, on random yarns. It's also checked on every color that can stand in for a yarn, and the choice of that color on a grid of yarns.
+- Examples check what each key does, the numbers along the grids, and that unsaved changes are rescued to the current folder if the terminal closes.

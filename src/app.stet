@@ -1,5 +1,6 @@
 // The program's state: the draft in its editor, the file that it belongs to, and any question that
 // the weaver is being asked. This module knows nothing about the screen.
+import colors { ColorSupport }
 import ./draft { Draft, Face, Loss, Side, keeps_work }
 import ./editor { Editor }
 import ./patterns { Pattern }
@@ -22,7 +23,7 @@ pub type Dialog =
   | replace(DraftFile, then: Departure?)
 
 // How the cloth is drawn. Without its yarns, it shows only which thread is on top.
-pub data Look { face: Face = :face, shows_yarns: Bool = true }
+pub data Look { face: Face = :face, shows_yarns: Bool = true, colors: ColorSupport = :true_color }
 
 pub data App {
   editor: Editor,

@@ -70,7 +70,8 @@ fn main() -> u8 {
     return io.report(1, "weave: {system.unquoted_line(problem.message)}")
   }
 
-  app.look.shows_yarns = terminal.palette(:output) is not (:plain | :no_color)
+  app.look.colors = terminal.palette(:output)
+  app.look.shows_yarns = app.look.colors is not (:plain | :no_color)
   code: u8 = {
     match run_on_screen(edit app) {
       :quit => 0

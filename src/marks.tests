@@ -1,7 +1,7 @@
 // These tests run the whole program on terminals with few colors and with many, and measure the
 // colors that it really sends.
 import random { Rng }
-import extra/tui { Run }
+import extra/tui { Run, Style }
 import server/scenarios { HostProcess, read_file, start_command, wait }
 import ./main
 import ./patterns
@@ -43,6 +43,10 @@ fn dye_warp(window: HostProcess, color: Str) -> List<List<Run>> {
   rows
 }
 
+fn style_of(row: [Run], mark: Str) -> Style {
+  row.first_where(run => run.text.contains(mark))?.style else panic("there's no {mark}")
+}
+
 // Only yarn is drawn with a background.
 fn on_yarns(row: [Run]) -> List<Run> { row.filter(run => run.style.background is not :usual) }
 
@@ -53,6 +57,7 @@ fn check_marks(rows: [List<Run>], mark: Str) {
   for run in runs { expect xterm.contrast(run.style) >= 4.5 }
 }
 
+const warp_yarn_row = 1
 const first_pick_row = 7
 const shelf_row = 22
 
@@ -81,6 +86,16 @@ test "with 256 colors, the marks can be read and the draft keeps its true yarn" 
   })
 }
 
+test "a yarn has the same color in the cloth, beside it and on the shelf" with scenarios {
+  on_terminal(each(colors_16, colors_256), window => {
+    rows = dye_warp(window, "#0873d6")
+    (warp, weft) = (style_of(rows[first_pick_row], "╂"), style_of(rows[first_pick_row], "┿"))
+    expect style_of(rows[warp_yarn_row], "▄").color == warp.background
+    expect style_of(rows[first_pick_row], "█").color == weft.background
+    expect style_of(rows[shelf_row], "[]") == warp
+  })
+}
+
 test "with 24-bit color, each yarn is shown exactly" with scenarios {
   on_terminal(true_color, window => {
     squares = on_yarns(dye_warp(window, "moss")[first_pick_row])
@@ -88,9 +103,9 @@ test "with 24-bit color, each yarn is shown exactly" with scenarios {
     for run in squares {
       expect run.style
         == if run.text.contains("╂") {
-          tui.Style { color: :rgb(255, 255, 255), background: :rgb(78, 112, 58) }
+          Style { color: :rgb(255, 255, 255), background: :rgb(78, 112, 58) }
         } else {
-          tui.Style { color: :rgb(0, 0, 0), background: :rgb(238, 228, 204) }
+          Style { color: :rgb(0, 0, 0), background: :rgb(238, 228, 204) }
         }
     }
   })

@@ -1,5 +1,6 @@
 // Draws the draft: its four grids, their numbers, and the yarn of each thread.
-import extra/tui { Color, Frame, Style }
+import colors { ColorSupport }
+import extra/tui { Frame, Style }
 import ./app { Look }
 import ./cursor { Cursor }
 import ./draft { Draft }
@@ -7,6 +8,7 @@ import ./editor { Editor }
 import ./floats { Float, Survey }
 import ./grids { Grid }
 import ./layout { Layout, square_width, warp_yarn_row }
+import ./palette { shade }
 import ./yarn { Yarn }
 
 // What's drawn in one square. The text is two columns wide.
@@ -15,11 +17,10 @@ data Square { text: Text, style: Style }
 const faint = Style { dim: true }
 const cursor_style = Style { color: :yellow, bold: true }
 
-pub fn color_of(yarn: Yarn) -> Color { :rgb(yarn.red, yarn.green, yarn.blue) }
-
-// The style of a mark that's written on this yarn.
-pub fn on_yarn(yarn: Yarn) -> Style {
-  Style { color: color_of(yarn.ink()), background: color_of(yarn) }
+// The style of a mark that's written on this yarn. Its ink suits the color that's really shown.
+pub fn on_yarn(yarn: Yarn, support: ColorSupport) -> Style {
+  shown = shade(yarn, support)
+  Style { color: shade(shown.looks_like.ink(), support).color, background: shown.color }
 }
 
 pub fn draw(edit frame: Frame, editor: Editor, survey: Survey, look: Look) {
@@ -45,7 +46,7 @@ pub fn draw(edit frame: Frame, editor: Editor, survey: Survey, look: Look) {
     }
   }
 
-  draw_yarns(edit frame, draft, layout)
+  draw_yarns(edit frame, draft, layout, look.colors)
   draw_ruler(edit frame, draft, cursor, layout)
   draw_gutter(edit frame, draft, cursor, layout)
 }
@@ -93,7 +94,7 @@ fn cloth_square(survey: Survey, look: Look, end: Size, pick: Size) -> Square {
   has_warp_float = survey.float_at(:warp, end, pick) is not none
   has_weft_float = survey.float_at(:weft, pick, end) is not none
   style = if look.shows_yarns {
-    on_yarn(survey.draft.visible_yarn(look.face, end, pick))
+    on_yarn(survey.draft.visible_yarn(look.face, end, pick), look.colors)
   } else {
     Style { reverse: is_warp_seen }
   }
@@ -128,14 +129,14 @@ fn under_cursor(square: Square, grid: Grid) -> Square {
   Square { text: square.text, style: Style { ..cursor_style, reverse: true } }
 }
 
-fn draw_yarns(edit frame: Frame, draft: Draft, layout: Layout) {
+fn draw_yarns(edit frame: Frame, draft: Draft, layout: Layout, support: ColorSupport) {
   for end in layout.ends.first..layout.ends.stop() {
-    style = Style { color: color_of(draft.ends[end % draft.ends.size].yarn) }
+    style = Style { color: shade(draft.ends[end % draft.ends.size].yarn, support).color }
     frame.put(layout.ends.position(end), warp_yarn_row, "▄▄", style)
   }
 
   for pick in layout.picks.first..layout.picks.stop() {
-    style = Style { color: color_of(draft.picks[pick % draft.picks.size].yarn) }
+    style = Style { color: shade(draft.picks[pick % draft.picks.size].yarn, support).color }
     frame.put(layout.weft_yarn_column, layout.picks.position(pick), "██", style)
   }
 }

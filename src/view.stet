@@ -1,4 +1,5 @@
 // What the screen shows.
+import colors { ColorSupport }
 import extra/term_ui as ui
 import extra/tui { Run, Style }
 import ./app { App }
@@ -37,7 +38,7 @@ pub fn show(edit app: App) {
   float_line(survey, app.editor.current_float(survey))
   ui.row(gap: 1, () => {
     ui.label(status.place(app.editor), width: :fill)
-    yarn_shelf(app.editor)
+    yarn_shelf(app.editor, app.look.colors)
   })
 
   if app.notice.is_empty() or app.dialog is not none {
@@ -87,14 +88,14 @@ fn float_line(survey: Survey, current: Float?) {
 
 const yarns_shown = 12
 
-fn yarn_shelf(editor: Editor) {
+fn yarn_shelf(editor: Editor, support: ColorSupport) {
   (shelf, current) = editor.shelf()
   first = layout.first_shown(current, shelf.size, yarns_shown)
   var runs: List<Run> = [Run { text: "{editor.yarn.name()} " }]
   for yarn in shelf[first..].first_items(yarns_shown) {
     runs.push(Run {
       text: if yarn == editor.yarn { "[]" } else { "  " },
-      style: sheet.on_yarn(yarn),
+      style: sheet.on_yarn(yarn, support),
     })
   }
 

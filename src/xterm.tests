@@ -8,7 +8,9 @@ const first_sixteen = [
   0x7f7f7f, 0xff0000, 0x00ff00, 0xffff00, 0x5c5cff, 0xff00ff, 0x00ffff, 0xffffff,
 ]
 
-fn cube_level(step: Int) -> Int { if step == 0 { 0 } else { 55 + 40 * step } }
+fn cube_level(step: Int) -> Int {
+  if step == 0 { 0 } else { 55 + 40 * step }
+}
 
 pub fn numbered(number: Int) -> Rgb {
   if first_sixteen.get(number) is some(hex) { return (hex >> 16, (hex >> 8) & 255, hex & 255) }
