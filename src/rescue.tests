@@ -1,0 +1,149 @@
+// These tests stop the whole program on a simulated machine, with something in the way of a rescue.
+import file_details
+import io
+import unix { SignalKind }
+import server/scenarios { HostProcess, main_host, read_file, start_command, wait, write_file }
+import ./helpers { draft_of }
+import ./main
+import ./patterns { twill_ties }
+import ./storage
+
+const home = "/home/ann"
+const fallback = "/home/ann/weave-recovered"
+
+type Current = writable | read_only | denied | failing
+
+table Home                | can_be_written: Bool {
+  usual                   | true
+  unlistable              | true
+  read_only_around_folder | true
+  read_only               | false
+  read_only_folder        | false
+  plain_file              | false
+  missing                 | false
+  blank                   | false
+  unset                   | false
+}
+
+fn file_of(threading: Str) -> Text { storage.encode(draft_of(threading, twill_ties, "12341234")) }
+
+fn all_files() -> Map<Text, List<u8>> { main_host().edit_disk(disk => disk.files) }
+
+fn has_folder(path: Str) -> Bool { main_host().edit_disk(disk => disk.is_folder(path)) }
+
+fn set_mode(folder: Path, mode: Int) {
+  main_host().run_function(() => {
+    io.make_folders(folder) catch e { panic("{e}") }
+    file_details.chmod(folder, mode) catch e { panic("{e}") }
+  })
+}
+
+// Writes earlier rescues, and returns the first name that's left free.
+fn take_names(prefix: Str, taken: [Bool]) -> Text {
+  for at, is_taken in taken {
+    if is_taken { write_file("{prefix}recovered-{at + 1}.draft", "earlier") }
+  }
+
+  "{prefix}recovered-{(taken.find(false) else taken.size) + 1}.draft"
+}
+
+// Returns the first free name in the home folder.
+fn prepare_home(state: Home, taken: [Bool]) -> Text {
+  may_have_files = state is not (:read_only | :plain_file | :missing)
+  free = take_names("{fallback}/", if may_have_files { taken } else { [] })
+  match state {
+    :usual | :blank | :unset => set_mode("/home/ann", 0o700)
+    :unlistable => set_mode("/home/ann", 0o300)
+    :read_only => set_mode("/home/ann", 0o500)
+    :read_only_around_folder => {
+      set_mode("/home/ann/weave-recovered", 0o700)
+      set_mode("/home/ann", 0o500)
+    }
+    :read_only_folder => set_mode("/home/ann/weave-recovered", 0o500)
+    :plain_file => write_file(fallback, "a plain file")
+    :missing => {}
+  }
+
+  free
+}
+
+fn obstruct_current(state: Current, free_name: Str) {
+  match state {
+    :writable => {}
+    :read_only => set_mode(".", 0o500)
+    :denied => main_host().edit_disk(disk => disk.denied.push(free_name))
+    :failing => main_host().edit_disk(disk => disk.failing_changes.push(0))
+  }
+}
+
+fn window_after(keys: Str) -> HostProcess {
+  window = start_command("", has_terminal: true)
+  wait(1s)
+  window.type_text(keys)
+  wait(1s)
+  window
+}
+
+fn check_rescue(
+  current: Current,
+  state: Home,
+  signal: SignalKind,
+  taken_here: [Bool],
+  taken_at_home: [Bool],
+) {
+  settings: List<Str> = match state {
+    :unset => []
+    :blank => ["HOME="]
+    else => ["HOME=/home/ann"]
+  }
+
+  scenarios.run(main.main, autostart: false, settings: settings, scene: () => {
+    (free_here, free_at_home) = (take_names("", taken_here), prepare_home(state, taken_at_home))
+    var expected = all_files()
+    had_fallback = has_folder(fallback)
+    window = window_after("am")
+    obstruct_current(current, free_here)
+    window.signal(signal)
+    expect window.wait_for_exit(5s) is not none
+
+    changes = file_of("123412343214321")
+    is_at_home = current is not :writable and state.can_be_written
+    if current is :writable or is_at_home {
+      path = if is_at_home { free_at_home } else { free_here }
+      expected[path] = copy changes.bytes
+      expect window.terminal_output().contains("your unsaved changes are in {path}")
+    } else {
+      expect window.terminal_output().contains(changes)
+    }
+
+    expect all_files() == expected
+    expect has_folder(fallback) == (had_fallback or is_at_home)
+    expect has_folder(home) == (state is not :missing)
+  })
+}
+
+test "changes go to the first folder that can be written, and nothing else changes" with scenarios {
+  check_rescue(each(Current.all), each(Home.all), :hup, [], [])
+}
+
+test "they take the first free name there" (
+  current: Current,
+  state: Home,
+  taken_here: [Bool; 3],
+  taken_at_home: [Bool; 3],
+) with scenarios {
+  check_rescue(current, state, each(SignalKind.hup, SignalKind.term), taken_here, taken_at_home)
+}
+
+test "windows that close together each get a file of their own" with scenarios {
+  scenarios.run(main.main, autostart: false, settings: ["HOME={home}"], scene: () => {
+    set_mode("/home/ann", 0o700)
+    set_mode(".", 0o500)
+    shafts = ["2", "3", "4"]
+    windows = shafts.map(shaft => window_after(shaft))
+    for window in windows { window.signal(:hup) }
+    for window in windows { expect window.wait_for_exit(5s) is not none }
+    rescued = [1, 2, 3].filter_map(number => read_file("{fallback}/recovered-{number}.draft"))
+    expect rescued.sorted() == shafts.map(shaft => file_of("{shaft}2341234"))
+  })
+}
