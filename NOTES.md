@@ -1,7 +1,7 @@
 # Notes
 
 ## Open questions
-- **Where should unsaved changes go if the terminal closes and the current folder can't be written?** They're printed to a terminal that's gone, so they're lost. The alternative is to let the program write in the home folder, or beside the draft.
+- **Do marks have to keep their contrast behind an open dialog?** The dialog dims the whole screen until it closes, as it always has, and terminals with 24-bit color are to look as they did. The alternative is to draw dialogs that dim nothing.
 
 ## Rules that must always hold
 1. The warp shows on top exactly where the pressed treadle lifts its shaft.
@@ -11,6 +11,8 @@
 5. Repeating, mirroring or coloring threads leaves my other threads as they were, and undo brings back exactly what I had.
 6. A draft that I save reopens exactly as it was, and neither my unsaved changes nor another file is thrown away without asking.
 7. I can read a float's mark on any yarn, however many colors my terminal has.
+8. When the terminal closes, my unsaved changes end up in a file that reopens exactly as I had them, so long as the current folder or weave-recovered in my home folder can be written.
+9. A rescue never replaces a file.
 
 ## Other rules
 - An end is on one shaft at most, and a pick on one treadle at most. So skeleton tie-ups and lift plans can't be written.
@@ -30,6 +32,7 @@
 - A symbolic link in the current folder that leads out of it is refused, even on the command line. One that stays inside opens with `o`, but can't be saved under that name. Otherwise whoever made the link could choose which file is replaced.
 - Saving asks first if another program has changed the file, or if a new name is taken.
 - A ready-made draft opens untitled, unless the command line named a file that doesn't exist yet.
-- Ctrl-C asks about unsaved changes, but in a dialog it leaves at once. Then, or if the terminal closes or a signal stops the program, unsaved changes go to the first free recovered-N.draft in the current folder. If that fails, they're printed.
+- Ctrl-C asks about unsaved changes, but in a dialog it leaves at once. Then, or if the terminal closes or a signal stops the program, unsaved changes go to the first free recovered-N.draft in the current folder. If that fails for any reason, they go to the first free one in weave-recovered in the home folder. If that fails too, or HOME is unset or empty, they're printed, with both reasons.
+- weave-recovered is created only when a rescue needs it, and a missing home folder isn't created. It may be a link to another folder. The editor reaches the rest of the home folder only through the current folder or the command line.
 - A terminal with no colors starts with the weave alone, as after `w`.
 - With 256 colors, a yarn is shown in the nearest of the 240 that themes usually leave alone. With 16, it's shown in the nearest hue, or in black, gray or white if it has little color.

@@ -38,6 +38,13 @@ With only 16 or 256 colors, each yarn is shown in a color near its own, and the 
 
 To try it, press `a` and `m` on the twill, which mirrors the whole threading. Four floats appear where the repeats join, since the first and last ends are now both on shaft 1. `n` jumps to one. Tab, End and `x` delete the last end, and they're gone.
 
+## If the terminal closes
+Your unsaved changes go in a new file, as they do if a signal stops the editor. Look for the newest recovered-N.draft in these places:
+1. The folder that you started the editor in.
+2. weave-recovered in your home folder, which is used if the first couldn't be written.
+
+The parting message says where the file is. Open it like any other draft, as in `tmp/main ~/weave-recovered/recovered-1.draft`. If neither folder can be written, the draft is printed instead, which helps only if the terminal is still there.
+
 ## What's proved
 The proofs hold for drafts of any size. Each item ends with where they stop.
 
@@ -49,6 +56,7 @@ The proofs hold for drafts of any size. Each item ends with where they stop.
 - **Undo.** Every command that changes the draft adds one step to undo, and keeps all the earlier ones. Undoing any number of steps brings back the draft that you had then, and redoing them brings back the latest. Where the cursor goes is only tested.
 - **Files.** The text that's saved reads back as the same draft, and no draft has a thread on a shaft or a treadle that isn't there. Only saving can replace a file. It has the standard library check that the file is as the editor last saw it, unless you've pressed `y` at "Replace the file?". If the write fails, you stay in the draft, and it's still unsaved. That check, the write itself and which file is used are only tested.
 - **Unsaved changes.** If the draft differs from the editor's copy of what was last opened or saved, quitting or opening another asks first, and goes ahead only after a save or `d`. That this copy always matches what was opened or saved, and that there's no other way to lose the draft, are only tested.
+- **Rescues.** A rescue writes only text that reads back as the draft that it was given, by the standard library's call that refuses a name that's taken. It succeeds only if that write did, and gives up only after trying both places. When it happens, and which folders and names it uses, are only tested.
 
 It isn't proved that a command can't panic. Indexes, sums and each function's `require` lines are checked at run time where the compiler can't rule out a failure. If one fails during a key, the editor goes back to how it was before that key.
 
@@ -59,4 +67,5 @@ It isn't proved that a command can't panic. Indexes, sums and each function's `r
 - A crash while saving leaves the old draft or the new one, and of two windows that save one file, the later has to ask.
 - With generated names and screen widths, the screen shows whether the draft is saved, and why a save failed.
 - The contrast of marks is measured in what the program sends to terminals with 16, 256 and 24-bit color, on random yarns. It's also checked on every color that can stand in for a yarn, and the choice of that color on a grid of yarns.
-- Examples check what each key does, the numbers along the grids, and that unsaved changes are rescued to the current folder if the terminal closes.
+- With obstacles and earlier rescues in either folder, unsaved changes go to the right file and no other changes, even if three windows close at once. A script also removes the folder and closes the terminal of the built program.
+- Examples check what each key does, and the numbers along the grids.

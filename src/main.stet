@@ -3,6 +3,7 @@
 // Edits a handweaving draft on the terminal. If FILE isn't there yet, saving creates it.
 import cli
 import file_changes
+import file_details
 import io
 import screen_io { ScreenIo }
 import system
@@ -18,6 +19,7 @@ import ./view
 claim never uses files except [
   files.read,
   file_changes.snapshot,
+  file_details.make_folder,
   io.save_new,
   storage.DraftFile.save,
 ]
@@ -56,12 +58,13 @@ fn start(given: cli.File?) -> App {
 // Keeps changes that there was no chance to ask about, as when the terminal is closed. They don't
 // go in the draft's own file, since the weaver may not have wanted them.
 fn rescue(draft: Draft) {
-  name = storage.rescue(draft) catch e {
+  path = storage.rescue(draft) catch problem {
     Console.print(storage.encode(draft))
-    return Log.line("weave: your changes couldn't be saved, so they're printed instead: {e}")
+    reason = system.unquoted_line(problem.message)
+    return Log.line("weave: your changes couldn't be saved, so they're printed instead: {reason}")
   }
 
-  Log.line("weave: your unsaved changes are in {name}")
+  Log.line("weave: your unsaved changes are in {path}")
 }
 
 fn main() -> u8 {

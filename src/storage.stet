@@ -1,7 +1,9 @@
 // Drafts in files.
 import file_changes { Snapshot }
+import file_details
 import io
 import json
+import settings
 import ./draft { Draft }
 
 pub fn encode(draft: Draft) -> Text {
@@ -83,12 +85,36 @@ pub fn open_listed(name: Str) -> (DraftFile, Draft) {
   (file, draft else fail FileProblem { message: "{name} is no longer there." })
 }
 
-// Saves a draft in the current folder under a name that isn't taken, and returns that name.
+// Saves a draft in a new file, in the current folder or else in the home folder's weave-recovered,
+// and returns where it is.
 pub fn rescue(draft: Draft) -> Text {
+  // A draft counts as rescued only once it's in a file that reads back the same.
+  claim before io.save_new(_, written, _) { decode(written) == draft }
+  claim if succeeds { io.save_new returned _ }
+
+  // It makes a folder, or gives up, only after a save has failed.
+  claim before file_details.make_folder(_, _, _) { save_recovered failed _ }
+  claim if fails { save_recovered failed _ and rescue_to_home failed _ }
+
+  save_recovered(".", draft) catch here {
+    rescue_to_home(draft) catch at_home { fail FileProblem { message: "{here}; {at_home}" } }
+  }
+}
+
+fn rescue_to_home(draft: Draft) -> Text {
+  folder = settings.path("HOME/weave-recovered") else fail settings.invalid("HOME", "it isn't set")
+
+  // io.make_folders would create a missing home folder too.
+  file_details.make_folder(folder, 0o777) catch io.Error { reason: :exists, .. } {}
+  "{folder}/{save_recovered(folder, draft)}"
+}
+
+// Saves a draft under the first name that isn't taken, and returns that name.
+fn save_recovered(folder: Path, draft: Draft) -> Text {
   var attempt = 1
   loop {
     name = "recovered-{attempt}{extension}"
-    io.save_new("./{name}", encode(draft)) catch io.Error { reason: :exists, .. } {
+    io.save_new("{folder}/{name}", encode(draft)) catch io.Error { reason: :exists, .. } {
       attempt += 1
       continue
     }
