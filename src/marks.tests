@@ -114,7 +114,10 @@ test "with 24-bit color, each yarn is shown exactly" with scenarios {
 // Generated numbers lean toward the ends of their range, and those colors are the easy ones.
 fn random_color(edit rng: Rng) -> Text { "#{rng.below(1 << 24).hex(6)}" }
 
-test "whatever is drawn on any yarn can be read, with any colors" (seed: u32) with scenarios {
+// Each seed gives nine yarns, and takes about a hundred keys on each terminal.
+type Seed = u8 where it < 16
+
+test "whatever is drawn on any yarn can be read, with any colors" (seed: Seed) with scenarios {
   var rng = random.new(seed)
   on_terminal(each(colors_16, colors_256, true_color), window => {
     _ = dye_warp(window, random_color(edit rng))
