@@ -1,21 +1,25 @@
 # Notes
 
 ## Open questions
-- **Do marks have to keep their contrast behind an open dialog?** The dialog dims the whole screen until it closes, as it always has, and terminals with 24-bit color are to look as they did. The alternative is to draw dialogs that dim nothing.
+- **Should a WIF with an untidy list or a stray line open?** `1=2,0`, `1=2,` and a line with no `=` in a section that's read are refused for now, since each could be damage, and a guess could show the wrong cloth. The alternative is to skip them.
+- **Does "empty or 0 means none" cover colors too?** For now it does, so such a thread takes its side's default. The alternative is to refuse it as a color that's not in the table.
 
 ## Rules that must always hold
-1. The warp shows on top exactly where the pressed treadle lifts its shaft.
+1. The warp shows on top exactly where any pressed treadle lifts its shaft.
 2. Every float longer than my limit is flagged, warp or weft, face or back, even where one repeat joins the next. Nothing else is flagged.
 3. Jumping from float to float takes me to every offender, once each, before it starts again.
 4. Taking away a shaft or a treadle never loses threading, ties or treadling unless I've been told what would go, and have agreed.
 5. Repeating, mirroring or coloring threads leaves my other threads as they were, and undo brings back exactly what I had.
 6. A draft that I save reopens exactly as it was, and neither my unsaved changes nor another file is thrown away without asking.
-7. I can read a float's mark on any yarn, however many colors my terminal has.
+7. I can read a float's mark on any yarn, however many colors my terminal has. Marks may dim behind a dialog.
 8. When the terminal closes, my unsaved changes end up in a file that reopens exactly as I had them, so long as the current folder or weave-recovered in my home folder can be written.
 9. A rescue never replaces a file.
+10. A draft that I export opens again with the same threading, tie-up, treadling and yarns.
+11. A WIF opens as the cloth that it describes, or is refused with the reason.
 
 ## Other rules
-- An end is on one shaft at most, and a pick on one treadle at most. So skeleton tie-ups and lift plans can't be written.
+- An end is on one shaft at most. `t` works only in the treadling, and one past the last pick it adds a pick, as Space does.
+- If a pick's several treadles don't fit on the status line, they're listed below it, in place of the hints.
 - A thread on none is flagged as an endless float, since that catches a missed thread. Nothing lifts there, so the weft shows on top.
 - One repeat is the whole threading by the whole treadling, with no selvedge. So the joins are checked even if you mean to weave the draft only once.
 - The back isn't mirrored, so that each end stays under its place in the threading.
@@ -24,11 +28,15 @@
 - With no selection, `r`, `c` and `x` work on the thread under the cursor. After `r` the copy is selected, and after `m` both halves are. Threads keep their yarns when they're copied.
 - Enter, Delete and `=` do what Space, `x` and `+` do. Alt with a letter is read as Esc and then that letter.
 - A new thread takes the yarn of its neighbor.
-- The shaft or treadle that's removed is always the last. Its threads stay where they are, on none.
-- A draft has at least one end, pick, shaft and treadle. `r` and `m` are refused if they'd make more than 100,000 ends or picks, which is enough. Nothing else has an upper limit.
+- The shaft or treadle that's removed is always the last. Its threads stay where they are. A pick keeps its other treadles, and is counted in the question even so.
+- A draft has at least one end, pick, shaft and treadle. `r` and `m` are refused if they'd make more than 100,000 ends or picks, which is enough. Nothing else has an upper limit, except in a WIF.
 - Undo goes back to when the draft was opened. Opening another draft starts it afresh.
-- A draft is saved as JSON, with shafts and treadles counted from 0. A file that's damaged, or has a field that this version doesn't know, is refused and left alone.
-- `S` and `o` work in the current folder, on names that end in .draft. A file anywhere else has to be named on the command line.
+- A draft is saved as JSON, with shafts and treadles counted from 0. Drafts from before a pick could have several treadles still open, and are saved in the new form. A file that's damaged, or has a field that this version doesn't know, is refused and left alone.
+- `S` and `o` work in the current folder, on names that end in .draft, and `o` lists WIFs too. A file anywhere else has to be named on the command line.
+- A WIF that has just been opened has no unsaved changes, like a ready-made draft. A draft that an earlier version saved under a name ending in .wif opens untitled too, with its own limit.
+- TREADLING or LIFTPLAN "has picks" if one of its entries is neither empty nor 0. A section that's ignored isn't checked, and nor is a value that a later one replaces.
+- In a WIF, a section that's repeated carries on, `01` and `1` are one key, and a number that's repeated in a list counts once. The palette's Entries is ignored. Every color in the table has to be valid, and so does a default Color, even if no thread uses it. Range's low has to be below its high. UTF-16 isn't read.
+- `e` adds .wif unless the name already ends in it, in any case. It doesn't write through a symbolic link. The float limit isn't exported.
 - A symbolic link in the current folder that leads out of it is refused, even on the command line. One that stays inside opens with `o`, but can't be saved under that name. Otherwise whoever made the link could choose which file is replaced.
 - Saving asks first if another program has changed the file, or if a new name is taken.
 - A ready-made draft opens untitled, unless the command line named a file that doesn't exist yet.
