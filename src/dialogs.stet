@@ -84,10 +84,11 @@ fn yarn_dialog(edit app: App) {
 }
 
 fn remove_slot_dialog(edit app: App, side: Side, loss: Loss) {
-  title = "Remove {side.slot_noun} {app.editor.draft.slot_count(side)}?"
-  ui.dialog("remove", title, () => {
+  slot = "{side.slot_noun} {app.editor.draft.slot_count(side)}"
+  fate = if side is :warp { "be left with no shaft" } else { "lose {slot}" }
+  ui.dialog("remove", "Remove {slot}?", () => {
     threads = loss.threads.with_noun(side.thread_noun, "{side.thread_noun}s")
-    if loss.threads > 0 { ui.text("{threads} would be left with no {side.slot_noun}.") }
+    if loss.threads > 0 { ui.text("{threads} would {fate}.") }
     if loss.ties > 0 {
       ui.text("{loss.ties.with_noun("tie", "ties")} would be lost.")
     }

@@ -1,12 +1,12 @@
 // A weaving draft: one repeat of the threading and the treadling, and the tie-up between them.
 //
 // A warp thread is an *end*, and a weft thread is a *pick*. An end is threaded on a shaft, and a
-// pick is woven with a treadle. The two sides work alike, so either of those is called a *slot*.
-// Everything is counted from 0 here, and from 1 on the screen.
+// pick is woven with treadles. The two sides work alike, so a shaft or a treadle is called
+// a *slot*. Everything is counted from 0 here, and from 1 on the screen.
 import json { Json }
 import ./yarn { Yarn }
 
-part loom, proofs/loom
+part loom, old_drafts, proofs/loom
 
 pub table Side | thread_noun: Str | slot_noun: Str {
   warp         | "end"            | "shaft"
@@ -23,13 +23,29 @@ pub type Positive = Size where it >= 1
 
 const usual_max_float = 3
 
-// The slot is none for an end that's on no shaft, or a pick that has no treadle.
-pub data Thread { slot: Size?, yarn: Yarn }
+// A set of shafts or treadles. It has one spelling, so that equal drafts compare as equal.
+pub type Slots = List<Size>
+  where every at in 1..it.size { it[at - 1] < it[at] }, "must be in rising order"
 
-pub fn Thread.fits(self, slot_count: Size) -> Bool {
-  claim result == (@slot is none or any slot in 0..slot_count { @slot == slot })
+// An end is on one shaft at most, and a pick on any number of treadles. The draft is copied at each
+// key and for each step of undo, so the copies share their slots.
+pub data Thread { slots: Frozen<Slots>, yarn: Yarn }
 
-  if @slot is some(slot) { slot < slot_count } else { true }
+pub fn Thread.new(take slots: Slots, yarn: Yarn) -> Thread {
+  Thread { slots: Frozen.of(slots), yarn }
+}
+
+pub fn Thread.fits(self, side: Side, slot_count: Size) -> Bool {
+  claim result
+    == ((side is :weft or @slots.size <= 1) and every slot in @slots.value { slot < slot_count })
+
+  (side is :weft or @slots.size <= 1) and @slots.all(slot => slot < slot_count)
+}
+
+pub fn without_slot(slots: Slots, released: Size) -> Slots {
+  claim every slot: Size { result.has(slot) == (slots.has(slot) and slot != released) }
+
+  slots.filter(slot => slot != released)
 }
 
 pub type Draft {
@@ -43,12 +59,18 @@ pub type Draft {
   pub max_float: Positive,
 }
   claim @ends.size >= 1 and @picks.size >= 1, "must have at least one end and one pick"
-  claim every end in @ends { end.fits(@shafts) }, "has an end on a shaft that isn't there"
-  claim every pick in @picks { pick.fits(@treadles) }, "has a pick on a treadle that isn't there"
+  claim every end in @ends { end.fits(:warp, @shafts) },
+    "has an end on several shafts, or on one that isn't there"
+  claim every pick in @picks { pick.fits(:weft, @treadles) },
+    "has a pick on a treadle that isn't there"
   claim @tie_up.size == @treadles and every ties in @tie_up { ties.size == @shafts },
     "has a tie-up of the wrong size"
 
-pub Draft is Json { is_saved = true }
+pub Draft is Json {
+  is_saved = true
+  version = 2
+  fn upgrade(take old: DraftV1) -> Draft { old.upgraded() }
+}
 
 // Returns none unless the parts fit together. The tie-up gives the size of the loom.
 pub fn Draft.of(ends: [Thread], tie_up: [List<Bool>], picks: [Thread]) -> Draft? {
@@ -56,8 +78,8 @@ pub fn Draft.of(ends: [Thread], tie_up: [List<Bool>], picks: [Thread]) -> Draft?
   shafts = try Positive.of(tie_up[0].size)
   if ends.is_empty() or picks.is_empty() { return none }
   if not tie_up.all(ties => ties.size == shafts) { return none }
-  if not ends.all(end => end.fits(shafts)) { return none }
-  if not picks.all(pick => pick.fits(treadles)) { return none }
+  if not ends.all(end => end.fits(:warp, shafts)) { return none }
+  if not picks.all(pick => pick.fits(:weft, treadles)) { return none }
   Draft { shafts, treadles, ends, picks, tie_up, max_float: usual_max_float }
 }
 
@@ -77,22 +99,22 @@ pub fn Draft.slot_count(self, side: Side) -> Positive {
   if side is :warp { @shafts } else { @treadles }
 }
 
-pub fn Draft.lifts(self, treadle: Size?, shaft: Size?) -> Bool {
-  treadle is some(pressed) and shaft is some(threaded) and @tie_up[pressed][threaded]
+pub fn Draft.lifts(self, treadles: [Size], shaft: Size?) -> Bool {
+  shaft is some(threaded) and treadles.any(pressed => @tie_up[pressed][threaded])
 }
 
 // Returns whether the end lies over the pick, as seen from the face of the cloth.
 pub fn Draft.is_warp_up(self, end: Size, pick: Size) -> Bool {
   require end < @ends.size, pick < @picks.size
 
-  // The warp is on top exactly where the pressed treadle lifts its shaft.
+  // The warp is on top exactly where any pressed treadle lifts its shaft.
   claim result == any treadle in 0..@treadles {
     any shaft in 0..@shafts {
-      @picks[pick].slot == treadle and @ends[end].slot == shaft and @tie_up[treadle][shaft]
+      @picks[pick].slots.has(treadle) and @ends[end].slots.has(shaft) and @tie_up[treadle][shaft]
     }
   }
 
-  @lifts(@picks[pick].slot, @ends[end].slot)
+  @lifts(@picks[pick].slots.value, @ends[end].slots.first())
 }
 
 pub type Face = face | back
@@ -128,7 +150,7 @@ pub spec fn differs_only_in(side: Side, one: Draft, other: Draft) -> Bool {
 // Returns the draft with these threads in place of those from `start` up to `stop`.
 pub fn Draft.spliced(self, side: Side, start: Size, stop: Size, threads: [Thread]) -> Draft {
   require start <= stop <= @threads(side).size
-  require threads.all(thread => thread.fits(@slot_count(side)))
+  require threads.all(thread => thread.fits(side, @slot_count(side)))
   require stop - start < @threads(side).size + threads.size
   claim result.threads(side) == @threads(side)[..start] + threads + @threads(side)[stop..]
   claim differs_only_in(side, result, self)
@@ -137,35 +159,37 @@ pub fn Draft.spliced(self, side: Side, start: Size, stop: Size, threads: [Thread
   if side is :warp { Draft { ..self, ends: all } } else { Draft { ..self, picks: all } }
 }
 
-// Whether the one change is that this thread is in that slot. It keeps its yarn, or if it's new,
-// takes that of the last thread.
-pub spec fn sets_only_slot(
+// Whether the one change is that this thread is in just those slots. It keeps its yarn, or if it's
+// new, takes that of the last thread.
+pub spec fn sets_only_slots(
   before: Draft,
   after: Draft,
   side: Side,
   thread: Int,
-  slot: Size?,
+  slots: [Size],
 ) -> Bool {
   (had, has) = (before.threads(side), after.threads(side))
   differs_only_in(side, before, after)
     and 0 <= thread <= had.size
     and has.size == max(had.size, thread + 1)
-    and has[thread] == Thread { slot, yarn: had[min(thread, had.size - 1)].yarn }
+    and has[thread].slots.value == slots
+    and has[thread].yarn == had[min(thread, had.size - 1)].yarn
     and every other in 0..had.size { other == thread or has[other] == had[other] }
 }
 
-// Puts a thread on a shaft or a treadle, or on none. The thread after the last is a new one, in the
+// Puts a thread on just these shafts or treadles. The thread after the last is a new one, in the
 // same yarn as its neighbor.
-pub fn Draft.with_slot(self, side: Side, thread: Size, slot: Size?) -> Draft {
-  require thread <= @threads(side).size, (slot else 0) < @slot_count(side)
-  claim sets_only_slot(self, result, side, thread, slot)
+pub fn Draft.with_slots(self, side: Side, thread: Size, slots: Slots) -> Draft {
+  require thread <= @threads(side).size, slots.all(slot => slot < @slot_count(side))
+  require side is :weft or slots.size <= 1
+  claim sets_only_slots(self, result, side, thread, slots)
 
   threads = @threads(side)
   if thread == threads.size {
-    return @spliced(side, thread, thread, [Thread { slot, yarn: threads[thread - 1].yarn }])
+    return @spliced(side, thread, thread, [Thread(slots, threads[thread - 1].yarn)])
   }
 
-  @spliced(side, thread, thread + 1, [Thread { slot, yarn: threads[thread].yarn }])
+  @spliced(side, thread, thread + 1, [Thread(slots, threads[thread].yarn)])
 }
 
 // Whether the one change is that this treadle has been tied to that shaft, or untied from it.

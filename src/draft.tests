@@ -1,4 +1,4 @@
-import ./helpers { draft_of, drawdown }
+import ./helpers { draft_of, drawdown, treadled }
 import ./patterns { Pattern, twill_ties }
 
 fn try_draft(threading: Str, tie_up: Str, treadling: Str) -> Draft? {
@@ -8,6 +8,10 @@ fn try_draft(threading: Str, tie_up: Str, treadling: Str) -> Draft? {
 test "the warp is on top where the treadle lifts its shaft" {
   expect drawdown(draft_of("1212", "#. .#", "12")) == "#.#. .#.#"
   expect drawdown(draft_of("123432", twill_ties, "1234")) == "##...# .##.## ..###. #..#.."
+}
+
+test "a pick lifts every shaft that's tied to any of its treadles" {
+  expect drawdown(treadled("1234.", twill_ties, "12 13 4 .")) == "###.. ####. #..#. ....."
 }
 
 test "shafts and treadles aren't confused on a loom that isn't square" {

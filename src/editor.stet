@@ -2,8 +2,8 @@
 // the screen or about files.
 import ./cursor { Cursor }
 import ./draft {
-  Draft, Loss, Positive, Side, Thread, keeps_work, sets_only_slot, toggles_only_tie,
-  differs_only_in,
+  Draft, Loss, Positive, Side, Slots, Thread, keeps_work, sets_only_slots, toggles_only_tie,
+  differs_only_in, without_slot,
 }
 import ./floats { Float, Shift, Survey, Way, is_within_limit }
 import ./grids { slot_axis, thread_axis }
@@ -236,8 +236,18 @@ pub spec fn Editor.square(self) -> (Side, Size, Size)? {
 // Returns the side whose threads the cursor is among.
 fn Editor.side(self) -> Side { @cursor.grid.side else fail Refusal.needs_threads }
 
-// Fills or clears the square under the cursor. A thread has one filled square at most, so filling
-// another one moves it.
+// The place after the last thread has no slots yet.
+fn Editor.slots_of(self, side: Side, thread: Size) -> Slots {
+  claim if thread < @draft.threads(side).size {
+    result == @draft.threads(side)[thread].slots.value
+  } else {
+    result.is_empty()
+  }
+
+  if @draft.threads(side).get(thread) is some(found) { found.slots.value } else { [] }
+}
+
+// Fills or clears the square under the cursor. Filling one clears the thread's others.
 pub fn Editor.toggle(edit self) {
   claim fails == (old @cursor.grid is :cloth)
   claim if old @cursor.grid is :tie_up {
@@ -245,8 +255,14 @@ pub fn Editor.toggle(edit self) {
   }
 
   claim if (old self).square() is some((side, thread, slot)) {
-    was_filled = (old @draft).threads(side).get(thread)?.slot == slot
-    sets_only_slot(old @draft, @draft, side, thread, if was_filled { none } else { slot })
+    had = (old self).slots_of(side, thread)
+    sets_only_slots(
+      old @draft,
+      @draft,
+      side,
+      thread,
+      if had.has(slot) { had.filter(other => other != slot) } else { [slot] },
+    )
   }
 
   if @cursor.grid is :tie_up {
@@ -255,14 +271,20 @@ pub fn Editor.toggle(edit self) {
 
   side = @cursor.grid.side else fail Refusal.not_in_cloth
   (thread, slot) = (@cursor.at(thread_axis(side)), @cursor.at(slot_axis(side)))
-  is_filled = @draft.threads(side).get(thread) is some(current) and current.slot == slot
-  @change(@draft.with_slot(side, thread, if is_filled { none } else { slot }))
+  slots = @slots_of(side, thread)
+  @change(
+    @draft.with_slots(
+      side,
+      thread,
+      if slots.has(slot) { without_slot(slots, slot) } else { [slot] },
+    )
+  )
 }
 
-// Puts the cursor's thread on this shaft or treadle, and goes on to the next thread.
+// Puts the cursor's thread on this shaft or treadle alone, and goes on to the next thread.
 pub fn Editor.type_slot(edit self, slot: Size) {
   claim if (old self).square() is some((side, thread, _)) and slot < (old @draft).slot_count(side) {
-    succeeds and sets_only_slot(old @draft, @draft, side, thread, slot)
+    succeeds and sets_only_slots(old @draft, @draft, side, thread, [slot])
   } else {
     fails
   }
@@ -270,7 +292,7 @@ pub fn Editor.type_slot(edit self, slot: Size) {
   side = @side()
   if slot >= @draft.slot_count(side) { fail Refusal.no_such_slot }
   thread = @cursor.at(thread_axis(side))
-  @change(@draft.with_slot(side, thread, slot))
+  @change(@draft.with_slots(side, thread, [slot]))
   @anchor = none
   @cursor.go_to(slot_axis(side), slot, @draft)
   @go_to_thread(side, thread + 1)
@@ -415,8 +437,7 @@ pub fn Editor.insert(edit self) {
     succeeds
       and differs_only_in(side, old @draft, @draft)
       and @draft.threads(side).without(thread) == had
-      and @draft.threads(side)[thread]
-        == Thread { slot: none, yarn: (had.get(thread) else had[had.size - 1]).yarn }
+      and @draft.threads(side)[thread] == Thread([], (had.get(thread) else had[had.size - 1]).yarn)
       and @has_kept_place(old self, side, thread)
   } else {
     fails
@@ -425,7 +446,7 @@ pub fn Editor.insert(edit self) {
   side = @side()
   here = @cursor.at(thread_axis(side))
   yarn = @draft.threads(side)[min(here, @draft.threads(side).size - 1)].yarn
-  @change_threads(side, here, @draft.spliced(side, here, here, [Thread { slot: none, yarn }]))
+  @change_threads(side, here, @draft.spliced(side, here, here, [Thread([], yarn)]))
   @anchor = none
 }
 

@@ -1,7 +1,8 @@
 // The floats of a whole draft that are over its limit.
 //
 // All the ends on one shaft interlace alike, and so do all the picks of one treadle. So the floats
-// are found once for each shaft and treadle, and a survey never visits the whole cloth.
+// are found once for each shaft and treadle. Those of a pick on several treadles are found when
+// asked for.
 import ./draft { Draft, Face, Side }
 import ./runs { Run, has_long_stretch, is_empty_just_if_short, long_runs }
 
@@ -30,19 +31,27 @@ pub spec fn thread_line(draft: Draft, side: Side, thread: Size) -> [Bool] {
   }
 }
 
-// Returns the same for any thread in this slot. The slot after the last stands for having none.
-fn slot_line(draft: Draft, side: Side, slot: Size) -> List<Bool> {
+// Returns the same for any thread in just these slots.
+fn slots_line(draft: Draft, side: Side, slots: [Size]) -> List<Bool> {
   claim result.size == draft.threads(side.other()).size
 
-  own: Size? = if slot < draft.slot_count(side) { slot } else { none }
   match side {
-    :warp => draft.picks.map(pick => draft.lifts(pick.slot, own))
-    :weft => draft.ends.map(end => draft.lifts(own, end.slot))
+    :warp => draft.picks.map(pick => draft.lifts(pick.slots.value, slots.first()))
+    :weft => draft.ends.map(end => draft.lifts(slots, end.slots.first()))
   }
 }
 
+fn runs_in(draft: Draft, side: Side, slots: [Size]) -> List<Run> {
+  long_runs(slots_line(draft, side, slots), draft.max_float)
+}
+
+// The slot after the last stands for having none.
 fn slot_runs(draft: Draft, side: Side, slot: Size) -> List<Run> {
-  long_runs(slot_line(draft, side, slot), draft.max_float)
+  if slot < draft.slot_count(side) {
+    runs_in(draft, side, [slot])
+  } else {
+    runs_in(draft, side, [])
+  }
 }
 
 pub type Survey {
@@ -65,12 +74,14 @@ pub fn Survey.of(draft: Draft) -> Survey {
 }
 
 // Returns the overlong floats of one end or pick.
-pub fn Survey.runs(self, side: Side, thread: Size) -> [Run] {
+pub fn Survey.runs(self, side: Side, thread: Size) -> List<Run> {
   require thread < @draft.threads(side).size
   claim result == long_runs(thread_line(@draft, side, thread), @draft.max_float)
 
-  slot = @draft.threads(side)[thread].slot else @draft.slot_count(side)
-  prove slot_line(@draft, side, slot) == thread_line(@draft, side, thread)
+  slots = @draft.threads(side)[thread].slots.value
+  prove slots_line(@draft, side, slots) == thread_line(@draft, side, thread)
+  if slots.size > 1 { return runs_in(@draft, side, slots) }
+  slot = slots.first() else @draft.slot_count(side)
   if side is :warp { @by_shaft[slot] } else { @by_treadle[slot] }
 }
 

@@ -8,6 +8,14 @@ pub fn draft_of(threading: Str, tie_up: Str, treadling: Str) -> Draft {
   Pattern { threading, tie_up, treadling }.draft()
 }
 
+// The treadling has a word for each pick, with a digit for each of its treadles, or a dot for none.
+pub fn treadled(threading: Str, tie_up: Str, treadling: Str) -> Draft {
+  loom = draft_of(threading, tie_up, ".")
+  picks = treadling.words()
+    .map(word => Thread(word.trim_prefix(".").bytes.map(digit => Size(digit - '1')), yarn.natural))
+  loom.spliced(:weft, 0, 1, picks)
+}
+
 // Returns a word for each pick, with a # where the warp is on top.
 pub fn drawdown(draft: Draft) -> Text {
   List
@@ -41,9 +49,13 @@ pub fn stretch_through(draft: Draft, end: Int, pick: Int, across: Int, down: Int
 }
 
 pub fn is_lifted(draft: Draft, end: Int, pick: Int) -> Bool {
-  shaft = draft.ends[end.floor_mod(draft.ends.size)].slot else return false
-  treadle = draft.picks[pick.floor_mod(draft.picks.size)].slot else return false
-  draft.tie_up[treadle][shaft]
+  for shaft in draft.ends[end.floor_mod(draft.ends.size)].slots.value {
+    for treadle in draft.picks[pick.floor_mod(draft.picks.size)].slots.value {
+      if draft.tie_up[treadle][shaft] { return true }
+    }
+  }
+
+  false
 }
 
 type SmallCount = Size where 1 <= it <= 12
@@ -56,6 +68,8 @@ pub data SmallDraft {
   treadles: SmallCount,
   ends: SmallThreads,
   picks: SmallThreads,
+  // Each of these chooses a pick, and one more treadle to press in it.
+  presses: List<(u8, u8)>,
   tie_up: [[Bool; 12]; 12],
   max_float: SmallLimit,
 }
@@ -64,12 +78,23 @@ pub data SmallDraft {
 fn threads_of(choices: SmallThreads, slot_count: SmallCount) -> List<Thread> {
   choices.first_items(40).map(((choice, color)) => {
     slot = Int(choice) % (slot_count + 1)
-    Thread { slot: if slot < slot_count { slot } else { none }, yarn: color }
+    Thread(if slot < slot_count { [slot] } else { [] }, color)
   })
 }
 
+fn press(edit pick: Thread, treadle: Size) {
+  if not pick.slots.has(treadle) {
+    pick = Thread((pick.slots.value + [treadle]).sorted(), pick.yarn)
+  }
+}
+
 pub fn SmallDraft.draft(self) -> Draft {
-  (ends, picks) = (threads_of(@ends, @shafts), threads_of(@picks, @treadles))
+  ends = threads_of(@ends, @shafts)
+  var picks = threads_of(@picks, @treadles)
+  for (pick, treadle) in @presses {
+    press(edit picks[Int(pick) % picks.size], Int(treadle) % @treadles)
+  }
+
   tie_up = @tie_up[..@treadles].map(ties => ties[..@shafts].list())
   var draft = Draft.of(ends, tie_up, picks) else panic("the draft isn't valid")
   draft.max_float = @max_float
@@ -79,14 +104,17 @@ pub fn SmallDraft.draft(self) -> Draft {
 fn random_byte(edit rng: Rng) -> u8 { u8(rng.below(256)) }
 
 fn random_threads(edit rng: Rng, slot_count: Size, has_gaps: Bool) -> List<Thread> {
-  List.filled_by(1 + rng.below(if rng.below(2) == 0 { 8 } else { 120 }), _ => Thread {
-    slot: if has_gaps and rng.below(8) == 0 { none } else { rng.below(slot_count) },
-    yarn: yarn.Yarn {
-      red: random_byte(edit rng),
-      green: random_byte(edit rng),
-      blue: random_byte(edit rng),
-    },
-  })
+  List.filled_by(
+    1 + rng.below(if rng.below(2) == 0 { 8 } else { 120 }),
+    _ => Thread(
+      if has_gaps and rng.below(8) == 0 { [] } else { [rng.below(slot_count)] },
+      yarn.Yarn {
+        red: random_byte(edit rng),
+        green: random_byte(edit rng),
+        blue: random_byte(edit rng),
+      },
+    ),
+  )
 }
 
 // Generated values lean toward the small. These drafts are often larger than a screen, and hardly
@@ -94,7 +122,11 @@ fn random_threads(edit rng: Rng, slot_count: Size, has_gaps: Bool) -> List<Threa
 pub fn random_draft(edit rng: Rng) -> Draft {
   (shafts, treadles, has_gaps) = (1 + rng.below(12), 1 + rng.below(12), rng.below(3) == 0)
   ends = random_threads(edit rng, shafts, has_gaps)
-  picks = random_threads(edit rng, treadles, has_gaps)
+  var picks = random_threads(edit rng, treadles, has_gaps)
+  for _ in 0..rng.below(3) * picks.size {
+    press(edit picks[rng.below(picks.size)], rng.below(treadles))
+  }
+
   tie_up = List.filled_by(treadles, _ => List.filled_by(shafts, _ => rng.below(2) == 0))
   var draft = Draft.of(ends, tie_up, picks) else panic("the draft isn't valid")
   draft.max_float = 1 + rng.below(if rng.below(2) == 0 { 5 } else { 30 })

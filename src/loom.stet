@@ -46,16 +46,16 @@ pub data Loss { threads: Size = 0, ties: Size = 0 }
 // Returns what would be lost with the last shaft or treadle.
 pub fn Draft.loss(self, side: Side) -> Loss {
   claim if side is :warp {
-    result.threads == @ends.count(end => end.slot == @shafts - 1)
+    result.threads == @ends.count(end => end.slots.has(@shafts - 1))
       and result.ties == range_list(0, @treadles).count(treadle => @has_tie(treadle, @shafts - 1))
   } else {
-    result.threads == @picks.count(pick => pick.slot == @treadles - 1)
+    result.threads == @picks.count(pick => pick.slots.has(@treadles - 1))
       and result.ties == range_list(0, @shafts).count(shaft => @has_tie(@treadles - 1, shaft))
   }
 
   last = @slot_count(side) - 1
   Loss {
-    threads: @threads(side).count(thread => thread.slot == last),
+    threads: @threads(side).count(thread => thread.slots.has(last)),
     ties: match side {
       :warp => @tie_up.count(ties => ties[last])
       :weft => @tie_up[last].count(is_tied => is_tied)
@@ -63,7 +63,7 @@ pub fn Draft.loss(self, side: Side) -> Loss {
   }
 }
 
-// The threads of the last shaft or treadle keep their places and their yarns, and are left on none.
+// The threads of the last shaft or treadle keep their places, their yarns and any other treadles.
 pub fn Draft.without_last_slot(self, side: Side) -> Draft {
   require @slot_count(side) > 1
   claim result.slot_count(side) == @slot_count(side) - 1
@@ -77,8 +77,9 @@ pub fn Draft.without_last_slot(self, side: Side) -> Draft {
   claim result.threads(side.other()) == @threads(side.other())
   claim result.threads(side).size == @threads(side).size
   claim every at, thread in @threads(side) {
-    result.threads(side)[at]
-      == if thread.slot == @slot_count(side) - 1 { Thread { ..thread, slot: none } } else { thread }
+    kept = result.threads(side)[at]
+    kept.yarn == thread.yarn
+      and kept.slots.value == thread.slots.filter(slot => slot != @slot_count(side) - 1)
   }
 
   claim every treadle in 0..result.treadles {
@@ -86,8 +87,12 @@ pub fn Draft.without_last_slot(self, side: Side) -> Draft {
   }
 
   last = @slot_count(side) - 1
-  freed = @threads(side)
-    .map(thread => if thread.slot == last { Thread { ..thread, slot: none } } else { thread })
+  freed = @threads(side).map(thread => if thread.slots.has(last) {
+    Thread(without_slot(thread.slots.value, last), thread.yarn)
+  } else {
+    thread
+  })
+
   match side {
     :warp => Draft {
       ..self,

@@ -121,5 +121,5 @@ test "changes that can't be rescued are printed" {
   Stdin.after(1s, "ar")
   Signals.after(2s, :term)
   _ = main()
-  expect Stdout.out.contains(`{"shafts":4,`)
+  expect Stdout.out.contains(`{"stet_version":2,"shafts":4,`)
 }

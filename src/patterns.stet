@@ -60,10 +60,13 @@ pub const all: List<Pattern> = [
 ]
 
 fn threads_of(slots: Str, yarns: [Yarn]) -> List<Thread> {
-  List.filled_by(slots.size, at => Thread {
-    slot: if slots[at] == '.' { none } else { Size(Int(slots[at]) - Int('1')) },
-    yarn: yarns[at % yarns.size],
-  })
+  List.filled_by(
+    slots.size,
+    at => Thread(
+      if slots[at] == '.' { [] } else { [Size(Int(slots[at]) - Int('1'))] },
+      yarns[at % yarns.size],
+    ),
+  )
 }
 
 // Returns none if the parts don't fit together.

@@ -125,7 +125,7 @@ fn check_borders(screen: Screen, draft: Draft) {
     expect screen.square(x, warp_yarn_row).1.color == rgb(thread.yarn)
     for (shaft, y) in screen.shafts {
       expect screen.text(x, x + 2, y).trim().to_int()
-        == if thread.slot == shaft { shaft + 1 } else { none }
+        == if thread.slots.has(shaft) { shaft + 1 } else { none }
     }
   }
 
@@ -136,7 +136,7 @@ fn check_borders(screen: Screen, draft: Draft) {
     expect number == if pick < draft.picks.size { pick + 1 } else { none }
     for (treadle, x) in screen.treadles {
       expect screen.text(x, x + 2, y).trim().to_int()
-        == if thread.slot == treadle { treadle + 1 } else { none }
+        == if thread.slots.has(treadle) { treadle + 1 } else { none }
     }
   }
 

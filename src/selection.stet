@@ -70,7 +70,7 @@ pub fn Selection.deleted(self, draft: Draft) -> Draft? {
 pub fn Selection.colored(self, draft: Draft, yarn: Yarn) -> Draft {
   require @is_in(draft)
   spec selected = draft.threads(@side)[@start..@stop]
-  claim @became(selected.map(thread => Thread { slot: thread.slot, yarn }), draft, result)
+  claim @became(selected.map(thread => Thread { slots: thread.slots, yarn }), draft, result)
 
   draft.spliced(@side, @start, @stop, @threads(draft).map(thread => Thread { ..thread, yarn }))
 }

@@ -55,8 +55,8 @@ fn square_at(survey: Survey, look: Look, grid: Grid, column: Size, row: Size) ->
   draft = survey.draft
   (ends, picks) = (draft.ends.size, draft.picks.size)
   match grid {
-    :threading => slot_square(row, draft.ends[column % ends].slot == row, column >= ends)
-    :treadling => slot_square(column, draft.picks[row % picks].slot == column, row >= picks)
+    :threading => slot_square(row, draft.ends[column % ends].slots.has(row), column >= ends)
+    :treadling => slot_square(column, draft.picks[row % picks].slots.has(column), row >= picks)
     :tie_up => if draft.tie_up[column][row] { filled(" o") } else { empty() }
     :cloth => cloth_square(survey, look, column % ends, row % picks)
   }

@@ -67,7 +67,7 @@ test "digits thread one end after another, and add ends past the last" {
 }
 
 test "each digit has its own shaft, and 0 is the tenth" {
-  slots = draft_after(">>>>>>1234567890").ends.filter_map(thread => thread.slot)
+  slots = draft_after(">>>>>>1234567890").ends.flat_map(thread => thread.slots.list())
   expect slots == [0, 1, 2, 3, 4, 5, 6, 7, 8, 9]
 }
 
@@ -285,7 +285,7 @@ test "removing one that's in use says what would be lost, and waits" {
   expect screen.contains("Remove shaft 4?")
   expect screen.contains("2 ends would be left with no shaft.")
   expect screen.contains("2 ties would be lost.")
-  expect screen_after("(").contains("1 pick would be left with no treadle.")
+  expect screen_after("(").contains("1 pick would lose treadle 4.")
   for keys in ["<", "<n", "<{escape}", "<<<", "<\r", "< ", "(", "(n"] {
     expect draft_after(keys) == twill()
   }
@@ -295,7 +295,7 @@ test "threads alone are work, and so are ties alone" {
   expect screen_after(">5<").contains("1 end would be left")
     and not screen_after(">5<").contains("be lost")
   expect screen_after(">\tK <").contains("1 tie would be lost")
-  expect screen_after(")\t\t5(").contains("1 pick would be left")
+  expect screen_after(")\t\t5(").contains("1 pick would lose treadle 5")
   expect screen_after(")\tL (").contains("1 tie would be lost")
 }
 
@@ -306,8 +306,8 @@ test "after yes, only that shaft's or treadle's work goes, and undo brings it ba
   expect screen_after("K<y").contains("shaft 3")
 }
 
-fn placed_threads(draft: Draft) -> Int {
-  (draft.ends + draft.picks).count(thread => thread.slot is not none)
+fn filled_squares(draft: Draft) -> Int {
+  (draft.ends + draft.picks).sum(thread => thread.slots.size)
 }
 
 fn tie_count(draft: Draft) -> Int { draft.tie_up.sum(ties => ties.count(is_tied => is_tied)) }
@@ -330,7 +330,8 @@ test "the question on the screen tells just what a yes takes away" (small: Small
 
     after = bench.app.editor.draft
     expect after.slot_count(side) == slot - 1
-    expect number_told(screen, "would be left") == placed_threads(before) - placed_threads(after)
+    expect number_told(screen, if side is :warp { "would be left" } else { "would lose" })
+      == filled_squares(before) - filled_squares(after)
     expect number_told(screen, "would be lost") == tie_count(before) - tie_count(after)
   }
 }

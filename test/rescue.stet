@@ -27,7 +27,7 @@ fn check(is_true: Bool, what: Str) {
 
 // Returns the shaft of each end, and then the treadle of each pick.
 fn slots(saved: Str) -> Text {
-  saved.split_text(`"slot":`).list()[1..].map(rest => "{rest[0] - '0' + 1}").join("")
+  saved.split_text(`"slots":[`).list()[1..].map(rest => "{rest[0] - '0' + 1}").join("")
 }
 
 const mirrored = "123412343214321" + "12341234"
