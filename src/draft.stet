@@ -27,17 +27,14 @@ const usual_max_float = 3
 pub type Slots = List<Size>
   where every at in 1..it.size { it[at - 1] < it[at] }, "must be in rising order"
 
-// An end is on one shaft at most, and a pick on any number of treadles. The draft is copied at each
-// key and for each step of undo, so the copies share their slots.
-pub data Thread { slots: Frozen<Slots>, yarn: Yarn }
+// An end is on one shaft at most, and a pick on any number of treadles.
+pub data Thread { slots: Slots, yarn: Yarn }
 
-pub fn Thread.new(take slots: Slots, yarn: Yarn) -> Thread {
-  Thread { slots: Frozen.of(slots), yarn }
-}
+pub fn Thread.new(take slots: Slots, yarn: Yarn) -> Thread { Thread { slots, yarn } }
 
 pub fn Thread.fits(self, side: Side, slot_count: Size) -> Bool {
   claim result
-    == ((side is :weft or @slots.size <= 1) and every slot in @slots.value { slot < slot_count })
+    == ((side is :weft or @slots.size <= 1) and every slot in @slots { slot < slot_count })
 
   (side is :weft or @slots.size <= 1) and @slots.all(slot => slot < slot_count)
 }
@@ -99,10 +96,6 @@ pub fn Draft.slot_count(self, side: Side) -> Positive {
   if side is :warp { @shafts } else { @treadles }
 }
 
-pub fn Draft.lifts(self, treadles: [Size], shaft: Size?) -> Bool {
-  shaft is some(threaded) and treadles.any(pressed => @tie_up[pressed][threaded])
-}
-
 // Returns whether the end lies over the pick, as seen from the face of the cloth.
 pub fn Draft.is_warp_up(self, end: Size, pick: Size) -> Bool {
   require end < @ends.size, pick < @picks.size
@@ -114,7 +107,8 @@ pub fn Draft.is_warp_up(self, end: Size, pick: Size) -> Bool {
     }
   }
 
-  @lifts(@picks[pick].slots.value, @ends[end].slots.first())
+  shaft = @ends[end].slots.first() else return false
+  @picks[pick].slots.any(treadle => @tie_up[treadle][shaft])
 }
 
 pub type Face = face | back
@@ -172,7 +166,7 @@ pub spec fn sets_only_slots(
   differs_only_in(side, before, after)
     and 0 <= thread <= had.size
     and has.size == max(had.size, thread + 1)
-    and has[thread].slots.value == slots
+    and has[thread].slots == slots
     and has[thread].yarn == had[min(thread, had.size - 1)].yarn
     and every other in 0..had.size { other == thread or has[other] == had[other] }
 }

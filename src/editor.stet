@@ -35,6 +35,8 @@ data Version { draft: Frozen<Draft>, cursor: Cursor, visited: Float? }
 
 pub type Editor {
   pub readonly draft: Draft,
+  // The draft's floats, which take too long to find afresh at every key.
+  pub readonly survey: Frozen<Survey>,
   pub readonly cursor: Cursor = Cursor {},
   // The yarn that the weaver colors threads with.
   pub readonly yarn: Yarn = yarns.madder,
@@ -45,6 +47,9 @@ pub type Editor {
   past: List<Version> = [],
   future: List<Version> = [],
 }
+  // The warnings are always those of the draft as it is now.
+  claim @survey.draft.value == @draft
+
   // A command that changes the draft is one step to undo, on top of all the earlier ones. One that
   // doesn't leaves both undo and redo alone.
   claim every pub method except [undo, redo] {
@@ -145,7 +150,7 @@ pub fn Editor.new(take draft: Draft) -> Editor {
   claim result.draft == draft and result.undoable().is_empty() and result.redoable().is_empty()
   claim result.is_inside()
 
-  Editor { draft }
+  Editor { draft, survey: Frozen.of(Survey.of(draft)) }
 }
 
 pub fn Editor.move(edit self, right: Int, down: Int) { @cursor.move(right, down, @draft) }
@@ -157,12 +162,19 @@ pub fn Editor.switch_grid(edit self, steps: Int) {
   @cursor.switch_grid(steps, @draft)
 }
 
+// Returns the draft that was there.
+fn Editor.swap_draft(edit self, take next: Draft) -> Frozen<Draft> {
+  left = @survey.draft
+  (@draft, @survey) = (next, Frozen.of(Survey.of(next)))
+  left
+}
+
 // Every edit goes through here, so that it can be undone.
 fn Editor.change(edit self, take next: Draft) {
   claim @draft == next
 
   if next == @draft { return }
-  left = Frozen.of(replace(edit @draft, next))
+  left = @swap_draft(next)
   @past.push(Version { draft: left, cursor: @cursor, visited: @visited })
   @future.clear()
   @cursor.fit(@draft)
@@ -178,7 +190,7 @@ fn Editor.change_threads(edit self, side: Side, at: Size, take next: Draft) {
 // Goes to a version, and returns the one that it has left.
 fn Editor.restore(edit self, version: Version) -> Version {
   left = Version {
-    draft: Frozen.of(replace(edit @draft, version.draft.value)),
+    draft: @swap_draft(version.draft.value),
     cursor: version.cursor,
     visited: @visited,
   }
@@ -239,12 +251,12 @@ fn Editor.side(self) -> Side { @cursor.grid.side else fail Refusal.needs_threads
 // The place after the last thread has no slots yet.
 fn Editor.slots_of(self, side: Side, thread: Size) -> Slots {
   claim if thread < @draft.threads(side).size {
-    result == @draft.threads(side)[thread].slots.value
+    result == @draft.threads(side)[thread].slots
   } else {
     result.is_empty()
   }
 
-  if @draft.threads(side).get(thread) is some(found) { found.slots.value } else { [] }
+  if @draft.threads(side).get(thread) is some(found) { found.slots } else { [] }
 }
 
 // Fills or clears the square under the cursor. Filling one clears the thread's others.
@@ -523,12 +535,10 @@ pub spec fn Editor.is_at_start_of(self, float: Float) -> Bool {
 pub fn Editor.jump(edit self, way: Way) {
   claim fails == (is_within_limit(@draft, :warp) and is_within_limit(@draft, :weft))
   claim if succeeds {
-    @visited is some(float)
-      and Survey.of(@draft).is_next(old @visited, way, float)
-      and @is_at_start_of(float)
+    @visited is some(float) and @survey.is_next(old @visited, way, float) and @is_at_start_of(float)
   }
 
-  float = Survey.of(@draft).neighbor(@visited, way) else fail Refusal.no_floats
+  float = @survey.neighbor(@visited, way) else fail Refusal.no_floats
   @visited = float
   @anchor = none
   @cursor.grid = :cloth
@@ -537,9 +547,9 @@ pub fn Editor.jump(edit self, way: Way) {
 }
 
 // Returns the float that the weaver jumped to, for as long as it's there.
-pub fn Editor.current_float(self, survey: Survey) -> Float? {
+pub fn Editor.current_float(self) -> Float? {
   float = try @visited
-  if survey.has(float) { float } else { none }
+  if @survey.has(float) { float } else { none }
 }
 
 pub fn Editor.add_slot(edit self, side: Side) {

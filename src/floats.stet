@@ -1,8 +1,8 @@
 // The floats of a whole draft that are over its limit.
 //
-// All the ends on one shaft interlace alike, and so do all the picks of one treadle. So the floats
-// are found once for each shaft and treadle. Those of a pick on several treadles are found when
-// asked for.
+// All the ends on one shaft interlace alike, and so do all the picks on one set of treadles. So the
+// floats are found once for each such kind of thread.
+import ./cloth { Cloth, thread_line }
 import ./draft { Draft, Face, Side }
 import ./runs { Run, has_long_stretch, is_empty_just_if_short, long_runs }
 
@@ -23,66 +23,75 @@ pub spec fn Float.precedes(self, other: Float) -> Bool {
   if @thread != other.thread { @thread < other.thread } else { @run.start < other.run.start }
 }
 
-// Says whether the warp is up at each crossing of one thread of the cloth.
-pub spec fn thread_line(draft: Draft, side: Side, thread: Size) -> [Bool] {
-  match side {
-    :warp => range_list(0, draft.picks.size).map(pick => draft.is_warp_up(thread, pick))
-    :weft => range_list(0, draft.ends.size).map(end => draft.is_warp_up(end, thread))
+fn find_runs(cloth: Cloth, side: Side, thread: Size) -> Frozen<List<Run>> {
+  require thread < cloth.draft.threads(side).size
+  claim result.value == runs_of(cloth.draft.value, side, thread)
+
+  Frozen.of(long_runs(cloth.line(side, thread), cloth.draft.max_float))
+}
+
+spec fn runs_of(draft: Draft, side: Side, thread: Size) -> [Run] {
+  long_runs(thread_line(draft, side, thread), draft.max_float)
+}
+
+// The overlong floats of one kind of thread. Picks on several treadles may all differ, and have
+// more floats between them than would fit in memory. So theirs are counted, and found again when
+// needed.
+data Found { count: Size, runs: Frozen<List<Run>>? }
+
+spec fn Found.is_of(self, runs: [Run]) -> Bool {
+  @count == runs.size and if @runs is some(kept) { kept.value == runs } else { true }
+}
+
+spec fn is_surveyed(cloth: Cloth, side: Side, found: [Found]) -> Bool {
+  found.size == cloth.firsts(side).size and every kind, thread in cloth.firsts(side) {
+    thread < cloth.draft.threads(side).size
+      and found[kind].is_of(runs_of(cloth.draft.value, side, thread))
   }
 }
 
-// Returns the same for any thread in just these slots.
-fn slots_line(draft: Draft, side: Side, slots: [Size]) -> List<Bool> {
-  claim result.size == draft.threads(side.other()).size
+fn survey_side(cloth: Cloth, side: Side) -> List<Found> {
+  claim is_surveyed(cloth, side, result)
 
-  match side {
-    :warp => draft.picks.map(pick => draft.lifts(pick.slots.value, slots.first()))
-    :weft => draft.ends.map(end => draft.lifts(slots, end.slots.first()))
-  }
-}
-
-fn runs_in(draft: Draft, side: Side, slots: [Size]) -> List<Run> {
-  long_runs(slots_line(draft, side, slots), draft.max_float)
-}
-
-// The slot after the last stands for having none.
-fn slot_runs(draft: Draft, side: Side, slot: Size) -> List<Run> {
-  if slot < draft.slot_count(side) {
-    runs_in(draft, side, [slot])
-  } else {
-    runs_in(draft, side, [])
-  }
+  cloth.firsts(side).map(thread => {
+    runs = find_runs(cloth, side, thread)
+    is_kept = cloth.draft.threads(side)[thread].slots.size <= 1
+    Found { count: runs.size, runs: if is_kept { runs } else { none } }
+  })
 }
 
 pub type Survey {
-  pub readonly draft: read Draft,
-  by_shaft: List<List<Run>>,
-  by_treadle: List<List<Run>>,
+  pub readonly draft: Frozen<Draft>,
+  cloth: Cloth,
+  warp: List<Found>,
+  weft: List<Found>,
 }
-  claim @by_shaft.size == @draft.shafts + 1 and @by_treadle.size == @draft.treadles + 1
-  claim every shaft, runs in @by_shaft { runs == slot_runs(@draft, :warp, shaft) }
-  claim every treadle, runs in @by_treadle { runs == slot_runs(@draft, :weft, treadle) }
+  claim @cloth.draft.value == @draft.value
+  claim is_surveyed(@cloth, :warp, @warp) and is_surveyed(@cloth, :weft, @weft)
 
-pub fn Survey.of(draft: Draft) -> Survey {
-  claim result.draft == draft
+pub fn Survey.of(take draft: Draft) -> Survey {
+  claim result.draft.value == draft
 
-  Survey {
-    draft,
-    by_shaft: List.filled_by(draft.shafts + 1, shaft => slot_runs(draft, :warp, shaft)),
-    by_treadle: List.filled_by(draft.treadles + 1, treadle => slot_runs(draft, :weft, treadle)),
-  }
+  cloth = Cloth.of(Frozen.of(draft))
+  (warp, weft) = (survey_side(cloth, :warp), survey_side(cloth, :weft))
+  Survey { draft: cloth.draft, cloth, warp, weft }
 }
 
-// Returns the overlong floats of one end or pick.
-pub fn Survey.runs(self, side: Side, thread: Size) -> List<Run> {
+fn Survey.found(self, side: Side, thread: Size) -> read Found {
   require thread < @draft.threads(side).size
-  claim result == long_runs(thread_line(@draft, side, thread), @draft.max_float)
+  claim result.is_of(runs_of(@draft.value, side, thread))
 
-  slots = @draft.threads(side)[thread].slots.value
-  prove slots_line(@draft, side, slots) == thread_line(@draft, side, thread)
-  if slots.size > 1 { return runs_in(@draft, side, slots) }
-  slot = slots.first() else @draft.slot_count(side)
-  if side is :warp { @by_shaft[slot] } else { @by_treadle[slot] }
+  kind = @cloth.kind(side, thread)
+  if side is :warp { @warp[kind] } else { @weft[kind] }
+}
+
+// Returns the overlong floats of one end or pick. For a pick on several treadles, that takes a walk
+// along all of it.
+pub fn Survey.runs(self, side: Side, thread: Size) -> Frozen<List<Run>> {
+  require thread < @draft.threads(side).size
+  claim result.value == long_runs(thread_line(@draft.value, side, thread), @draft.max_float)
+
+  @found(side, thread).runs else find_runs(@cloth, side, thread)
 }
 
 // Returns the overlong float that this thread is part of, where it crosses that one.
@@ -108,7 +117,7 @@ fn Survey.count_before(self, side: Side, thread: Size) -> Size {
   claim result == @floats_before(side, thread)
 
   var count = 0
-  for earlier in 0..thread { count += @runs(side, earlier).size }
+  for earlier in 0..thread { count += @found(side, earlier).count }
   count
 }
 
@@ -164,10 +173,13 @@ fn Survey.float_of_rank(self, rank: Size) -> Float {
     for thread in 0..@draft.threads(side).size {
       invariant left == on_side - @floats_before(side, thread)
 
-      runs = @runs(side, thread)
+      count = @found(side, thread).count
       proof runs_are_in_order(self, side, thread)
-      if left < runs.size { return Float { side, thread, run: runs[left] } }
-      left -= runs.size
+      if left < count {
+        return Float { side, thread, run: @runs(side, thread)[left] }
+      }
+
+      left -= count
     }
   }
 

@@ -1,4 +1,4 @@
-import ./helpers { SmallDraft, draft_of, stretch_through }
+import ./helpers { SmallDraft, draft_of, stretch_through, treadled }
 import ./patterns { twill_ties }
 
 fn floats_at(draft: Draft, end: Size, pick: Size) -> List<(Side, Face, Size?)> {
@@ -26,6 +26,13 @@ test "a float that's only too long where two repeats meet is found" {
 test "a thread with no shaft or treadle floats for ever" {
   expect floats_at(draft_of("12.", "#. .#", "12"), 2, 0) == [(:warp, :back, none)]
   expect floats_at(draft_of("12", "#. .#", "12."), 0, 2) == [(:weft, :face, none)]
+}
+
+test "treadles that are pressed together make floats that neither makes alone" {
+  expect floats_at(treadled("12345", "##... ..##. ....#", "1 2 3"), 0, 0) == []
+  expect floats_at(treadled("12345", "##... ..##. ....#", "12 3"), 0, 0) == [(:weft, :back, 4)]
+  expect floats_at(treadled("12", "#. .#", "12 2"), 1, 0)
+    == [(:warp, :face, none), (:weft, :back, none)]
 }
 
 test "a crossing is flagged just where endless cloth has too long a stretch" (small: SmallDraft) {

@@ -49,8 +49,8 @@ pub fn stretch_through(draft: Draft, end: Int, pick: Int, across: Int, down: Int
 }
 
 pub fn is_lifted(draft: Draft, end: Int, pick: Int) -> Bool {
-  for shaft in draft.ends[end.floor_mod(draft.ends.size)].slots.value {
-    for treadle in draft.picks[pick.floor_mod(draft.picks.size)].slots.value {
+  for shaft in draft.ends[end.floor_mod(draft.ends.size)].slots {
+    for treadle in draft.picks[pick.floor_mod(draft.picks.size)].slots {
       if draft.tie_up[treadle][shaft] { return true }
     }
   }
@@ -83,9 +83,7 @@ fn threads_of(choices: SmallThreads, slot_count: SmallCount) -> List<Thread> {
 }
 
 fn press(edit pick: Thread, treadle: Size) {
-  if not pick.slots.has(treadle) {
-    pick = Thread((pick.slots.value + [treadle]).sorted(), pick.yarn)
-  }
+  if not pick.slots.has(treadle) { pick = Thread((pick.slots + [treadle]).sorted(), pick.yarn) }
 }
 
 pub fn SmallDraft.draft(self) -> Draft {

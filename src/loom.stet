@@ -79,7 +79,7 @@ pub fn Draft.without_last_slot(self, side: Side) -> Draft {
   claim every at, thread in @threads(side) {
     kept = result.threads(side)[at]
     kept.yarn == thread.yarn
-      and kept.slots.value == thread.slots.filter(slot => slot != @slot_count(side) - 1)
+      and kept.slots == thread.slots.filter(slot => slot != @slot_count(side) - 1)
   }
 
   claim every treadle in 0..result.treadles {
@@ -87,12 +87,7 @@ pub fn Draft.without_last_slot(self, side: Side) -> Draft {
   }
 
   last = @slot_count(side) - 1
-  freed = @threads(side).map(thread => if thread.slots.has(last) {
-    Thread(without_slot(thread.slots.value, last), thread.yarn)
-  } else {
-    thread
-  })
-
+  freed = @threads(side).map(thread => Thread(without_slot(thread.slots, last), thread.yarn))
   match side {
     :warp => Draft {
       ..self,

@@ -94,7 +94,7 @@ fn is_singled_out(current: Float?, end: Int, pick: Int) -> Bool {
 
 fn check_cloth(screen: Screen, app: App) {
   draft = app.editor.draft
-  current = app.editor.current_float(Survey.of(draft))
+  current = app.editor.current_float()
   for (end, x) in screen.ends {
     for (pick, y) in screen.picks {
       (warp, weft) = (draft.ends[end % draft.ends.size], draft.picks[pick % draft.picks.size])

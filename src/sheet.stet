@@ -9,6 +9,7 @@ import ./floats { Float, Survey }
 import ./grids { Grid }
 import ./layout { Layout, square_width, warp_yarn_row }
 import ./palette { shade }
+import ./runs { Run }
 import ./yarn { Yarn }
 
 // What's drawn in one square. The text is two columns wide.
@@ -23,17 +24,24 @@ pub fn on_yarn(yarn: Yarn, support: ColorSupport) -> Style {
   Style { color: shade(shown.looks_like.ink(), support).color, background: shown.color }
 }
 
-pub fn draw(edit frame: Frame, editor: Editor, survey: Survey, look: Look) {
-  (draft, cursor) = (editor.draft, editor.cursor)
-  float = editor.current_float(survey)
+pub fn draw(edit frame: Frame, editor: Editor, look: Look) {
+  (draft, cursor, survey) = (editor.draft, editor.cursor, editor.survey.value)
+  float = editor.current_float()
   var layout = Layout.of(draft, frame.columns, frame.rows)
   layout.scroll_to(draft, cursor, float)
   for grid in Grid.all {
     (columns, rows) = (layout.band(grid.across), layout.band(grid.down))
     for row in rows.first..rows.stop() {
+      // A pick's floats may take long to find, so the squares of its row share them.
+      weft_runs = if grid is :cloth {
+        survey.runs(:weft, row % draft.picks.size)
+      } else {
+        Frozen.of(List<Run>())
+      }
+
       for column in columns.first..columns.stop() {
         (x, y) = (columns.position(column), rows.position(row))
-        var square = square_at(survey, look, grid, column, row)
+        var square = square_at(survey, weft_runs.value, look, grid, column, row)
         if grid is :cloth and is_part_of(float, column, row) { square.text = current_float_mark }
         if is_selected(editor, grid, column, row) { square = selected(square) }
         if cursor.is_on(grid, column, row) {
@@ -51,14 +59,21 @@ pub fn draw(edit frame: Frame, editor: Editor, survey: Survey, look: Look) {
   draw_gutter(edit frame, draft, cursor, layout)
 }
 
-fn square_at(survey: Survey, look: Look, grid: Grid, column: Size, row: Size) -> Square {
+fn square_at(
+  survey: Survey,
+  weft_runs: [Run],
+  look: Look,
+  grid: Grid,
+  column: Size,
+  row: Size,
+) -> Square {
   draft = survey.draft
   (ends, picks) = (draft.ends.size, draft.picks.size)
   match grid {
     :threading => slot_square(row, draft.ends[column % ends].slots.has(row), column >= ends)
     :treadling => slot_square(column, draft.picks[row % picks].slots.has(column), row >= picks)
     :tie_up => if draft.tie_up[column][row] { filled(" o") } else { empty() }
-    :cloth => cloth_square(survey, look, column % ends, row % picks)
+    :cloth => cloth_square(survey, weft_runs, look, column % ends, row % picks)
   }
 }
 
@@ -89,10 +104,10 @@ table float_mark(is_warp_seen: Bool, has_warp_float: Bool, has_weft_float: Bool)
 }
 
 // The back isn't mirrored, so that each end stays under its place in the threading.
-fn cloth_square(survey: Survey, look: Look, end: Size, pick: Size) -> Square {
+fn cloth_square(survey: Survey, weft_runs: [Run], look: Look, end: Size, pick: Size) -> Square {
   is_warp_seen = survey.draft.is_warp_up(end, pick) == (look.face is :face)
   has_warp_float = survey.float_at(:warp, end, pick) is not none
-  has_weft_float = survey.float_at(:weft, pick, end) is not none
+  has_weft_float = weft_runs.any(run => run.covers(end, survey.draft.ends.size))
   style = if look.shows_yarns {
     on_yarn(survey.draft.visible_yarn(look.face, end, pick), look.colors)
   } else {

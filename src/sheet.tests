@@ -5,7 +5,7 @@ import ./patterns { twill_ties }
 
 fn drawn(draft: Draft, columns: Int, rows: Int, look: Look = Look {}) -> Frame {
   var frame = Frame.new((columns, rows))
-  draw(edit frame, Editor.new(draft), Survey.of(draft), look)
+  draw(edit frame, Editor.new(draft), look)
   frame
 }
 
@@ -103,7 +103,7 @@ test "the grids scroll to keep the cursor on the screen" {
   editor.switch_grid(2)
   editor.move(0, 199)
   var frame = Frame.new((34, 10))
-  draw(edit frame, editor, Survey.of(editor.draft), Look {})
+  draw(edit frame, editor, Look {})
   expect lines_of(frame)[4..] == [
     " · · · 1 · · · 1 ·   1  o · · o",
     "       100      96      1 2 3 4",

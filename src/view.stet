@@ -32,10 +32,9 @@ pub fn show(edit app: App) {
   }
 
   keys.handle(edit app)
-  survey = Survey.of(app.editor.draft)
   title_line(app)
-  ui.canvas((edit frame) => sheet.draw(edit frame, app.editor, survey, app.look))
-  float_line(survey, app.editor.current_float(survey))
+  ui.canvas((edit frame) => sheet.draw(edit frame, app.editor, app.look))
+  float_line(app.editor.survey.value, app.editor.current_float())
   ui.row(gap: 1, () => {
     ui.label(status.place(app.editor), width: :fill)
     yarn_shelf(app.editor, app.look.colors)
