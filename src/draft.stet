@@ -39,6 +39,12 @@ pub fn Thread.fits(self, side: Side, slot_count: Size) -> Bool {
   (side is :weft or @slots.size <= 1) and @slots.all(slot => slot < slot_count)
 }
 
+pub fn with_slot(slots: Slots, added: Size) -> Slots {
+  claim every slot: Size { result.has(slot) == (slots.has(slot) or slot == added) }
+
+  slots.filter(slot => slot < added) + [added] + slots.filter(slot => slot > added)
+}
+
 pub fn without_slot(slots: Slots, released: Size) -> Slots {
   claim every slot: Size { result.has(slot) == (slots.has(slot) and slot != released) }
 

@@ -3,7 +3,7 @@
 import ./cursor { Cursor }
 import ./draft {
   Draft, Loss, Positive, Side, Slots, Thread, keeps_work, sets_only_slots, toggles_only_tie,
-  differs_only_in, without_slot,
+  differs_only_in, with_slot, without_slot,
 }
 import ./floats { Float, Shift, Survey, Way, is_within_limit }
 import ./grids { slot_axis, thread_axis }
@@ -16,6 +16,7 @@ part proofs/editor
 pub table Refusal   | message: Str {
   not_in_cloth      | "The cloth follows the other three grids. Tab goes to them."
   needs_threads     | "That works in the threading or the treadling. Tab goes to them."
+  needs_treadling   | "That works in the treadling. Tab goes to it."
   no_such_slot      | "The loom doesn't have that shaft or treadle."
   no_thread_here    | "There's no thread here yet. Space or a digit adds one."
   too_short_to_turn | "Select two threads or more first: press v, and move."
@@ -64,6 +65,7 @@ pub type Editor {
   // commands claims just what it does to it.
   claim every pub method except [
     toggle,
+    toggle_treadle,
     type_slot,
     repeat,
     mirror,
@@ -291,6 +293,23 @@ pub fn Editor.toggle(edit self) {
       if slots.has(slot) { without_slot(slots, slot) } else { [slot] },
     )
   )
+}
+
+// Presses or releases the treadle under the cursor, and leaves the pick's others as they are.
+pub fn Editor.toggle_treadle(edit self) {
+  claim succeeds == (old @cursor.grid is :treadling)
+  claim if succeeds {
+    pick = old @cursor.pick
+    (had, has) = ((old self).slots_of(:weft, pick), @slots_of(:weft, pick))
+    sets_only_slots(old @draft, @draft, :weft, pick, has) and every treadle: Size {
+      (has.has(treadle) != had.has(treadle)) == (treadle == old @cursor.treadle)
+    }
+  }
+
+  if @cursor.grid is not :treadling { fail Refusal.needs_treadling }
+  (had, treadle) = (@slots_of(:weft, @cursor.pick), @cursor.treadle)
+  pressed = if had.has(treadle) { without_slot(had, treadle) } else { with_slot(had, treadle) }
+  @change(@draft.with_slots(:weft, @cursor.pick, pressed))
 }
 
 // Puts the cursor's thread on this shaft or treadle alone, and goes on to the next thread.

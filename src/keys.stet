@@ -15,6 +15,7 @@ pub const help: [List<(Text, Text)>; 2] = [
     ("Home End", "first or last thread"),
     ("", "Editing"),
     ("Space", "toggle the square"),
+    ("t", "toggle one more treadle"),
     ("1-9 0", "type a shaft or treadle"),
     ("i x", "insert, delete threads"),
     ("v a Esc", "select, all, none"),
@@ -103,6 +104,7 @@ fn movement(edit editor: Editor) {
 
 fn editing(edit editor: Editor) {
   if is_typed(' ') or ui.is_pressed(:enter) { editor.toggle() }
+  if is_typed('t') { editor.toggle_treadle() }
   for slot, digit in "1234567890".char_list() {
     if is_typed(digit) { editor.type_slot(slot) }
   }

@@ -35,18 +35,7 @@ pub fn show(edit app: App) {
   title_line(app)
   ui.canvas((edit frame) => sheet.draw(edit frame, app.editor, app.look))
   float_line(app.editor.survey.value, app.editor.current_float())
-  ui.row(gap: 1, () => {
-    ui.label(status.place(app.editor), width: :fill)
-    yarn_shelf(app.editor, app.look.colors)
-  })
-
-  if app.notice.is_empty() or app.dialog is not none {
-    hints = if app.editor.selection() is none { usual_hints } else { selection_hints }
-    ui.label(hints, style: Style { dim: true })
-  } else {
-    ui.label(app.notice, style: Style { bold: true })
-  }
-
+  ui.with_size(height: :fit, children: (columns, _) => status_lines(app, columns))
   dialogs.show(edit app)
   if app.has_quit { ui.quit() }
 }
@@ -85,9 +74,30 @@ fn float_line(survey: Survey, current: Float?) {
   )
 }
 
+// If a pick's several treadles don't fit on the first line, they take the place of the hints.
+fn status_lines(app: App, columns: Int) {
+  (place, shelf) = (status.place(app.editor), yarn_shelf(app.editor, app.look.colors))
+  treadles = status.pressed_treadles(app.editor) else ""
+  whole = if treadles.is_empty() { place } else { "{place}, on {treadles}" }
+  fits = whole.size + 1 + shelf.sum(run => run.text.size) <= columns
+  ui.row(gap: 1, () => {
+    ui.label(if fits { whole } else { place }, width: :fill)
+    ui.styled_text(shelf, wraps: false)
+  })
+
+  if not app.notice.is_empty() and app.dialog is none {
+    ui.label(app.notice, style: Style { bold: true })
+  } else if not fits and treadles.has('+') {
+    ui.text("On {treadles}")
+  } else {
+    hints = if app.editor.selection() is none { usual_hints } else { selection_hints }
+    ui.label(hints, style: Style { dim: true })
+  }
+}
+
 const yarns_shown = 12
 
-fn yarn_shelf(editor: Editor, support: ColorSupport) {
+fn yarn_shelf(editor: Editor, support: ColorSupport) -> List<Run> {
   (shelf, current) = editor.shelf()
   first = layout.first_shown(current, shelf.size, yarns_shown)
   var runs: List<Run> = [Run { text: "{editor.yarn.name()} " }]
@@ -98,5 +108,5 @@ fn yarn_shelf(editor: Editor, support: ColorSupport) {
     })
   }
 
-  ui.styled_text(runs, wraps: false)
+  runs
 }

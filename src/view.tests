@@ -4,7 +4,7 @@ import system { FakeDisk }
 import ./app { App }
 import ./bench { Bench, down, end, escape, home, left, shift_tab, up }
 import ./draft { Draft, Side }
-import ./helpers { SmallDraft, draft_of, drawdown }
+import ./helpers { SmallDraft, draft_of, drawdown, treadled }
 import ./patterns { twill_ties }
 import ./storage
 
@@ -54,6 +54,48 @@ test "Space clears a filled square, and moves a thread to an empty one" {
   expect draft_after("  ") == twill()
   expect draft_after("kk ") == draft_of("3234", twill_ties, "1234")
   expect draft_after("\t\tj ") == draft_of("1234", twill_ties, "1134")
+}
+
+fn twill_on(treadling: Str) -> Draft { treadled("1234", twill_ties, treadling) }
+
+test "t presses or releases one treadle, and leaves the others" {
+  expect draft_after("\t\tlt") == twill_on("12 2 3 4")
+  expect draft_after("\t\tLtht") == twill_on("134 2 3 4")
+  expect draft_after("\t\tltht") == twill_on("2 2 3 4")
+  expect draft_after("\t\tt") == twill_on(". 2 3 4") and draft_after("\t\ttt") == twill()
+  expect draft_after("\t\tJtlt") == twill_on("1 2 3 4 12")
+}
+
+test "t works only in the treadling" {
+  keys = each("t", "\tt", "{shift_tab}t")
+  expect screen_after(keys).contains("That works in the treadling") and draft_after(keys) == twill()
+}
+
+test "Space releases one of several treadles, and otherwise it or a digit leaves one alone" {
+  expect draft_after("\t\tltlth ") == twill_on("13 2 3 4")
+  expect draft_after("\t\tltl ") == twill_on("3 2 3 4")
+  expect draft_after("\t\tlt2") == twill_on("2 2 3 4")
+}
+
+test "a pick on two treadles weaves, repeats and undoes like any other" {
+  var bench = Bench.new(patterns.first_draft())
+  expect bench.press("\t\tlt").contains("Treadling: pick 1 of 8, treadle 2, on 1+2 ")
+  pressed = bench.app.editor.draft
+  expect drawdown(pressed).starts_with("###.###. ")
+  _ = bench.press("r")
+  expect bench.app.editor.draft == treadled("12341234", twill_ties, "12 12 2 3 4 1 2 3 4")
+  _ = bench.press("u")
+  expect bench.app.editor.draft == pressed
+  expect bench.press("h ").contains("pick 1 of 8, treadle 1, on 2 ")
+  expect bench.press("ull ").contains("pick 1 of 8, treadle 3, on 3 ")
+}
+
+test "however many treadles a pick has, the screen lists them all" {
+  count = each(2, 5, 6, 7, 24, 40, 256)
+  screen = screen_after("{")".repeat(max(count - 4, 0))}\t\t{"lt".repeat(count - 1)}")
+  all = List.filled_by(count, treadle => "{treadle + 1}").join("+")
+  expect screen.replace("\n", "").replace(" ", "").contains(all)
+  expect screen.contains("pick 1 of 4, treadle {count}") and screen.contains("Untitled")
 }
 
 test "Space ties and unties a treadle" {
@@ -306,6 +348,11 @@ test "after yes, only that shaft's or treadle's work goes, and undo brings it ba
   expect screen_after("K<y").contains("shaft 3")
 }
 
+test "removing a treadle counts every pick that uses it, and keeps their others" {
+  expect screen_after("\t\tLt(").contains("2 picks would lose treadle 4.")
+  expect draft_after("\t\tltLt(y") == treadled("1234", "##.. .##. ..##", "12 2 3 .")
+}
+
 fn filled_squares(draft: Draft) -> Int {
   (draft.ends + draft.picks).sum(thread => thread.slots.size)
 }
@@ -461,7 +508,7 @@ test "the help fits a small terminal, and the hints follow the selection" {
 }
 
 // Every key that works on the draft. A y answers yes to a question, or else opens the yarn dialog.
-const editing_keys = "hjklHJKL\t\t  12345varmfixcp[]+-nNuU><)(ybw"
+const editing_keys = "hjklHJKL\t\t  12345ttvarmfixcp[]+-nNuU><)(ybw"
 
 test "no key reaches the draft from behind a dialog" {
   run_as_written()
