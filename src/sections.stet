@@ -1,0 +1,100 @@
+// The text of a WIF, which is made of `[SECTION]` lines that are each followed by `key=value`
+// lines. Case doesn't matter in it, so everything is kept in capitals.
+
+// Why a WIF is refused. The message begins with the section and key that are at fault.
+pub data Fault { message: Text }
+
+pub type Section {
+  name: Text,
+  values: Map<Text, Text> = Map(),
+  // The number of the first line that isn't `key=value`.
+  stray_line: Size? = none,
+}
+
+pub type Sections { by_name: Map<Text, Section> }
+
+const byte_order_mark = "\u{feff}"
+
+pub fn Sections.parse(contents: [u8]) -> Sections {
+  // Any bytes that aren't UTF-8 are in text that's ignored, or in a value that can't be read.
+  text = contents.utf8_lossy().trim_prefix(byte_order_mark).replace("\r", "").upper_ascii()
+  var by_name = Map<Text, Section>(), name = ""
+  for at, spaced in text.lines() {
+    line = spaced.trim()
+    if line.is_empty() or line.starts_with(";") { continue }
+    if heading(line) is some(next) {
+      name = next
+      continue
+    }
+
+    edit section = by_name.get_or_insert_by(name, () => Section { name })
+    if line.cut('=') is (key, some(value)) and not line.starts_with("[") {
+      section.values[plain_key(key.trim())] = value.trim()
+    } else if section.stray_line is none {
+      section.stray_line = at + 1
+    }
+  }
+
+  Sections { by_name }
+}
+
+fn heading(line: Str) -> Str? {
+  (name, after) = (try line.strip_prefix("[")).cut(']')
+  rest = (try after).trim()
+  if rest.is_empty() or rest.starts_with(";") { name.trim() } else { none }
+}
+
+// 01 and 1 are the same key.
+fn plain_key(key: Str) -> Text {
+  if key.to_int() is some(number) { "{number}" } else { key }
+}
+
+// Takes a section out to be read. One that's missing is empty.
+pub fn Sections.section(edit self, name: Str) -> Section {
+  section = @by_name.swap_remove(name) else Section { name }
+  if section.stray_line is some(line) { fail section.fault("line {line}", "isn't key=value") }
+  section
+}
+
+pub fn Section.fault(self, key: Str, reason: Str) -> Fault {
+  Fault { message: "[{@name}] {key} {reason}" }
+}
+
+pub fn Section.get(self, key: Str) -> Str? { (try @values.get(key.upper_ascii()))[..] }
+
+// Reads a list of numbers, which is none if the key is missing.
+pub fn Section.numbers(self, key: Str) -> List<Int>? {
+  (try @get(key)).split(',').map(item => item.trim().to_int() else fail @unreadable(key))
+}
+
+pub fn Section.unreadable(self, key: Str) -> Fault { @fault(key, "has a value that can't be read") }
+
+fn means_none(value: Str) -> Bool { value.is_empty() or value.to_int() == 0 }
+
+// Reads a list in which an entry that's missing, empty or 0 means none.
+pub fn Section.list(self, key: Str) -> List<Int> {
+  if means_none(@get(key) else "") { [] } else { @numbers(key) else [] }
+}
+
+// This includes numbers that are too long to read.
+fn is_number(key: Str) -> Bool {
+  digits = key.strip_prefix("-") else key.trim_prefix("+")
+  not digits.is_empty() and digits.bytes.all(byte => byte.is_digit())
+}
+
+// Returns the keys that are numbers, which have to be from 1 to `count`.
+pub fn Section.numbered_keys(self, count: Int) -> List<Int> {
+  var numbers = List<Int>()
+  for key, _ in @values {
+    if not is_number(key) { continue }
+    number = key.to_int() else fail @fault(key.first_bytes(20), "is out of range")
+    if number < 1 { fail @fault(key, "is below 1") }
+    if number > count {
+      fail @fault(key, "is above the count of {count.with_commas()}")
+    }
+
+    numbers.push(number)
+  }
+
+  numbers
+}
