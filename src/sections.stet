@@ -82,6 +82,12 @@ fn is_number(key: Str) -> Bool {
   not digits.is_empty() and digits.bytes.all(byte => byte.is_digit())
 }
 
+// Whether a section has a numbered entry that's neither empty nor 0.
+pub fn Sections.lists_any(self, name: Str) -> Bool {
+  section = @by_name.get(name) else return false
+  section.values.any((key, value) => is_number(key) and not means_none(value))
+}
+
 // Returns the keys that are numbers, which have to be from 1 to `count`.
 pub fn Section.numbered_keys(self, count: Int) -> List<Int> {
   var numbers = List<Int>()

@@ -1,25 +1,66 @@
 // Drafts in WIF, the format that weavers trade them in. Its numbers start at 1.
-import ./draft { Draft, Positive, Slots, Thread }
+import ./draft { Draft, Positive, Slots, Thread, lift_plan_ties, weaves_as_sunk }
 import ./sections { Section, Sections }
 import ./yarn { Yarn }
 
 const max_threads = 100_000
 const max_slots = 256
 
+// What was done to a WIF to make a draft of it, which has a tie-up and a rising shed.
+pub table Conversion | message: Str {
+  lift_plan          | "Opened as a lift plan, with one treadle tied to each shaft."
+  inverted_tie_up    | "The WIF has a sinking shed, so its tie-up was inverted."
+  inverted_lift_plan | "The WIF has a sinking shed, so it's now a lift plan of the shafts that rise."
+}
+
 // Fails with a `sections.Fault` if the WIF is refused.
-pub fn decode(contents: [u8]) -> Draft {
+pub fn decode(contents: [u8]) -> (Draft, Conversion?) {
   var wif = Sections.parse(contents)
   weaving = wif.section("WEAVING")
+  is_lift_plan = wif.lists_any("LIFTPLAN") and not wif.lists_any("TREADLING")
+  listed = read_draft(edit wif, weaving, is_lift_plan)
+  with_rising_shed(listed, has_rising_shed(weaving), is_lift_plan)
+}
+
+// `listed` is the draft with the shafts that the WIF lists, whether those rise or sink.
+fn with_rising_shed(listed: Draft, is_rising: Bool, is_lift_plan: Bool) -> (Draft, Conversion?) {
+  claim if is_rising { result.0 == listed } else { weaves_as_sunk(listed, result.0) }
+
+  if is_rising {
+    return (listed, if is_lift_plan { Conversion.lift_plan } else { none })
+  }
+
+  if is_lift_plan or listed.picks.any(pick => pick.slots.size > 1) {
+    return (listed.as_inverted_lift_plan(), Conversion.inverted_lift_plan)
+  }
+
+  (listed.with_ties_inverted(), Conversion.inverted_tie_up)
+}
+
+fn has_rising_shed(weaving: Section) -> Bool {
+  match weaving.get("Rising Shed") else "TRUE" {
+    "TRUE" | "YES" | "ON" | "1" => true
+    "FALSE" | "NO" | "OFF" | "0" => false
+    else => fail weaving.unreadable("Rising Shed")
+  }
+}
+
+fn read_draft(edit wif: Sections, weaving: Section, is_lift_plan: Bool) -> Draft {
   shafts = read_count(weaving, "Shafts", max_slots)
-  treadles = read_count(weaving, "Treadles", max_slots)
+  tie_up = if is_lift_plan {
+    lift_plan_ties(shafts)
+  } else {
+    treadles = read_count(weaving, "Treadles", max_slots)
+    read_grid(wif.section("TIEUP"), treadles, shafts).map(tied => ties_to(tied, shafts))
+  }
+
   colors = read_color_table(edit wif)
   warp = read_yarns(edit wif, "WARP", colors, yarn.indigo)
   weft = read_yarns(edit wif, "WEFT", colors, yarn.natural)
   threading = read_threading(wif.section("THREADING"), warp.size, shafts)
-  tie_up = read_grid(wif.section("TIEUP"), treadles, shafts)
-  treadling = read_grid(wif.section("TREADLING"), weft.size, treadles)
-  ties = tie_up.map(tied => ties_to(tied, shafts))
-  Draft.of(threads_of(threading, warp), ties, threads_of(treadling, weft))
+  picks = wif.section(if is_lift_plan { "LIFTPLAN" } else { "TREADLING" })
+  treadling = read_grid(picks, weft.size, tie_up.size)
+  Draft.of(threads_of(threading, warp), tie_up, threads_of(treadling, weft))
     else panic("each number was checked against its count")
 }
 

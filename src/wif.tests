@@ -1,8 +1,9 @@
-import ./helpers { drawdown }
+import random { Rng }
+import ./helpers { drawdown, is_lifted }
 import ./samples { green, red, sample, sample_draft, sketch, untidy_sample, white, wif_of }
 import ./sections { Fault }
 
-fn opened(contents: [u8]) -> Draft { decode(contents) }
+fn opened(contents: [u8]) -> Draft { decode(contents).0 }
 
 fn refusal(contents: [u8]) -> Text {
   _ = decode(contents) catch Fault(fault) { return fault.message }
@@ -16,8 +17,8 @@ fn sample_without(cut: Str) -> Text {
 }
 
 test "the sample opens as the cloth that it describes" {
-  draft = opened(sample())
-  expect draft == sample_draft() and draft.max_float == 3
+  (draft, conversion) = decode(sample())
+  expect draft == sample_draft() and conversion is none and draft.max_float == 3
   expect drawdown(draft) == "##.. ..## ###. ...#"
 }
 
@@ -74,6 +75,7 @@ test "a wrong entry is refused by its section and key" {
   for (section, key, values) in [
     ("WEAVING", "Shafts", "0 -1 257 x 4,4 4.0 "),
     ("WEAVING", "Treadles", "0 257 x "),
+    ("WEAVING", "Rising Shed", "maybe 2 "),
     ("WARP", "Threads", "0 100001 99999999999999999999 "),
     ("WEFT", "Threads", "0 100001"),
     ("WARP", "Color", "4 -1 x 1,2"),
@@ -111,4 +113,118 @@ test "the largest counts are accepted" {
   draft = opened(sample("[WEAVING] Shafts=256 | Treadles=256 | [WARP] Threads=100000"))
   expect (draft.shafts, draft.treadles, draft.ends.size) == (256, 256, 100_000)
   expect opened(sample("[WEFT] Threads=100000")).picks.size == 100_000
+}
+
+const direct = "#... .#.. ..#. ...#"
+const lift_plan = "[LIFTPLAN] 1=1,2 | 2=2,3 | 3=3,4 | 4=1,4"
+const no_treadling = "[TREADLING] 1= | 2=0 | 3=0 | 4=0"
+
+test "a lift plan gets a treadle for each shaft, whatever the WIF says of treadles" {
+  loom = sketch.cut_text("[TIEUP]").0.replace("Treadles=3", each("Treadles=0", "Treadles=x", ""))
+  unused = each("", "[TIEUP] 1=4 | 9=x | stray", no_treadling)
+  expect decode(wif_of("{loom}{lift_plan} | {unused}"))
+    == (sample_draft(direct, "12 23 34 14"), Conversion.lift_plan)
+}
+
+test "a lift plan is ignored if the treadling has picks, or if it has none itself" {
+  expect decode(sample("{lift_plan} | {each("", "9=x")}")) == (sample_draft(), none)
+  expect opened(sample("{no_treadling} | [LIFTPLAN] 1=0")) == sample_draft(treadling: ". . . .")
+}
+
+test "a lift plan's numbers are checked" {
+  expect refusal(sample("{no_treadling} | [LIFTPLAN] 1=5")).starts_with("[LIFTPLAN] 1 ")
+  expect refusal(sample("{no_treadling} | [LIFTPLAN] 5=1")).starts_with("[LIFTPLAN] 5 ")
+}
+
+test "a shed that's said to rise needs no conversion" {
+  expect decode(sample("[WEAVING] Rising Shed={each("true", "Yes", "ON", "1")}"))
+    == (sample_draft(), none)
+}
+
+test "a sinking shed becomes a lift plan if a pick has several treadles" {
+  expect decode(sample("[WEAVING] Rising Shed={each("false", "no", "Off", "0")}"))
+    == (sample_draft(direct, "34 12 4 123"), Conversion.inverted_lift_plan)
+}
+
+test "otherwise its tie-up is inverted" {
+  expect decode(sample("[WEAVING] Rising Shed=no | [TREADLING] 1=1 | 2=2 | 3=0 | 4=3"))
+    == (sample_draft("..## ##.# ###.", "1 2 . 3"), Conversion.inverted_tie_up)
+}
+
+test "a sinking lift plan stays a lift plan, and a pick on none stays on none" {
+  expect decode(sample("[WEAVING] Rising Shed=no | {no_treadling} | [LIFTPLAN] 1=1 | 2=4 | 3=0"))
+    == (sample_draft(direct, "234 123 . ."), Conversion.inverted_lift_plan)
+}
+
+// Returns `count` lists, each of up to `most` numbers from 1 to `highest`, in any order.
+fn random_lists(edit rng: Rng, count: Size, most: Size, highest: Size) -> List<List<Int>> {
+  List.filled_by(count, _ => List.filled_by(rng.below(most + 1), _ => 1 + rng.below(highest)))
+}
+
+fn entries(edit rng: Rng, lists: [List<Int>]) -> Text {
+  var lines = List<Text>()
+  for at, list in lists {
+    listed = list.map(number => "{number}").join(",")
+    lines.push(
+      if list.is_empty() {
+        ["", "{at + 1}=", "{at + 1}=0"][rng.below(3)]
+      } else {
+        "{at + 1}={listed}"
+      }
+    )
+  }
+
+  rng.shuffle(edit lines)
+  lines.join(" | ")
+}
+
+test "any WIF opens as the cloth that a loom would weave from it" (seed: u32, is_rising: Bool) {
+  var rng = random.new(seed)
+  (shafts, treadles, ends, picks) =
+    (1 + rng.below(12), 1 + rng.below(12), 1 + rng.below(9), 1 + rng.below(9))
+  threading = random_lists(edit rng, ends, 1, shafts)
+  tie_up = random_lists(edit rng, treadles, 4, shafts)
+  treadling = random_lists(edit rng, picks, rng.below(4), treadles)
+  lifts = random_lists(edit rng, picks, rng.below(4), shafts)
+  var parts: List<Text> = [
+    "[WEAVING] Shafts={shafts} | Treadles={treadles} | Rising Shed={is_rising}",
+    "[WARP] Threads={ends} | [WEFT] Threads={picks}",
+    "[THREADING] {entries(edit rng, threading)}",
+    "[TIEUP] {entries(edit rng, tie_up)}",
+    "[TREADLING] {entries(edit rng, treadling)}",
+    "[LIFTPLAN] {entries(edit rng, lifts)}",
+  ]
+
+  rng.shuffle(edit parts)
+  draft = opened(wif_of(parts.join(" | ")))
+  expect (draft.shafts, draft.ends.size, draft.picks.size) == (shafts, ends, picks)
+  is_treadled = treadling.any(pressed => not pressed.is_empty())
+  for pick in 0..picks {
+    is_thrown = not (if is_treadled { treadling } else { lifts })[pick].is_empty()
+    moved = if is_treadled {
+      treadling[pick].flat_map(treadle => tie_up[treadle - 1])
+    } else {
+      lifts[pick]
+    }
+
+    for end in 0..ends {
+      expect is_lifted(draft, end, pick)
+        == (is_thrown and threading[end].any(shaft => moved.has(shaft) == is_rising))
+    }
+  }
+}
+
+test "a damaged WIF is refused or opens, and never panics" (damage: List<(u16, u8)>) {
+  var contents = sample("[WEAVING] Rising Shed=no | {lift_plan}").into_bytes()
+  likely = "0123456789=,[]\n-"
+  for (at, byte) in damage.first_items(6) {
+    contents[Int(at) % contents.size] = if byte < 200 {
+      likely[Int(byte) % likely.size]
+    } else {
+      byte
+    }
+  }
+
+  message = refusal(contents)
+  expect message == "it opened" or message.starts_with("[")
 }
