@@ -7,7 +7,7 @@ import ./patterns { Pattern }
 import ./storage { DraftFile, FileProblem, WouldReplace }
 import ./yarn { Yarn }
 
-pub type Source = ready_made(Pattern) | saved(name: Text)
+pub type Source = ready_made(Pattern) | saved(name: Text) | wif(name: Text)
 
 // Something that takes the weaver away from the current draft.
 pub type Departure = quit | open(Source)
@@ -107,7 +107,18 @@ pub fn App.depart(edit self, departure: Departure) {
       @file = file
       @begin(draft)
     }
+    :open(:wif(name)) => @open_wif("./{name}", name) catch problem { @notice.add(problem.message) }
   }
+}
+
+pub fn App.open_wif(edit self, path: Path, name: Str) {
+  // A WIF that's refused takes nothing away, and one that opens is never where a save goes.
+  claim if fails { identical(self, old self) } else { @file is none }
+
+  (draft, conversion) = storage.open_wif(path, name)
+  @file = none
+  @begin(draft)
+  if conversion is some(made) { @notice.add(made.message) }
 }
 
 fn App.begin(edit self, take draft: Draft) {
@@ -122,7 +133,9 @@ pub fn App.choose_draft(edit self) {
   }
 
   ready_made = patterns.all.map(pattern => Source.ready_made(pattern))
-  @ask(:open(ready_made + names.map(name => Source.saved(name))))
+  files =
+    names.map(name => if storage.is_wif(name) { Source.wif(name) } else { Source.saved(name) })
+  @ask(:open(ready_made + files))
 }
 
 pub fn App.save(edit self, then: Departure? = none) {

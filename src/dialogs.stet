@@ -106,6 +106,7 @@ fn open_dialog(edit app: App, sources: [Source]) {
       (title, kind) = match sources[row] {
         :ready_made(pattern) => (pattern.title, "ready-made")
         :saved(name) => (name, "saved")
+        :wif(name) => (name, "WIF")
       }
 
       ui.row(gap: 1, () => {

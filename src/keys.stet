@@ -40,7 +40,7 @@ pub const help: [List<(Text, Text)>; 2] = [
     ("┃ ━", "warp, weft on this face"),
     ("┆ ╌", "on the other face"),
     ("", "Drafts"),
-    ("o", "open ready-made or saved"),
+    ("o", "open a draft or a WIF"),
     ("s S", "save, save as"),
     ("q", "quit"),
   ],

@@ -1,6 +1,7 @@
 // weave [FILE]
 //
-// Edits a handweaving draft on the terminal. If FILE isn't there yet, saving creates it.
+// Edits a handweaving draft on the terminal. If FILE isn't there yet, saving creates it. A FILE
+// that ends in .wif is only read, and has to be there.
 import cli
 import file_changes
 import file_details
@@ -50,6 +51,12 @@ fn run_on_screen(edit app: App) -> ui.Ending {
 
 fn start(given: cli.File?) -> App {
   named = given else return App.new(patterns.first_draft())
+  if storage.is_wif(named.text()) {
+    var app = App.new(patterns.first_draft())
+    app.open_wif(named.path(), named.text())
+    return app
+  }
+
   (file, saved) = storage.open(named.path(), named.text())
   if saved is some(draft) { return App.new(draft, file) }
   App { ..App.new(patterns.first_draft(), file), notice: "This file is new. Saving creates it." }

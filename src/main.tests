@@ -2,6 +2,7 @@
 import sockets { FakeSignals }
 import system { FakeDisk, FakeEnv, FakeLog, FakeStdin, FakeStdout }
 import unix { FakeTerminal }
+import ./samples { sample, sample_draft, wrong_entries }
 
 with Env = FakeEnv.new(),
   Fs, Disk, FileInfo, FileControl = FakeDisk.new(),
@@ -72,6 +73,36 @@ test "a file that isn't a draft is left alone" {
   Stdin.after(1s, "sq")
   expect main() == 1 and Fs.files["list.txt"] == "shopping list"
   expect Log.lines.any(line => line.contains("list.txt isn't a draft"))
+}
+
+test "a WIF that's named opens untitled, and saving doesn't touch it" {
+  run_as_written()
+  name = each("sample.wif", "SAMPLE.Wif")
+  Env.arguments = [name]
+  Fs.files[name] = sample().into_bytes()
+  Stdin.after(1s, "ssample\rq")
+  expect main() == 0 and Stdout.out.contains("Untitled")
+  expect storage.open_listed("sample.draft").1 == sample_draft()
+    and Fs.files[name] == sample().bytes
+}
+
+test "a conversion is told on the first screen" {
+  run_as_written()
+  Env.arguments = ["sample.wif"]
+  Fs.files["sample.wif"] = sample("[WEAVING] Rising Shed=no").into_bytes()
+  Stdin.after(1s, "q")
+  expect main() == 0 and Stdout.out.contains("sinking")
+}
+
+test "a WIF that's refused or missing gives its reason, and exits with 1" {
+  run_as_written()
+  (entry, reason) = each(wrong_entries)
+  Env.arguments = ["sample.wif"]
+  Fs.files["sample.wif"] = sample(entry).into_bytes()
+  expect main() == 1 and Log.lines.any(line => line.contains(reason))
+  Env.arguments = ["missing.wif"]
+  expect main() == 1
+    and Log.lines.any(line => line.contains("no such file or folder (missing.wif)"))
 }
 
 test "a ready-made draft can be saved under a new name from the command line" {

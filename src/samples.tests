@@ -22,6 +22,14 @@ pub const sketch = """
 // Adds entries to the sample. They take the place of any that have the same keys.
 pub fn sample(added: Str = "") -> Text { wif_of("{sketch}\n{added}") }
 
+// Each entry spoils the sample, and comes with the reason that's given.
+pub const wrong_entries: List<(Text, Text)> = [
+  ("[THREADING] 2=2,3", "[THREADING] 2 puts an end on several shafts"),
+  ("[TIEUP] 3=5", "[TIEUP] 3 has 5, which isn't from 1 to 4"),
+  ("[WARP COLORS] 2=4", "[WARP COLORS] 2 has color 4, which isn't in the table"),
+  ("[WARP] Threads=100001", "[WARP] Threads isn't from 1 to 100,000"),
+]
+
 // The sample in reverse order and lower case, with all that a reader has to ignore.
 pub fn untidy_sample() -> List<u8> {
   reversed = wif_of(sketch.lines().reversed().join("\n")).lower_ascii()

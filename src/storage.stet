@@ -5,6 +5,7 @@ import io
 import json
 import settings
 import ./draft { Draft }
+import ./wif { Conversion }
 
 pub fn encode(draft: Draft) -> Text {
   // What's saved reads back as exactly the same draft.
@@ -24,6 +25,7 @@ pub data FileProblem { message: Text }
 pub data WouldReplace {}
 
 const extension = ".draft"
+const wif_extension = ".wif"
 
 // Returns a file in the current folder to save a draft in, from a name that the weaver has typed.
 pub fn DraftFile.named(typed: Str) -> DraftFile {
@@ -74,10 +76,28 @@ pub fn DraftFile.save(edit self, draft: Draft, may_replace: Bool) {
   @seen = Frozen.of(Snapshot { bytes: contents })
 }
 
-// Returns the names of the drafts in the current folder.
+pub fn is_wif(name: Str) -> Bool { name.lower_ascii().ends_with(wif_extension) }
+
+// This gives no DraftFile, so saving can't touch the WIF.
+pub fn open_wif(path: Path, name: Str) -> (Draft, Conversion?) {
+  contents = io.read(path) catch e {
+    fail FileProblem { message: "Not opened: {e.reason} ({name})" }
+  }
+
+  wif.decode(contents) catch fault {
+    // An earlier version saved its own format under any name that the command line gave.
+    saved = decode(contents) catch _ {
+      fail FileProblem { message: "Not opened: {fault.message} ({name})" }
+    }
+
+    (saved, none)
+  }
+}
+
+// Returns the names of the drafts and WIFs in the current folder.
 pub fn list_drafts() -> List<Text> {
   names = io.list_names(".") catch e { fail FileProblem { message: "Can't list the drafts: {e}" } }
-  names.filter(name => name.ends_with(extension))
+  names.filter(name => name.ends_with(extension) or is_wif(name))
 }
 
 pub fn open_listed(name: Str) -> (DraftFile, Draft) {

@@ -1,0 +1,98 @@
+// These tests open and export WIFs by typing into the whole view.
+import system { FakeDisk }
+import ./app { App }
+import ./bench { Bench, end }
+import ./patterns
+import ./samples { sample, sample_draft, untidy_sample, wrong_entries }
+import ./storage
+
+with Fs, Disk, FileInfo, FileControl = FakeDisk.new()
+
+const open_last = "o{end}\r"
+
+// Returns the editor just after it has opened sample.wif.
+fn opened(contents: [u8]) -> Bench {
+  Fs.files["sample.wif"] = copy contents
+  var bench = Bench.new(patterns.first_draft())
+  _ = bench.press(open_last)
+  bench
+}
+
+test "a WIF opens untitled, with its floats flagged, and is saved under a new name" {
+  run_as_written()
+  var bench = opened(sample())
+  screen = bench.press("")
+  expect screen.starts_with("Untitled  ") and screen.contains("No float is longer than 3")
+  expect screen.contains("4 ends × 4 picks, 4 shafts, 3 treadles")
+  expect bench.press("-n").contains("1/2: pick 3 floats on the back for 3 ends, 1 to 3")
+  expect bench.press("n").contains("2/2: pick 4 floats on the face for 3 ends, 1 to 3")
+  expect bench.press("+s").contains("Save as") and bench.press("towel\r").contains("Saved")
+  expect storage.open_listed("towel.draft").1 == sample_draft()
+  expect Fs.files["sample.wif"] == sample().bytes
+}
+
+test "o lists a WIF whatever the case of its name" {
+  run_as_written()
+  Fs.files["SAMPLE.WIF"] = untidy_sample()
+  var bench = Bench.new(patterns.first_draft())
+  expect bench.press("o").contains("SAMPLE.WIF")
+  _ = bench.press("{end}\r")
+  expect bench.app.editor.draft == sample_draft()
+}
+
+test "a WIF isn't saved to the file that was open before it, even if that's new" {
+  run_as_written()
+  Fs.files["sample.wif"] = sample().into_bytes()
+  var bench = Bench.new(patterns.first_draft())
+  bench.app = App.new(patterns.first_draft(), storage.open("a.draft", "a.draft").0)
+  expect bench.press("{each("", "s")}{open_last}s").contains("Save as")
+}
+
+test "the screen says which conversion was made" {
+  run_as_written()
+  (entries, told) = each(
+    ("[WEAVING] Rising Shed=no", "it's now a lift plan of the shafts that rise."),
+    ("[WEAVING] Rising Shed=no | [TREADLING] 2=2 | 3=0", "its tie-up was inverted."),
+    ("[TREADLING] 1= | 2= | 3= | 4= | [LIFTPLAN] 1=1", "Opened as a lift plan"),
+  )
+
+  var bench = opened(sample(entries))
+  expect bench.press("").contains(told)
+}
+
+test "a WIF that's refused leaves my changes, unsaved" {
+  run_as_written()
+  var bench = Bench.new(patterns.first_draft())
+  _ = bench.press("sa\r4")
+  changed = bench.app.editor.draft
+  for (entry, reason) in wrong_entries {
+    Fs.files["sample.wif"] = sample(entry).into_bytes()
+    screen = bench.press("{open_last}d")
+    expect screen.contains(reason) and screen.starts_with("a.draft *")
+    expect bench.app.editor.draft == changed
+  }
+
+  _ = bench.press(open_last)
+  _ = Fs.files.swap_remove("sample.wif")
+  expect bench.press("d").contains("no such file") and bench.app.editor.draft == changed
+}
+
+test "a draft that was saved under a name ending in .wif still opens" {
+  run_as_written()
+  var draft = sample_draft()
+  draft.max_float = 7
+  expect opened(storage.encode(draft)).app.editor.draft == draft
+}
+
+test "removing a treadle of the sample keeps the others, and can be undone" {
+  run_as_written()
+  var bench = opened(sample())
+  question = bench.press("(")
+  expect question.contains("2 picks would lose treadle 3.")
+  expect question.contains("1 tie would be lost.")
+  expect bench.press("yn").contains("1/2: end 4 lies on the back, and never interlaces")
+  expect bench.press("n").contains("2/2: pick 4 lies on the face, and never interlaces")
+  expect bench.app.editor.draft == sample_draft("##.. ..#.", "1 2 12 .")
+  _ = bench.press("u")
+  expect bench.app.editor.draft == sample_draft()
+}
