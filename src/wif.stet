@@ -3,6 +3,8 @@ import ./draft { Draft, Positive, Slots, Thread, lift_plan_ties, weaves_as_sunk 
 import ./sections { Section, Sections }
 import ./yarn { Yarn }
 
+part wif_writing
+
 const max_threads = 100_000
 const max_slots = 256
 

@@ -1,5 +1,5 @@
 import random { Rng }
-import ./helpers { drawdown, is_lifted }
+import ./helpers { SmallDraft, draft_of, drawdown, is_lifted, random_draft }
 import ./samples { green, red, sample, sample_draft, sketch, untidy_sample, white, wif_of }
 import ./sections { Fault }
 
@@ -227,4 +227,57 @@ test "a damaged WIF is refused or opens, and never panics" (damage: List<(u16, u
 
   message = refusal(contents)
   expect message == "it opened" or message.starts_with("[")
+}
+
+test "a draft is written with every section that it needs, and each yarn once" {
+  expected = """
+    [WIF] Version=1.1 | Date=April 20, 1997 | Developers=wif@mhsoft.com | Source Program=weave
+
+    [CONTENTS] COLOR PALETTE=true | WEAVING=true | WARP=true | WEFT=true | COLOR TABLE=true
+    WARP COLORS=true | WEFT COLORS=true | THREADING=true | TIEUP=true | TREADLING=true
+
+    [COLOR PALETTE] Entries=3 | Range=0,255
+
+    [WEAVING] Shafts=4 | Treadles=3 | Rising Shed=true
+
+    [WARP] Threads=4 | Color=1
+
+    [WEFT] Threads=4 | Color=3
+
+    [COLOR TABLE] 1=255,0,0 | 2=0,128,64 | 3=255,255,255
+
+    [WARP COLORS] 1=1 | 2=2 | 3=1 | 4=1
+
+    [WEFT COLORS] 1=3 | 2=3 | 3=3 | 4=3
+
+    [THREADING] 1=1 | 2=2 | 4=4
+
+    [TIEUP] 1=1,2 | 3=4
+
+    [TREADLING] 1=1 | 2=2,3 | 3=1,2
+    """
+
+  expect encode(sample_draft("##.. .... ...#", "1 23 12 .", "12.4")) == wif_of(expected)
+}
+
+test "what's written opens as the same draft, with a limit of 3" (small: SmallDraft, seed: u32) {
+  var rng = random.new(seed)
+  for written in [small.draft(), random_draft(edit rng), draft_of(".", ".", ".")] {
+    var expected = written
+    expected.max_float = 3
+    expect decode(encode(written)) == (expected, none)
+  }
+}
+
+fn draft_sized(ends: Size, picks: Size, shafts: Size, treadles: Size) -> Draft {
+  draft_of("1".repeat(ends), "{"#".repeat(shafts)} ".repeat(treadles), "1".repeat(picks))
+}
+
+test "a draft is written just if it's small enough to open again" {
+  largest = draft_sized(100_000, 100_000, 256, 256)
+  expect opened(encode(largest)) == largest
+  expect encode(draft_sized(100_001, 1, 1, 1)) fails TooLarge {}
+  expect encode(draft_sized(1, 100_001, 1, 1)) fails TooLarge {}
+  expect encode(draft_sized(1, 1, 257, 1)) fails TooLarge {}
+  expect encode(draft_sized(1, 1, 1, 257)) fails TooLarge {}
 }
