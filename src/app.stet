@@ -21,6 +21,8 @@ pub type Dialog =
   | unsaved(Departure)
   | file_name(then: Departure?)
   | replace(DraftFile, then: Departure?)
+  | export_name
+  | replace_export(name: Text)
 
 // How the cloth is drawn. Without its yarns, it shows only which thread is on top.
 pub data Look { face: Face = :face, shows_yarns: Bool = true, colors: ColorSupport = :true_color }
@@ -172,4 +174,29 @@ pub fn App.save_to(edit self, take file: DraftFile, may_replace: Bool, then: Dep
   @file = file
   @baseline = Frozen.of(@editor.draft)
   if then is some(departure) { @depart(departure) }
+}
+
+pub fn App.export_as_typed(edit self) {
+  name = storage.wif_name(@typed) catch problem { return @notice.add(problem.message) }
+  @export(name, may_replace: false)
+}
+
+pub fn App.export(edit self, name: Str, may_replace: Bool) {
+  claim storage.export called
+  claim before storage.export(draft, to, replaces) {
+    draft == old @editor.draft and to == name and replaces == may_replace
+  }
+
+  // Exporting isn't saving, so the draft's name, its unsaved mark and undo stay as they were.
+  claim stays(old self, self) and identical(@editor, old @editor) and identical(@file, old @file)
+
+  @dialog = none
+  storage.export(@editor.draft, name, may_replace) catch e {
+    return match e {
+      WouldReplace(_) => @ask(:replace_export(name))
+      FileProblem(problem) => @notice.add(problem.message)
+    }
+  }
+
+  @notice = "Exported {name}."
 }

@@ -25,6 +25,13 @@ pub fn show(edit app: App) {
     not may_replace or (question is some(:replace(_, _)) and last is_typed('y') returned true)
   }
 
+  claim before storage.export(_, name, may_replace) {
+    not may_replace
+      or (question is some(:replace_export(asked))
+        and asked == name
+        and last is_typed('y') returned true)
+  }
+
   dialog = app.dialog else return
   match dialog {
     :help => help_dialog(edit app)
@@ -34,6 +41,8 @@ pub fn show(edit app: App) {
     :unsaved(departure) => unsaved_dialog(edit app, departure)
     :file_name(then) => file_name_dialog(edit app, then)
     :replace(file, then) => replace_dialog(edit app, file, then)
+    :export_name => export_name_dialog(edit app)
+    :replace_export(name) => replace_export_dialog(edit app, name)
   }
 }
 
@@ -145,5 +154,22 @@ fn replace_dialog(edit app: App, file: DraftFile, then: Departure?) {
       "{file.name} {if file.exists() { "was changed by another program" } else { "is already there" }}."
     )
     if is_confirmed(edit app, "replace it") { app.save_to(file, may_replace: true, then: then) }
+  })
+}
+
+fn export_name_dialog(edit app: App) {
+  ui.dialog("export", "Export as WIF", () => {
+    if ui.text_input("name", edit app.typed, placeholder: "a name, such as tea-towel") {
+      app.export_as_typed()
+    }
+
+    footer(edit app, "Enter export to the current folder")
+  })
+}
+
+fn replace_export_dialog(edit app: App, name: Str) {
+  ui.dialog("replace export", "Replace the file?", () => {
+    ui.text("{name} is already there.")
+    if is_confirmed(edit app, "replace it") { app.export(name, may_replace: true) }
   })
 }

@@ -1,9 +1,9 @@
 // These tests open and export WIFs by typing into the whole view.
 import system { FakeDisk }
 import ./app { App }
-import ./bench { Bench, end }
+import ./bench { Bench, end, escape }
 import ./patterns
-import ./samples { sample, sample_draft, untidy_sample, wrong_entries }
+import ./samples { green, red, sample, sample_draft, untidy_sample, wrong_entries }
 import ./storage
 
 with Fs, Disk, FileInfo, FileControl = FakeDisk.new()
@@ -95,4 +95,69 @@ test "removing a treadle of the sample keeps the others, and can be undone" {
   expect bench.app.editor.draft == sample_draft("##.. ..#.", "1 2 12 .")
   _ = bench.press("u")
   expect bench.app.editor.draft == sample_draft()
+}
+
+test "an exported draft opens again, and exporting isn't saving" {
+  run_as_written()
+  var bench = opened(sample())
+  screen = bench.press("ameout\r")
+  expect screen.contains("Exported out.wif.") and screen.starts_with("Untitled *")
+
+  written = Fs.files["out.wif"].utf8_lossy()
+  expect written.contains("[THREADING]\n1=1\n2=2\n3=3\n4=4\n5=3\n6=2\n7=1\n")
+  expect written.contains("[TREADLING]\n1=1\n2=2,3\n")
+  for line in ["Range=0,255", "Entries=3", "THREADING=true"] { expect written.lines().has(line) }
+
+  (reopened, _) = storage.open_wif("out.wif", "out.wif")
+  expect reopened == bench.app.editor.draft
+  expect reopened.ends.map(thread => thread.yarn) == [red, green, red, red, red, green, red]
+  expect bench.press("q").contains("Save your changes?")
+  expect bench.press("{escape}u").starts_with("Untitled  ")
+}
+
+test "a draft keeps its own file after an export" {
+  run_as_written()
+  var bench = opened(sample())
+  expect bench.press("stowel\reout\r").starts_with("towel.draft  ")
+  expect bench.press("2s").contains("Saved towel.draft.")
+  expect storage.open_wif("out.wif", "out.wif").0 == sample_draft()
+}
+
+test "an export replaces a file only after yes" {
+  run_as_written()
+  var bench = opened(sample())
+  expect bench.press("ame{each("sample", " sample.wif ")}\r")
+    .contains("sample.wif is already there.")
+  _ = bench.press(each(escape, "n", "\r{escape}"))
+  expect Fs.files.size == 1 and Fs.files["sample.wif"] == sample().bytes
+  expect bench.press("esample\ry").starts_with("Untitled *")
+  expect storage.open_wif("sample.wif", "sample.wif").0 == bench.app.editor.draft
+}
+
+test "an export's name keeps its own .wif, and can't be blank or lead out of the folder" {
+  run_as_written()
+  var bench = Bench.new(patterns.first_draft())
+  for name in ["", " ", ".WIF", "../towel", "a/b"] {
+    expect bench.press("e{name}\r").contains("Type a name") and Fs.files.is_empty()
+    _ = bench.press(escape)
+  }
+
+  _ = bench.press("eOUT.Wif\retowel.draft\r")
+  expect Fs.files.keys().sorted() == ["OUT.Wif", "towel.draft.wif"]
+}
+
+test "an export that fails says why, and leaves the old file" {
+  run_as_written()
+  var bench = opened(sample())
+  Fs.free_bytes = 0
+  expect bench.press("am{each("esample\ry", "eout\r")}").contains("Not exported: the disk is full")
+  expect Fs.files.size == 1 and Fs.files["sample.wif"] == sample().bytes
+}
+
+test "a draft that's too large to open again isn't exported" {
+  run_as_written()
+  wide = sample("[WEAVING] Shafts=256")
+  var bench = opened(wide)
+  expect bench.press(">e{each("sample", "out")}\r").contains("256 shafts or treadles.")
+  expect Fs.files.size == 1 and Fs.files["sample.wif"] == wide.bytes
 }

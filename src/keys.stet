@@ -42,6 +42,7 @@ pub const help: [List<(Text, Text)>; 2] = [
     ("", "Drafts"),
     ("o", "open a draft or a WIF"),
     ("s S", "save, save as"),
+    ("e", "export as WIF"),
     ("q", "quit"),
   ],
 ]
@@ -51,6 +52,7 @@ pub fn handle(edit app: App) {
   claim before App.depart(left, _) { left.editor.draft == left.baseline.value }
   claim before Editor.remove_slot(_, _, agreed) { agreed == Loss {} }
   claim before DraftFile.save(_, _, may_replace) { not may_replace }
+  claim storage.export never called
 
   ui.intercept_keys(_ => {
     app.notice.clear()
@@ -70,6 +72,7 @@ pub fn handle(edit app: App) {
   if is_typed('o') { app.choose_draft() }
   if is_typed('s') { app.save() }
   if is_typed('S') { app.ask(:file_name(none)) }
+  if is_typed('e') { app.ask(:export_name) }
   if is_typed('q') { app.request(:quit) }
 
   // In a dialog, Ctrl-C is left to interrupt the program, so pressing it twice always gets out.

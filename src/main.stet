@@ -16,13 +16,14 @@ import ./patterns
 import ./storage
 import ./view
 
-// Only saving a draft can replace a file.
+// Only saving or exporting a draft can replace a file.
 claim never uses files except [
   files.read,
   file_changes.snapshot,
   file_details.make_folder,
   io.save_new,
   storage.DraftFile.save,
+  storage.export,
 ]
 
 // Edits a handweaving draft.

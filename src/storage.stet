@@ -29,14 +29,18 @@ const wif_extension = ".wif"
 
 // Returns a file in the current folder to save a draft in, from a name that the weaver has typed.
 pub fn DraftFile.named(typed: Str) -> DraftFile {
-  stem = typed.trim().trim_suffix(extension)
-  name = "{stem}{extension}"
+  name = joined_name(typed.trim().trim_suffix(extension), extension)
+  DraftFile { path: "./{name}", name, seen: Frozen.of(Snapshot { bytes: none }) }
+}
+
+fn joined_name(stem: Str, ending: Str) -> Text {
+  name = "{stem}{ending}"
   path: Path = "./{name}"
   if stem.is_empty() or not path.is_valid() {
     fail FileProblem { message: "Type a name with no slash in it." }
   }
 
-  DraftFile { path, name, seen: Frozen.of(Snapshot { bytes: none }) }
+  name
 }
 
 // Returns the file and its draft, which is none if there's no such file yet.
@@ -91,6 +95,37 @@ pub fn open_wif(path: Path, name: Str) -> (Draft, Conversion?) {
     }
 
     (saved, none)
+  }
+}
+
+// Returns the name to export under, from what the weaver has typed.
+pub fn wif_name(typed: Str) -> Text {
+  name = typed.trim()
+  if not is_wif(name) { return joined_name(name, wif_extension) }
+  stem_size = name.size - wif_extension.size
+  joined_name(name[..stem_size], name[stem_size..])
+}
+
+// Writes a WIF in the current folder. That takes one step, so a failure leaves any old file whole.
+pub fn export(draft: Draft, name: Str, may_replace: Bool) {
+  // What's written opens as the same draft, and without consent it only takes a name that's free.
+  claim before io.save_new(_, written, _) { wif.opens_as(written, draft) }
+  claim before io.save(_, written, _) { may_replace and wif.opens_as(written, draft) }
+  claim if succeeds { io.save_new returned _ or io.save returned _ }
+  claim never uses files except [io.save_new, io.save]
+
+  contents = wif.encode(draft) catch _ {
+    fail FileProblem {
+      message: "Not exported: the most is 100,000 ends or picks, and 256 shafts or treadles.",
+    }
+  }
+
+  path: Path = "./{name}"
+  {
+    if may_replace { io.save(path, contents) } else { io.save_new(path, contents) }
+  } catch e {
+    if e.reason is :exists and not may_replace { fail WouldReplace {} }
+    fail FileProblem { message: "Not exported: {e.reason} ({name})" }
   }
 }
 

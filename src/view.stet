@@ -31,6 +31,10 @@ pub fn show(edit app: App) {
     not may_replace or last is_typed('y') returned true
   }
 
+  claim before storage.export(_, _, may_replace) {
+    not may_replace or last is_typed('y') returned true
+  }
+
   keys.handle(edit app)
   title_line(app)
   ui.canvas((edit frame) => sheet.draw(edit frame, app.editor, app.look))

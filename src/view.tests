@@ -512,7 +512,7 @@ const editing_keys = "hjklHJKL\t\t  12345ttvarmfixcp[]+-nNuU><)(ybw"
 
 test "no key reaches the draft from behind a dialog" {
   run_as_written()
-  for opening in ["?", "y", "<", "o", "q", "S"] {
+  for opening in ["?", "y", "<", "o", "q", "S", "e"] {
     expect draft_after("4{opening}{editing_keys.replace("y", "").replace("n", "")}")
       == threaded("4234")
   }
