@@ -4,7 +4,7 @@
 // floats are found once for each such kind of thread.
 import ./cloth { Cloth, thread_line }
 import ./draft { Draft, Face, Side }
-import ./runs { Run, has_long_stretch, is_empty_just_if_short, long_runs }
+import ./runs { Run, count_long_runs, has_long_stretch, is_empty_just_if_short, long_runs }
 
 part proofs/floats
 
@@ -50,14 +50,25 @@ spec fn is_surveyed(cloth: Cloth, side: Side, found: [Found]) -> Bool {
   }
 }
 
+fn survey_thread(cloth: Cloth, side: Side, thread: Size) -> Found {
+  require thread < cloth.draft.threads(side).size
+  claim result.is_of(runs_of(cloth.draft.value, side, thread))
+
+  if cloth.draft.threads(side)[thread].slots.size > 1 {
+    return Found {
+      count: count_long_runs(cloth.line(side, thread), cloth.draft.max_float),
+      runs: none,
+    }
+  }
+
+  runs = find_runs(cloth, side, thread)
+  Found { count: runs.size, runs }
+}
+
 fn survey_side(cloth: Cloth, side: Side) -> List<Found> {
   claim is_surveyed(cloth, side, result)
 
-  cloth.firsts(side).map(thread => {
-    runs = find_runs(cloth, side, thread)
-    is_kept = cloth.draft.threads(side)[thread].slots.size <= 1
-    Found { count: runs.size, runs: if is_kept { runs } else { none } }
-  })
+  cloth.firsts(side).map(thread => survey_thread(cloth, side, thread))
 }
 
 pub type Survey {

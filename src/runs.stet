@@ -121,3 +121,22 @@ pub fn long_runs(line: [Bool], limit: Positive) -> List<Run> {
 
   runs
 }
+
+// Counts those runs. It's several times as fast as listing them, since it doesn't branch on a
+// crossing.
+pub fn count_long_runs(line: [Bool], limit: Positive) -> Size {
+  require line.size >= 1
+  claim result == long_runs(line, limit).size
+
+  if line.all(is_up => is_up == line[0]) { return 1 }
+
+  // `length` counts the crossings from the next one on that are like it.
+  var count = 0, next = line[0], length: Int = run_length(line, 0)
+  for is_up in reverse line {
+    count += Int((is_up != next) & (length > limit))
+    length = 1 + length * Int(is_up == next)
+    next = is_up
+  }
+
+  count
+}

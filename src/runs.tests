@@ -39,6 +39,7 @@ test "every line of up to 10 crossings is flagged as a length of cloth would be"
       line = List.filled_by(size, at => ((bits >> at) & 1) == 1)
       for limit in 1..=size + 1 {
         runs = long_runs(line, limit)
+        expect count_long_runs(line, limit) == runs.size
         for at in 0..size {
           expected = if is_in_long_stretch(line, at, limit) { 1 } else { 0 }
           expect runs.count(run => run.covers(at, size)) == expected
