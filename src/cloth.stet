@@ -20,6 +20,11 @@ fn Kinds.of(threads: [Thread]) -> Kinds {
 
   var kinds = Kinds { firsts: [], of_thread: [] }, known = Map<Slots, Size>()
   for at, thread in threads {
+    invariant kinds.describes(threads[..at])
+    invariant every slots, kind in known {
+      kind < kinds.firsts.size and threads[kinds.firsts[kind]].slots == slots
+    }
+
     kind = known.get_or_insert(thread.slots, kinds.firsts.size)
     if kind == kinds.firsts.size { kinds.firsts.push(at) }
     kinds.of_thread.push(kind)

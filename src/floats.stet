@@ -185,9 +185,11 @@ fn Survey.float_of_rank(self, rank: Size) -> Float {
       invariant left == on_side - @floats_before(side, thread)
 
       count = @found(side, thread).count
-      proof runs_are_in_order(self, side, thread)
+      prove count == @floats_of(side, thread)
       if left < count {
-        return Float { side, thread, run: @runs(side, thread)[left] }
+        float = Float { side, thread, run: @runs(side, thread)[left] }
+        proof is_at_its_position(self, float, left)
+        return float
       }
 
       left -= count

@@ -34,6 +34,11 @@ pub spec fn starts_long_float(line: [Bool], start: Int, limit: Int) -> Bool {
   woven(line, start + line.size - 1) != woven(line, start) and is_unbroken(line, start, limit + 1)
 }
 
+// Counts the crossings from `from` up to `to` where such a float starts.
+pub spec fn long_floats_in(line: [Bool], limit: Int, from: Int, to: Int) -> Int {
+  range_list(from, to).count(start => starts_long_float(line, start, limit))
+}
+
 pub spec fn has_long_stretch(line: [Bool], limit: Int) -> Bool {
   any start in 0..line.size { is_unbroken(line, start, limit + 1) }
 }
@@ -99,6 +104,8 @@ pub fn long_runs(line: [Bool], limit: Positive) -> List<Run> {
     }
   }
 
+  claim never_interlaces(line) or result.size == long_floats_in(line, limit, 0, line.size)
+
   if line.all(is_up => is_up == line[0]) {
     return [Run { start: 0, length: none, is_warp_up: line[0] }]
   }
@@ -106,6 +113,8 @@ pub fn long_runs(line: [Bool], limit: Positive) -> List<Run> {
   var runs = List<Run>()
   for start in 0..line.size {
     invariant every run in runs { run.start < start and is_offender(line, run, limit) }
+
+    invariant runs.size == long_floats_in(line, limit, 0, start)
 
     // Every overlong float that starts before here has been found.
     invariant every earlier in 0..start {
@@ -132,11 +141,17 @@ pub fn count_long_runs(line: [Bool], limit: Positive) -> Size {
 
   // `length` counts the crossings from the next one on that are like it.
   var count = 0, next = line[0], length: Int = run_length(line, 0)
-  for is_up in reverse line {
+  for at, is_up in reverse line {
+    invariant next == woven(line, at) and length >= 1
+    invariant is_unbroken(line, at, length) and woven(line, at + length) != next
+    invariant count == long_floats_in(line, limit, at + 1, line.size + 1)
+
+    prove starts_long_float(line, at + 1, limit) == (is_up != next and length > limit)
     count += Int((is_up != next) & (length > limit))
     length = 1 + length * Int(is_up == next)
     next = is_up
   }
 
+  proof join_is_counted_once(line, limit)
   count
 }

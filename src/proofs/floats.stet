@@ -90,6 +90,14 @@ proof fn runs_are_in_order(survey: Survey, side: Side, thread: Size) {
   claim every at in 0..runs.size { runs.count(run => run.start < runs[at].start) == at }
 }
 
+proof fn is_at_its_position(survey: Survey, float: Float, at: Size) {
+  require float.thread < survey.draft.threads(float.side).size
+  require survey.runs(float.side, float.thread).get(at) == float.run
+  claim survey.has(float) and survey.position_on_thread(float) == at
+
+  runs_are_in_order(survey, float.side, float.thread)
+}
+
 proof fn floats_before_grows(survey: Survey, side: Side, thread: Size, later: Int) {
   require thread < later
   claim 0 <= survey.floats_before(side, thread) <= survey.floats_before(side, later)

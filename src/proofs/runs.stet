@@ -40,3 +40,16 @@ proof fn walk_back(line: [Bool], limit: Positive, start: Size, length: Int, step
     walk_back(line, limit, before, length + 1, step + 1, other)
   }
 }
+
+// The first crossing of the next repeat is the first of this one over again.
+proof fn join_is_counted_once(line: [Bool], limit: Positive) {
+  require line.size >= 1
+  claim long_floats_in(line, limit, 1, line.size + 1) == long_floats_in(line, limit, 0, line.size)
+
+  prove every at in 0..limit + 1 { woven(line, at + line.size) == woven(line, at) }
+  prove every at in line.size..line.size + limit + 1 {
+    woven(line, at) == woven(line, at - line.size)
+  }
+
+  prove starts_long_float(line, line.size, limit) == starts_long_float(line, 0, limit)
+}
