@@ -20,6 +20,7 @@ fn Kinds.of(threads: [Thread]) -> Kinds {
 
   var kinds = Kinds { firsts: [], of_thread: [] }, known = Map<Slots, Size>()
   for at, thread in threads {
+    // The threads so far have their kinds, and `known` leads to the first thread of each.
     invariant kinds.describes(threads[..at])
     invariant every slots, kind in known {
       kind < kinds.firsts.size and threads[kinds.firsts[kind]].slots == slots

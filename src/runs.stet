@@ -112,8 +112,8 @@ pub fn long_runs(line: [Bool], limit: Positive) -> List<Run> {
 
   var runs = List<Run>()
   for start in 0..line.size {
+    // Each run so far is a real offender, and none is counted twice.
     invariant every run in runs { run.start < start and is_offender(line, run, limit) }
-
     invariant runs.size == long_floats_in(line, limit, 0, start)
 
     // Every overlong float that starts before here has been found.

@@ -47,9 +47,6 @@ proof fn join_is_counted_once(line: [Bool], limit: Positive) {
   claim long_floats_in(line, limit, 1, line.size + 1) == long_floats_in(line, limit, 0, line.size)
 
   prove every at in 0..limit + 1 { woven(line, at + line.size) == woven(line, at) }
-  prove every at in line.size..line.size + limit + 1 {
-    woven(line, at) == woven(line, at - line.size)
-  }
 
   prove starts_long_float(line, line.size, limit) == starts_long_float(line, 0, limit)
 }
