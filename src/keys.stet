@@ -15,7 +15,7 @@ pub const help: [List<(Text, Text)>; 2] = [
     ("Home End", "first or last thread"),
     ("", "Editing"),
     ("Space", "toggle the square"),
-    ("t", "toggle one more treadle"),
+    ("t", "press, release a treadle"),
     ("1-9 0", "type a shaft or treadle"),
     ("i x", "insert, delete threads"),
     ("v a Esc", "select, all, none"),

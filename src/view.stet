@@ -92,7 +92,8 @@ fn status_lines(app: App, columns: Int) {
   if not app.notice.is_empty() and app.dialog is none {
     ui.label(app.notice, style: Style { bold: true })
   } else if not fits and treadles.has('+') {
-    ui.text("On {treadles}")
+    // A line breaks at a space, so no number is cut in two.
+    ui.text("On {treadles.replace("+", ", ")}")
   } else {
     hints = if app.editor.selection() is none { usual_hints } else { selection_hints }
     ui.label(hints, style: Style { dim: true })

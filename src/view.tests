@@ -93,8 +93,10 @@ test "a pick on two treadles weaves, repeats and undoes like any other" {
 test "however many treadles a pick has, the screen lists them all" {
   count = each(2, 5, 6, 7, 24, 40, 256)
   screen = screen_after("{")".repeat(max(count - 4, 0))}\t\t{"lt".repeat(count - 1)}")
-  all = List.filled_by(count, treadle => "{treadle + 1}").join("+")
-  expect screen.replace("\n", "").replace(" ", "").contains(all)
+  all = List.filled_by(count, treadle => "{treadle + 1}")
+  below = screen.cut_text("\nOn ").1 else ""
+  expect screen.contains(", on {all.join("+")} ")
+    or below.words().list().join(" ") == all.join(", ")
   expect screen.contains("pick 1 of 4, treadle {count}") and screen.contains("Untitled")
 }
 
