@@ -19,7 +19,7 @@
 
 ## Other rules
 - An end is on one shaft at most. `t` works only in the treadling, and one past the last pick it adds a pick, as Space does.
-- If a pick's several treadles don't fit on the status line, they're listed below it, in place of the hints.
+- In the treadling, the status line lists the pick's treadles unless there's a selection. If several don't fit there, they're listed below it, in place of the hints.
 - A thread on none is flagged as an endless float, since that catches a missed thread. Nothing lifts there, so the weft shows on top.
 - One repeat is the whole threading by the whole treadling, with no selvedge. So the joins are checked even if you mean to weave the draft only once.
 - The back isn't mirrored, so that each end stays under its place in the threading.
@@ -35,8 +35,8 @@
 - `S` and `o` work in the current folder, on names that end in .draft, and `o` lists WIFs too. A file anywhere else has to be named on the command line.
 - A WIF that has just been opened has no unsaved changes, like a ready-made draft. A draft that an earlier version saved under a name ending in .wif opens untitled too, with its own limit.
 - TREADLING or LIFTPLAN "has picks" if one of its entries is neither empty nor 0. A section that's ignored isn't checked, and nor is a value that a later one replaces.
-- In a WIF, a section that's repeated carries on, `01` and `1` are one key, and a number that's repeated in a list counts once. The palette's Entries is ignored. Every color in the table has to be valid, and so does a default Color, even if no thread uses it. Range's low has to be below its high. UTF-16 isn't read.
-- `e` adds .wif unless the name already ends in it, in any case. It doesn't write through a symbolic link. The float limit isn't exported.
+- In a WIF, a section that's repeated carries on, `01` and `1` are one key, and a number that's repeated in a list counts once. A comment may follow a section's name, but not a value. In a numbered section, a key that isn't a whole number is ignored. The palette's Entries is ignored. Every color in the table has to be valid, and so does a default Color, even if no thread uses it. Range's low has to be below its high. UTF-16 isn't read.
+- `e` adds .wif unless the name already ends in it, in any case. It doesn't write through a symbolic link. The float limit isn't exported, and a thread or treadle on none has no entry.
 - A symbolic link in the current folder that leads out of it is refused, even on the command line. One that stays inside opens with `o`, but can't be saved under that name. Otherwise whoever made the link could choose which file is replaced.
 - Saving asks first if another program has changed the file, or if a new name is taken.
 - A ready-made draft opens untitled, unless the command line named a file that doesn't exist yet.

@@ -5,10 +5,10 @@ A handweaving draft editor for the terminal. Edit the threading, tie-up and trea
     stet build
     tmp/main towel.draft
 
-That opens towel.draft, or starts on a 2/2 twill if there's no such file yet. The name is optional. It looks best in a terminal with 24-bit color, of 80 by 24 or more.
+That opens towel.draft, or starts on a 2/2 twill if there's no such file yet. The name is optional, and may be that of a WIF. It looks best in a terminal with 24-bit color, of 80 by 24 or more.
 
 ## The screen
-The threading is at the top and reads from right to left, the tie-up is in the corner, and the treadling runs down the right side. Your draft is one repeat. It's echoed faintly to fill the screen, so you can see where the repeats join.
+The threading is at the top and reads from right to left, the tie-up is in the corner, and the treadling runs down the right side. Your draft is one repeat. It's echoed faintly to fill the screen, so you can see where the repeats join. A pick can be on any number of treadles, and lifts every shaft that's tied to any of them. In the treadling, the status line lists them, as in `on 1+2`.
 
 A float that's too long has a line along it, in black or white to suit the yarn: `┃` for warp and `━` for weft if it's on the face that you're looking at, and `┆` or `╌` if it's on the other. The one that you've jumped to is drawn with `◆`.
 
@@ -23,8 +23,9 @@ With only 16 or 256 colors, each yarn is shown in a color near its own, and the 
 |-|-|
 | arrows or `hjkl`, Home, End | Move. With Shift, an arrow or a letter moves by 8 |
 | Tab, Shift-Tab | Go to the next or the previous grid |
-| Space | Toggle a square. One past the last thread, it adds a thread |
-| `1` to `9`, `0` | Put this thread on that shaft or treadle (`0` is 10), and go on to the next |
+| Space | Toggle a square. Filling one clears the thread's others. One past the last thread, it adds a thread |
+| `t` | Press or release this treadle, and leave the pick's others |
+| `1` to `9`, `0` | Put this thread on that shaft or treadle alone (`0` is 10), and go on to the next |
 | `v`, `a`, Esc | Select from here, select all, select nothing |
 | `r`, `m`, `f` | Repeat (123 → 123123), mirror (12321) or flip (321) the selection |
 | `i`, `x` | Insert a thread, delete threads |
@@ -33,10 +34,23 @@ With only 16 or 256 colors, each yarn is shown in a color near its own, and the 
 | `b`, `w` | See the back, see the weave without its yarns |
 | `>` `<`, `)` `(` | More or fewer shafts, more or fewer treadles |
 | `u`, `U` | Undo, redo |
-| `o`, `s`, `S` | Open a ready-made or a saved draft, save, save as |
+| `o`, `s`, `S` | Open a ready-made draft, a saved one or a WIF, save, save as |
+| `e` | Export as WIF |
 | `?`, `q` | Help, quit |
 
 To try it, press `a` and `m` on the twill, which mirrors the whole threading. Four floats appear where the repeats join, since the first and last ends are now both on shaft 1. `n` jumps to one. Tab, End and `x` delete the last end, and they're gone.
+
+## Trading drafts as WIF
+Name a .wif file on the command line, or choose one with `o`. It opens untitled, with a limit of 3, so saving never touches it. The threading, tie-up, treadling and colors are read, and everything else is ignored. The bottom line says if it was converted:
+- A lift plan gets one treadle for each shaft, tied to it alone.
+- A sinking shed has its tie-up inverted. If it's a lift plan, or some pick has several treadles, it becomes a lift plan of the shafts that rise.
+
+`e` writes NAME.wif in the current folder, and asks before replacing a file. Exporting isn't saving, so the draft keeps its name, its unsaved mark and its undo.
+
+There are limits:
+- A WIF can have up to 100,000 ends, 100,000 picks, 256 shafts and 256 treadles. A larger one isn't opened, and a larger draft isn't exported.
+- An end can't be on several shafts. That's refused by its section and key, as is a missing or zero count, a value that can't be read, a number that's out of range, or a color that's not in the table. You keep the draft that you had.
+- Opening and each edit take time in proportion to the ends times the number of *different* picks. With 5,000 of each, that's about a tenth of a second, and with 100,000 of each, about half a minute. Moving around doesn't have to wait for it.
 
 ## If the terminal closes
 Your unsaved changes go in a new file, as they do if a signal stops the editor. Look for the newest recovered-N.draft in these places:
@@ -48,13 +62,15 @@ The parting message says where the file is. Open it like any other draft, as in 
 ## What's proved
 The proofs hold for drafts of any size. Each item ends with where they stop.
 
-- **The cloth.** The warp is on top exactly where the pressed treadle lifts its shaft, and the back shows the other yarn. Drawing it is only tested.
-- **Floats.** In cloth that repeats for ever, every stretch of an end or a pick that's longer than the limit is found, on either face and across the join. Everything that's found is such a float, with its true start, length and face, and is counted once. With no float singled out, there's a warning exactly when some thread has such a stretch. Drawing the marks, wording the warning, and showing "No float is longer than 3" when there's none are only tested.
+- **The cloth.** The warp is on top exactly where any pressed treadle lifts its shaft, and the back shows the other yarn. Drawing it is only tested.
+- **Floats.** In cloth that repeats for ever, every stretch of an end or a pick that's longer than the limit is found, on either face and across the join. Everything that's found is such a float, with its true start, length and face, and is counted once. With no float singled out, there's a warning exactly when some thread has such a stretch. The editor's floats are always those of the draft as it is now. Drawing the marks, wording the warning, and showing "No float is longer than 3" when there's none are only tested.
 - **Jumps.** A jump puts the cursor at the start of the very next or previous float, even if the one that you came from has been mended. If you add or delete threads, those that were ahead of you stay ahead, and those behind stay behind. A jump is refused only if there are none. Jumping one way, from anywhere and with no edits in between, meets every float once and then starts again. Scrolling there, and its number on the screen, are only tested.
-- **Edits.** Toggling a square or typing a thread changes that thread or tie, and nothing else in the draft. Repeating, mirroring, flipping, coloring, inserting and deleting give just the threads that they should, in place of the selection or at the cursor. Each is refused only when it can't apply, or when a repeat or a mirror would make more than 100,000 ends or picks, and then nothing changes. Moving and selecting never change the draft, and the cursor and the selection stay inside it. Which key gives which command, and where a command other than a jump leaves the cursor and the selection, are only tested.
-- **Shafts and treadles.** A new one comes empty. Removing one takes exactly as many threads and ties as you agreed to lose, and keeps the limit and all the other work. One that holds any work goes only by `y` in the dialog that has those numbers, or by undo and redo. Printing the numbers there is only tested.
+- **Edits.** Toggling a square or typing a thread changes that thread or tie, and nothing else in the draft. `t` changes one treadle of one pick. Repeating, mirroring, flipping, coloring, inserting and deleting give just the threads that they should, in place of the selection or at the cursor. Each is refused only when it can't apply, or when a repeat or a mirror would make more than 100,000 ends or picks, and then nothing changes. Moving and selecting never change the draft, and the cursor and the selection stay inside it. Which key gives which command, and where a command other than a jump leaves the cursor and the selection, are only tested.
+- **Shafts and treadles.** A new one comes empty. Removing one takes it from exactly as many threads, and takes as many ties, as you agreed to. It keeps the limit and all the other work, including a pick's other treadles. One that holds any work goes only by `y` in the dialog that has those numbers, or by undo and redo. Printing the numbers there is only tested.
 - **Undo.** Every command that changes the draft adds one step to undo, and keeps all the earlier ones. Undoing any number of steps brings back the draft that you had then, and redoing them brings back the latest. Where the cursor goes is only tested.
-- **Files.** The text that's saved reads back as the same draft, and no draft has a thread on a shaft or a treadle that isn't there. Only saving can replace a file. It has the standard library check that the file is as the editor last saw it, unless you've pressed `y` at "Replace the file?". If the write fails, you stay in the draft, and it's still unsaved. That check, the write itself and which file is used are only tested.
+- **Files.** The text that's saved reads back as the same draft, and no draft has a thread on a shaft or a treadle that isn't there. Only saving and exporting can replace a file. Saving has the standard library check that the file is as the editor last saw it, unless you've pressed `y` at "Replace the file?". If the write fails, you stay in the draft, and it's still unsaved. That check, the write itself, which file is used, and opening drafts from earlier versions are only tested.
+- **Opening a WIF.** Converting a sinking shed keeps the threading and the yarns, and puts the warp on top just where its shaft doesn't sink, with a thread on none left unwoven. A color's levels are scaled to the nearest, with halves going up. A WIF that's refused changes nothing in the editor, and one that opens is untitled. Reading the text, which WIFs are refused, and saying why or which conversion was made are only tested.
+- **Exporting.** An export leaves the draft, its name, its unsaved mark and undo as they were. It uses the standard library's call that refuses a name that's taken, unless you've pressed `y` when asked about that name. A draft is turned into WIF exactly when it's within the limits. That the text opens with the same threading, tie-up, treadling and yarns is checked on every export, before anything is written. The write itself, and the sections that only other programs read, are only tested.
 - **Unsaved changes.** If the draft differs from the editor's copy of what was last opened or saved, quitting or opening another asks first, and goes ahead only after a save or `d`. That this copy always matches what was opened or saved, and that there's no other way to lose the draft, are only tested.
 - **Rescues.** A rescue writes only text that reads back as the draft that it was given, by the standard library's call that refuses a name that's taken. It succeeds only if that write did, and gives up only after trying both places. When it happens, and which folders and names it uses, are only tested.
 
@@ -64,7 +80,8 @@ It isn't proved that a command can't panic. Indexes, sums and each function's `r
 - Each square's color and mark, the three grids beside it and the warning are compared with a plain model. That's done on generated drafts, scrolled, on both faces, with the yarns and without.
 - Generated runs of editing, saving, opening and quitting are compared with a plain model, while another program changes the files and the disk fills up.
 - On generated drafts, the numbers in the question about a shaft or a treadle are what a yes takes away. Under generated keys, undo goes back through every draft and the cursor stays on the screen.
-- A crash while saving leaves the old draft or the new one, and of two windows that save one file, the later has to ask.
+- A crash while saving or exporting leaves the old file or the new one, and of two windows that write one file, the later has to ask.
+- Generated WIFs, rising and sinking, are compared with a plain model of the loom, and generated drafts are exported and opened again. A script does that with 100,000 ends and picks on 256 shafts. No other weaving program has been tried.
 - With generated names and screen widths, the screen shows whether the draft is saved, and why a save failed.
 - The contrast of marks is measured in what the program sends to terminals with 16, 256 and 24-bit color, on random yarns. It's also checked on every color that can stand in for a yarn, and the choice of that color on a grid of yarns.
 - With obstacles and earlier rescues in either folder, unsaved changes go to the right file and no other changes, even if three windows close at once. A script also removes the folder and closes the terminal of the built program.
