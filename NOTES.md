@@ -1,8 +1,7 @@
 # Notes
 
 ## Open questions
-- **Should a WIF with an untidy list or a stray line open?** `1=2,0`, `1=2,` and a line with no `=` in a section that's read are refused for now, since each could be damage, and a guess could show the wrong cloth. The alternative is to skip them.
-- **Does "empty or 0 means none" cover colors too?** For now it does, so such a thread takes its side's default. The alternative is to refuse it as a color that's not in the table.
+- **Should `z` drop ties without asking?** The ticket has it drop everything in one go, but a shaft or a treadle that no thread uses can still have ties, and rule 4 says that those never go unasked. So for now, if any tie would be lost, `z` says how many and waits for `y`. Otherwise it doesn't ask. The alternative is to exempt `z` from rule 4, since undo brings the ties back.
 
 ## Rules that must always hold
 1. The warp shows on top exactly where any pressed treadle lifts its shaft.
@@ -16,6 +15,7 @@
 9. A rescue never replaces a file.
 10. A draft that I export opens again with the same threading, tie-up, treadling and yarns.
 11. A WIF opens as the cloth that it describes, or is refused with the reason.
+12. `z` never changes the cloth, on either face, or its float warnings.
 
 ## Other rules
 - An end is on one shaft at most. `t` works only in the treadling, and one past the last pick it adds a pick, as Space does.
@@ -28,7 +28,9 @@
 - With no selection, `r`, `c` and `x` work on the thread under the cursor. After `r` the copy is selected, and after `m` both halves are. Threads keep their yarns when they're copied.
 - Enter, Delete and `=` do what Space, `x` and `+` do. Alt with a letter is read as Esc and then that letter.
 - A new thread takes the yarn of its neighbor.
-- The shaft or treadle that's removed is always the last. Its threads stay where they are. A pick keeps its other treadles, and is counted in the question even so.
+- The shaft or treadle that `<` or `(` removes is always the last. Its threads stay where they are. A pick keeps its other treadles, and is counted in the question even so.
+- `z` drops every shaft with no end on it and every treadle that no pick presses, tied or not, as one step to undo. If none of a side's is in use, the first stays. The rest close up in their old order. Answering no to its question drops nothing, and a tie between a shaft and a treadle that both go is counted once.
+- After `z`, and after redoing it, the cursor is on its shaft and treadle under their new numbers. If one went, it's on the nearest lower one that's left, or else the first. `z` keeps the cursor's thread, the selection, the limit and the place among the floats.
 - A draft has at least one end, pick, shaft and treadle. `r` and `m` are refused if they'd make more than 100,000 ends or picks, which is enough. Nothing else has an upper limit, except in a WIF.
 - Undo goes back to when the draft was opened. Opening another draft starts it afresh.
 - A draft is saved as JSON, with shafts and treadles counted from 0. Drafts from before a pick could have several treadles still open, and are saved in the new form. A file that's damaged, or has a field that this version doesn't know, is refused and left alone.
@@ -36,6 +38,7 @@
 - A WIF that has just been opened has no unsaved changes, like a ready-made draft. A draft that an earlier version saved under a name ending in .wif opens untitled too, with its own limit.
 - TREADLING or LIFTPLAN "has picks" if one of its entries is neither empty nor 0. A section that's ignored isn't checked, and nor is a value that a later one replaces.
 - In a WIF, a section that's repeated carries on, `01` and `1` are one key, and a number that's repeated in a list counts once. A comment may follow a section's name, but not a value. In a numbered section, a key that isn't a whole number is ignored. The palette's Entries is ignored. Every color in the table has to be valid, and so does a default Color, even if no thread uses it. Range's low has to be below its high. UTF-16 isn't read.
+- A WIF with an untidy list, such as `1=2,0` or `1=2,`, is refused, and so is one with a line that has no `=` in a section that's read. A thread's color that's empty or 0 means its side's default.
 - `e` adds .wif unless the name already ends in it, in any case. It doesn't write through a symbolic link. The float limit isn't exported, and a thread or treadle on none has no entry.
 - A symbolic link in the current folder that leads out of it is refused, even on the command line. One that stays inside opens with `o`, but can't be saved under that name. Otherwise whoever made the link could choose which file is replaced.
 - Saving asks first if another program has changed the file, or if a new name is taken.
