@@ -1,4 +1,4 @@
-import ./helpers { draft_of, drawdown, treadled }
+import ./helpers { SmallDraft, draft_of, drawdown, treadled }
 import ./patterns { Pattern, twill_ties }
 
 fn try_draft(threading: Str, tie_up: Str, treadling: Str) -> Draft? {
@@ -37,4 +37,24 @@ test "parts that don't fit together aren't a draft" {
   expect try_draft("", "#. .#", "12") is none
   expect try_draft("12", "#. .#", "") is none
   expect try_draft(".", "", ".") is none
+}
+
+test "without the unused shafts and treadles, the rest close up in their old order" {
+  gappy = treadled("52.4", "..... .#.#. ..... ...## .#..#", "5 24 . 2")
+  expect gappy.without_unused() == treadled("31.2", "##. .## #.#", "3 12 . 1")
+}
+
+test "a tie alone doesn't put a shaft or a treadle in use" {
+  expect draft_of("13", "##. ### .##", "13").without_unused() == draft_of("12", "#. .#", "12")
+}
+
+test "if no shaft or no treadle is in use, the first stays, with its ties" {
+  expect draft_of("..", "#.. .##", "12").without_unused() == draft_of("..", "# .", "12")
+  expect draft_of("23", ".#. ..#", "..").without_unused() == draft_of("12", "#.", "..")
+}
+
+test "dropping what's unused leaves the cloth, and nothing more to drop" (small: SmallDraft) {
+  dropped = small.draft().without_unused()
+  expect drawdown(dropped) == drawdown(small.draft())
+  expect dropped.without_unused() == dropped
 }
