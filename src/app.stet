@@ -1,7 +1,7 @@
 // The program's state: the draft in its editor, the file that it belongs to, and any question that
 // the weaver is being asked. This module knows nothing about the screen.
 import colors { ColorSupport }
-import ./draft { Draft, Face, Loss, Side, keeps_work }
+import ./draft { Draft, Face, Loss, Side, Unused, keeps_work }
 import ./editor { Editor }
 import ./patterns { Pattern }
 import ./storage { DraftFile, FileProblem, WouldReplace }
@@ -17,6 +17,7 @@ pub type Dialog =
   | help
   | yarn
   | remove_slot(Side, Loss)
+  | drop_unused(Unused)
   | open(List<Source>)
   | unsaved(Departure)
   | file_name(then: Departure?)
@@ -81,6 +82,22 @@ pub fn App.remove_slot(edit self, side: Side, agreed: Loss = Loss {}) {
   @dialog = none
   unagreed = @editor.remove_slot(side, agreed) catch refusal { return @notice.add(refusal.message) }
   if unagreed is some(loss) { @ask(:remove_slot(side, loss)) }
+}
+
+// Asks first, unless the weaver has already agreed to any ties that would be lost.
+pub fn App.drop_unused(edit self, agreed_ties: Size = 0) {
+  spec had = old @editor.draft
+  claim @editor.draft == had or had.tie_count() - @editor.draft.tie_count() == agreed_ties
+  claim if agreed_ties != had.unused().ties and had.unused().shafts + had.unused().treadles > 0 {
+    @dialog is some(:drop_unused(told)) and told == had.unused()
+  } else {
+    @dialog is none
+  }
+
+  @dialog = none
+  unused = @editor.drop_unused(agreed_ties) catch refusal { return @notice.add(refusal.message) }
+  if unused.ties != agreed_ties { return @ask(:drop_unused(unused)) }
+  @notice = "Dropped {unused.describe()}."
 }
 
 pub fn App.request(edit self, departure: Departure) {

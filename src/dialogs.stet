@@ -2,7 +2,7 @@
 import extra/term_ui as ui
 import extra/tui { Style }
 import ./app { App, Departure, Source }
-import ./draft { Loss, Side }
+import ./draft { Loss, Side, Unused }
 import ./editor { Editor }
 import ./keys { is_typed }
 import ./storage { DraftFile }
@@ -18,6 +18,12 @@ pub fn show(edit app: App) {
   claim before Editor.remove_slot(_, side, agreed) {
     question is some(:remove_slot(asked, told))
       and (asked, told) == (side, agreed)
+      and last is_typed('y') returned true
+  }
+
+  claim before Editor.drop_unused(_, agreed_ties) {
+    question is some(:drop_unused(told))
+      and told.ties == agreed_ties
       and last is_typed('y') returned true
   }
 
@@ -37,6 +43,7 @@ pub fn show(edit app: App) {
     :help => help_dialog(edit app)
     :yarn => yarn_dialog(edit app)
     :remove_slot(side, loss) => remove_slot_dialog(edit app, side, loss)
+    :drop_unused(unused) => drop_unused_dialog(edit app, unused)
     :open(sources) => open_dialog(edit app, sources)
     :unsaved(departure) => unsaved_dialog(edit app, departure)
     :file_name(then) => file_name_dialog(edit app, then)
@@ -103,6 +110,14 @@ fn remove_slot_dialog(edit app: App, side: Side, loss: Loss) {
     }
 
     if is_confirmed(edit app, "remove it") { app.remove_slot(side, agreed: loss) }
+  })
+}
+
+fn drop_unused_dialog(edit app: App, unused: Unused) {
+  ui.dialog("drop", "Drop what's unused?", () => {
+    ui.text("{unused.describe()} would go.")
+    ui.text("{unused.ties.with_noun("tie", "ties")} would be lost.")
+    if is_confirmed(edit app, "drop them") { app.drop_unused(agreed_ties: unused.ties) }
   })
 }
 

@@ -2,8 +2,8 @@
 // the screen or about files.
 import ./cursor { Cursor }
 import ./draft {
-  Draft, Loss, Positive, Side, Slots, Thread, keeps_work, sets_only_slots, toggles_only_tie,
-  differs_only_in, with_slot, without_slot,
+  Draft, Loss, Positive, Side, Slots, Thread, Unused, keeps_work, sets_only_slots, toggles_only_tie,
+  differs_only_in, renumbered, with_slot, without_slot,
 }
 import ./floats { Float, Shift, Survey, Way, is_within_limit }
 import ./grids { slot_axis, thread_axis }
@@ -26,6 +26,7 @@ pub table Refusal   | message: Str {
   highest_limit     | "The limit can't go any higher."
   no_floats         | "No float is over the limit."
   last_slot         | "A loom needs at least one shaft and one treadle."
+  nothing_to_drop   | "There's nothing to drop."
   nothing_to_undo   | "There's nothing to undo."
   nothing_to_redo   | "There's nothing to redo."
 }
@@ -76,6 +77,7 @@ pub type Editor {
     adjust_max_float,
     add_slot,
     remove_slot,
+    drop_unused,
     undo,
     redo,
   ] { @draft == old @draft }
@@ -595,4 +597,31 @@ pub fn Editor.remove_slot(edit self, side: Side, agreed: Loss) -> Loss? {
   if loss != agreed { return loss }
   @change(@draft.without_last_slot(side))
   none
+}
+
+// Returns what's unused, and drops it if it has just as many ties as the weaver has agreed to lose.
+// Otherwise it changes nothing, and they have to be asked.
+pub fn Editor.drop_unused(edit self, agreed_ties: Size) -> Unused {
+  spec had = old @draft
+  claim fails == (had.unused().shafts == 0 and had.unused().treadles == 0)
+  claim if succeeds { result == had.unused() }
+  claim @anchor == old @anchor
+  claim if succeeds and agreed_ties == had.unused().ties {
+    @draft == had.without_unused()
+  } else {
+    identical(self, old self)
+  }
+
+  unused = @draft.unused()
+  if unused.shafts == 0 and unused.treadles == 0 { fail Refusal.nothing_to_drop }
+  if unused.ties != agreed_ties { return unused }
+  cursor = Cursor {
+    ..@cursor,
+    shaft: renumbered(@cursor.shaft, @draft.kept_slots(:warp)),
+    treadle: renumbered(@cursor.treadle, @draft.kept_slots(:weft)),
+  }
+
+  @change(@draft.without_unused())
+  @cursor = cursor
+  unused
 }

@@ -26,6 +26,7 @@ pub const help: [List<(Text, Text)>; 2] = [
     ("", "Loom"),
     ("> <", "more, fewer shafts"),
     (") (", "more, fewer treadles"),
+    ("z", "drop all the unused ones"),
   ],
   [
     ("", "Color"),
@@ -51,6 +52,7 @@ pub fn handle(edit app: App) {
   // No key gives up any work by itself. That takes an answer in a dialog.
   claim before App.depart(left, _) { left.editor.draft == left.baseline.value }
   claim before Editor.remove_slot(_, _, agreed) { agreed == Loss {} }
+  claim before Editor.drop_unused(_, agreed_ties) { agreed_ties == 0 }
   claim before DraftFile.save(_, _, may_replace) { not may_replace }
   claim storage.export never called
 
@@ -65,6 +67,7 @@ pub fn handle(edit app: App) {
   if is_typed('<') { app.remove_slot(:warp) }
   if is_typed(')') { app.editor.add_slot(:weft) }
   if is_typed('(') { app.remove_slot(:weft) }
+  if is_typed('z') { app.drop_unused() }
   if is_typed('b') { app.look.face = app.look.face.other() }
   if is_typed('w') { app.look.shows_yarns = not app.look.shows_yarns }
   if is_typed('y') { app.ask(:yarn) }

@@ -63,3 +63,24 @@ pub fn Draft.without_unused(self) -> Draft {
     max_float: @max_float,
   }
 }
+
+// What `without_unused` takes away. A shaft or a treadle that no thread uses may still have ties.
+pub data Unused { shafts: Size, treadles: Size, ties: Size }
+
+pub fn Unused.describe(self) -> Text {
+  "{@shafts.with_noun("shaft", "shafts")} and {@treadles.with_noun("treadle", "treadles")}"
+}
+
+pub fn Draft.unused(self) -> Unused {
+  spec left = @without_unused()
+  claim result.shafts == @shafts - left.shafts and result.treadles == @treadles - left.treadles
+  claim result.ties == @tie_count() - left.tie_count()
+
+  (shafts, treadles) = (@kept_slots(:warp), @kept_slots(:weft))
+  kept_ties = treadles.sum(treadle => shafts.count(shaft => @tie_up[treadle][shaft]))
+  Unused {
+    shafts: @shafts - shafts.size,
+    treadles: @treadles - treadles.size,
+    ties: @tie_up.sum(ties => ties.count(is_tied => is_tied)) - kept_ties,
+  }
+}

@@ -27,6 +27,10 @@ pub fn show(edit app: App) {
     agreed == Loss {} or last is_typed('y') returned true
   }
 
+  claim before Editor.drop_unused(_, agreed_ties) {
+    agreed_ties == 0 or last is_typed('y') returned true
+  }
+
   claim before DraftFile.save(_, _, may_replace) {
     not may_replace or last is_typed('y') returned true
   }

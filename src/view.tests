@@ -510,7 +510,7 @@ test "the help fits a small terminal, and the hints follow the selection" {
 }
 
 // Every key that works on the draft. A y answers yes to a question, or else opens the yarn dialog.
-const editing_keys = "hjklHJKL\t\t  12345ttvarmfixcp[]+-nNuU><)(ybw"
+const editing_keys = "hjklHJKL\t\t  12345ttvarmfixcp[]+-nNuU><)(zybw"
 
 test "no key reaches the draft from behind a dialog" {
   run_as_written()

@@ -1,0 +1,135 @@
+// These tests drop unused shafts and treadles by typing into the whole view.
+import system { FakeDisk }
+import ./bench { Bench, end, escape }
+import ./draft { Draft }
+import ./helpers { draft_of, treadled }
+import ./patterns { twill_ties }
+import ./samples { wif_of }
+
+with Fs, Disk, FileInfo, FileControl = FakeDisk.new()
+
+const bare_loom = "[WEAVING] Shafts=8 | Treadles=6 | [WARP] Threads=4 | [WEFT] Threads=4"
+const gaps = """
+  [THREADING] 1=1 | 2=3 | 3=5 | 4=7
+  [TIEUP] 1=1,3 | 2=3,5 | 4=5,7 | 5=1,7
+  [TREADLING] 1=1 | 2=2 | 3=4 | 4=5
+  """
+
+// Returns the editor just after it has opened a WIF of the bare loom with these entries.
+fn opened(entries: Str) -> Bench {
+  run_as_written()
+  Fs.files["gaps.wif"] = wif_of("{bare_loom}\n{entries}").into_bytes()
+  var bench = Bench.new(patterns.first_draft())
+  expect bench.press("o{end}\r").contains("8 shafts, 6 treadles")
+  bench
+}
+
+// Returns the bottom line of the screen after these keys.
+fn Bench.says(edit self, keys: Str) -> Text {
+  screen = @press(keys)
+  (screen.lines().last() else panic("the screen is empty")).trim()
+}
+
+// Whether the editor has this draft's three grids, in any yarns.
+fn Bench.has_grids(self, wanted: Draft) -> Bool {
+  draft = @app.editor.draft
+  draft.ends.map(thread => thread.slots) == wanted.ends.map(thread => thread.slots)
+    and draft.picks.map(thread => thread.slots) == wanted.picks.map(thread => thread.slots)
+    and draft.tie_up == wanted.tie_up
+}
+
+test "z closes every gap, as one step to undo" {
+  var bench = opened(gaps)
+  before = bench.app.editor.draft
+  expect bench.says("{"\t".repeat(each(0..4))}z") == "Dropped 4 shafts and 2 treadles."
+  expect bench.has_grids(draft_of("1234", twill_ties, "1234"))
+  expect bench.press("").starts_with("Untitled *")
+  after = bench.app.editor.draft
+  expect bench.press("u").starts_with("Untitled  ") and bench.app.editor.draft == before
+  expect bench.press("U").starts_with("Untitled *") and bench.app.editor.draft == after
+}
+
+test "with nothing to drop, z says so and changes nothing" {
+  var bench = Bench.new(patterns.first_draft())
+  expect bench.says("z") == "There's nothing to drop." and bench.press("").starts_with("Untitled  ")
+  expect bench.says("u") == "There's nothing to undo."
+  expect bench.says(">z") == "Dropped 1 shaft and 0 treadles."
+  expect bench.app.editor.draft == patterns.first_draft()
+  expect bench.says(")uzUz") == "Dropped 0 shafts and 1 treadle."
+}
+
+test "picks on several treadles, or on none, follow the new numbers into an export" {
+  var bench = opened("{gaps} | 2=2,4 | 3=0")
+  expect bench.says("zeout\r") == "Exported out.wif."
+  expect bench.has_grids(treadled("1234", twill_ties, "1 23 . 4"))
+  expect Fs.files["out.wif"].contains("\nShafts=4\nTreadles=4\n")
+  expect Fs.files["out.wif"].contains("[TREADLING]\n1=1\n2=2,3\n4=4\n")
+}
+
+test "the cursor follows its shaft, or goes to the nearest lower one" {
+  (from, to) = each((5, 3), (4, 2), (8, 4))
+  var bench = opened(gaps)
+  expect bench.press("h{"k".repeat(from - 1)}").contains("end 2 of 4, shaft {from}")
+  expect bench.press("z").contains("end 2 of 4, shaft {to}")
+}
+
+test "with no lower one it goes to the first, and past the last thread it stays there" {
+  var bench = Bench.new(draft_of("34", ".... .... ..#. ...#", "34"))
+  expect bench.press("k\tlz").contains("Tie-up: treadle 1, shaft 1")
+  expect bench.press("u\tJLz").contains("pick 3 (new), treadle 2")
+}
+
+test "the selection stays" {
+  var bench = opened(gaps)
+  expect bench.press("amz").contains("ends 1 to 7 selected")
+  expect bench.has_grids(draft_of("1234321", twill_ties, "1234"))
+}
+
+test "the place among the floats stays" {
+  first = "1/2: pick 1 floats on the back for 4 ends, 6 to 2, across the join"
+  second = "2/2: pick 3 floats on the face for 4 ends, 6 to 2, across the join"
+  var bench = opened(gaps)
+  expect bench.press("amn").contains(first)
+  screen = bench.press("z")
+  expect screen.contains("Dropped") and screen.contains(first) and screen.contains("◆")
+  expect bench.press("n").contains(second)
+}
+
+test "a loom with nothing on it keeps one shaft and one treadle" {
+  var bench = opened("")
+  expect bench.says("z") == "Dropped 7 shafts and 5 treadles."
+  expect bench.has_grids(draft_of("....", ".", "...."))
+  expect bench.says("z") == "There's nothing to drop."
+}
+
+test "ties on what's unused go only after yes" {
+  (ties, told) = each(("1=1,2,3", "1 tie"), ("3=1,7", "2 ties"), ("6=8", "1 tie"))
+  var bench = opened("{gaps} | [TIEUP] {ties}")
+  before = bench.app.editor.draft
+  for refusal in ["n", escape, "z \r1<{escape}"] {
+    screen = bench.press("z")
+    expect screen.contains("│ 4 shafts and 2 treadles would go.")
+    expect screen.contains("│ {told} would be lost.")
+    expect not bench.press(refusal).contains("Drop") and bench.app.editor.draft == before
+  }
+
+  expect bench.says("u") == "There's nothing to undo."
+  expect bench.says("zy") == "Dropped 4 shafts and 2 treadles."
+  expect bench.has_grids(draft_of("1234", twill_ties, "1234"))
+  _ = bench.press("u")
+  expect bench.app.editor.draft == before
+}
+
+test "z doesn't reach the draft from behind a dialog" {
+  var bench = opened(gaps)
+  _ = bench.press("{each("?", "y", "o", "S", "e")}z")
+  expect not bench.app.is_modified()
+}
+
+test "the help has z, and all of it fits 80 by 24" {
+  var bench = Bench.new(patterns.first_draft())
+  screen = bench.press("?")
+  for text in ["Keys", "│ z             drop all the unused ones", "Esc close", "╰"] {
+    expect screen.contains(text)
+  }
+}
