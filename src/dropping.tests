@@ -79,6 +79,15 @@ test "with no lower one it goes to the first, and past the last thread it stays 
   expect bench.press("u\tJLz").contains("pick 3 (new), treadle 2")
 }
 
+test "undo and redo keep the cursor on its shaft and treadle" {
+  var bench = opened(gaps)
+  expect bench.press("\tkkkklllz").contains("Tie-up: treadle 3, shaft 3")
+  for _ in 0..2 {
+    expect bench.press("u").contains("Tie-up: treadle 4, shaft 5")
+    expect bench.press("U").contains("Tie-up: treadle 3, shaft 3")
+  }
+}
+
 test "the selection stays" {
   var bench = opened(gaps)
   expect bench.press("amz").contains("ends 1 to 7 selected")

@@ -32,8 +32,9 @@ pub table Refusal   | message: Str {
 }
 
 // A version of the draft, where the change that led away from it was made, and the weaver's place
-// among its floats.
-data Version { draft: Frozen<Draft>, cursor: Cursor, visited: Float? }
+// among its floats. `cursor_back` is the cursor's place in the draft on the other side of that
+// change, whose shafts and treadles may have other numbers.
+data Version { draft: Frozen<Draft>, cursor: Cursor, cursor_back: Cursor, visited: Float? }
 
 pub type Editor {
   pub readonly draft: Draft,
@@ -173,14 +174,17 @@ fn Editor.swap_draft(edit self, take next: Draft) -> Frozen<Draft> {
   left
 }
 
-// Every edit goes through here, so that it can be undone.
-fn Editor.change(edit self, take next: Draft) {
+// Every edit goes through here, so that it can be undone. One that renumbers shafts or treadles
+// gives the cursor's new numbers.
+fn Editor.change(edit self, take next: Draft, next_cursor: Cursor? = none) {
   claim @draft == next
 
   if next == @draft { return }
   left = @swap_draft(next)
-  @past.push(Version { draft: left, cursor: @cursor, visited: @visited })
+  cursor = next_cursor else @cursor
+  @past.push(Version { draft: left, cursor: @cursor, cursor_back: cursor, visited: @visited })
   @future.clear()
+  @cursor = cursor
   @cursor.fit(@draft)
 }
 
@@ -195,7 +199,8 @@ fn Editor.change_threads(edit self, side: Side, at: Size, take next: Draft) {
 fn Editor.restore(edit self, version: Version) -> Version {
   left = Version {
     draft: @swap_draft(version.draft.value),
-    cursor: version.cursor,
+    cursor: version.cursor_back,
+    cursor_back: version.cursor,
     visited: @visited,
   }
 
@@ -621,7 +626,6 @@ pub fn Editor.drop_unused(edit self, agreed_ties: Size) -> Unused {
     treadle: renumbered(@cursor.treadle, @draft.kept_slots(:weft)),
   }
 
-  @change(@draft.without_unused())
-  @cursor = cursor
+  @change(@draft.without_unused(), cursor)
   unused
 }
