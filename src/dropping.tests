@@ -1,10 +1,11 @@
 // These tests drop unused shafts and treadles by typing into the whole view.
 import system { FakeDisk }
 import ./bench { Bench, end, escape }
-import ./draft { Draft }
-import ./helpers { draft_of, treadled }
+import ./draft { Draft, Thread }
+import ./helpers { SmallDraft, draft_of, drawdown, treadled }
 import ./patterns { twill_ties }
 import ./samples { wif_of }
+import ./status
 
 with Fs, Disk, FileInfo, FileControl = FakeDisk.new()
 
@@ -141,4 +142,66 @@ test "the help has z, and all of it fits 80 by 24" {
   for text in ["Keys", "│ z             drop all the unused ones", "Esc close", "╰"] {
     expect screen.contains(text)
   }
+}
+
+fn slots_in_use(threads: [Thread]) -> List<Size> {
+  used = Set.of(threads.flat_map(thread => thread.slots.list())).keys().sorted()
+  if used.is_empty() { [0] } else { used }
+}
+
+fn new_number(slot: Size, used: [Size]) -> Size {
+  used.find_last_where(other => other <= slot) else 0
+}
+
+fn retyped(threads: [Thread], used: [Size]) -> List<Thread> {
+  threads.map(thread => Thread(thread.slots.map(slot => new_number(slot, used)), thread.yarn))
+}
+
+fn Bench.warning(self) -> Text? {
+  status.warning(@app.editor.survey.value, @app.editor.current_float())
+}
+
+// These keys move, select and jump.
+const wandering = "hjklHJKL\t\tvan"
+
+test "on any draft, and from anywhere in it, z does as a plain model does" (
+  small: SmallDraft,
+  choices: List<u8>,
+) {
+  had = small.draft()
+  var bench = Bench.new(had)
+  for choice in choices.first_items(12) {
+    _ = bench.press("{Char(wandering[Int(choice) % wandering.size])}")
+  }
+
+  (shafts, treadles) = (slots_in_use(had.ends), slots_in_use(had.picks))
+  var tie_up = List.filled(treadles.size, List<Bool>()), lost_ties = 0
+  for treadle, ties in had.tie_up {
+    for shaft, is_tied in ties {
+      if treadles.has(treadle) and shafts.has(shaft) {
+        tie_up[new_number(treadle, treadles)].push(is_tied)
+      } else if is_tied {
+        lost_ties += 1
+      }
+    }
+  }
+
+  (before, warning) = (bench.app.editor, bench.warning())
+  screen = bench.press("z")
+  if lost_ties > 0 {
+    expect screen.contains("│ {lost_ties} tie") and bench.app.editor.draft == had
+    _ = bench.press("y")
+  }
+
+  (after, has) = (bench.app.editor, bench.app.editor.draft)
+  expect bench.app.dialog is none
+  expect has.ends == retyped(had.ends, shafts) and has.picks == retyped(had.picks, treadles)
+  expect has.tie_up == tie_up and has.max_float == had.max_float
+  expect drawdown(has) == drawdown(had) and bench.warning() == warning
+  expect after.selection() == before.selection()
+
+  var cursor = copy before.cursor
+  cursor.shaft = new_number(cursor.shaft, shafts)
+  cursor.treadle = new_number(cursor.treadle, treadles)
+  expect after.cursor == cursor
 }

@@ -1,5 +1,5 @@
 // Opens the largest WIF that's allowed in the built program, PROGRAM, exports it and opens that.
-// Then it tries to export through a symbolic link.
+// Then it tries to export through a symbolic link, and drops the unused shafts of one as large.
 import exec
 import file_details
 import io
@@ -15,6 +15,13 @@ fn largest_lift_plan() -> Text {
     text.add("{pick + 1}={pick % 256 + 1},{(pick + 1) % 256 + 1}\n")
   }
 
+  text
+}
+
+// Threads it again, on the odd shafts alone.
+fn with_gaps(take text: Text) -> Text {
+  text.add("[THREADING]\n")
+  for end in 0..100_000 { text.add("{end + 1}={end * 2 % 256 + 1}\n") }
   text
 }
 
@@ -45,4 +52,11 @@ fn main() {
   window.press("u", "100,000 picks")
   window.quit()
   if io.read_text("kept.txt") != "kept" { panic("it wrote through a link") }
+
+  io.save("gaps.wif", with_gaps(largest_lift_plan()))
+  window = open("{program} gaps.wif")
+  window.press("z", "128 ties would be lost.")
+  window.press("y", "100,000 ends × 100,000 picks, 128 shafts, 256 treadles")
+  window.press("u", "256 shafts, 256 treadles")
+  window.quit()
 }
