@@ -6,7 +6,7 @@
 import json { Json }
 import ./yarn { Yarn }
 
-part loom, old_drafts, sheds, unused, proofs/loom
+part loom, old_drafts, sheds, unused, proofs/loom, proofs/unused
 
 pub table Side | thread_noun: Str | slot_noun: Str {
   warp         | "end"            | "shaft"

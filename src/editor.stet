@@ -610,11 +610,17 @@ pub fn Editor.drop_unused(edit self, agreed_ties: Size) -> Unused {
   spec had = old @draft
   claim fails == (had.unused().shafts == 0 and had.unused().treadles == 0)
   claim if succeeds { result == had.unused() }
-  claim @anchor == old @anchor
   claim if succeeds and agreed_ties == had.unused().ties {
     @draft == had.without_unused()
+      and @cursor.shaft == renumbered(old @cursor.shaft, had.kept_slots(:warp))
+      and @cursor.treadle == renumbered(old @cursor.treadle, had.kept_slots(:weft))
   } else {
     identical(self, old self)
+  }
+
+  claim if (old self).is_inside() {
+    @selection() == (old self).selection()
+      and @cursor == Cursor { ..old @cursor, shaft: @cursor.shaft, treadle: @cursor.treadle }
   }
 
   unused = @draft.unused()

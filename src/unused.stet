@@ -7,23 +7,44 @@ pub spec fn Draft.needs(self, side: Side, slot: Size) -> Bool {
     or (slot == 0 and @threads(side).all(thread => thread.slots.is_empty()))
 }
 
+fn mark(edit is_used: [Bool], slots: [Size]) {
+  claim every slot, is_marked in is_used { is_marked == ((old is_used)[slot] or slots.has(slot)) }
+
+  for slot in slots { is_used[slot] = true }
+}
+
 // Returns the shafts or treadles that stay. Each one's place in the list is its new number.
 pub fn Draft.kept_slots(self, side: Side) -> Slots {
   claim every slot: Size { result.has(slot) == @needs(side, slot) }
   claim 1 <= result.size <= @slot_count(side) and every slot in result { slot < @slot_count(side) }
 
   var is_used = List.filled(@slot_count(side), false)
-  for thread in @threads(side) {
-    for slot in thread.slots { is_used[slot] = true }
+  for at, thread in @threads(side) {
+    invariant is_used.size == @slot_count(side) and every slot, is_marked in is_used {
+      is_marked == @threads(side)[..at].any(earlier => earlier.slots.has(slot))
+    }
+
+    mark(edit is_used, thread.slots)
   }
 
   used = List.filled_by(is_used.size, slot => Size(slot)).filter(slot => is_used[slot])
+  prove every slot, is_marked in is_used { used.has(slot) == is_marked }
+  prove every thread in @threads(side) {
+    every slot in thread.slots { is_used[slot] }
+  }
+
+  prove every thread in @threads(side) { thread.slots.is_empty() or used.has(thread.slots[0]) }
   if used.is_empty() { [0] } else { used }
 }
 
 // Returns a slot's new number. One that isn't kept gets that of the nearest lower one that is, or
 // else the first.
 pub fn renumbered(slot: Size, kept: Slots) -> Size {
+  claim result == 0 or (result < kept.size and kept[result] <= slot)
+  claim every at in result + 1..kept.size { kept[at] > slot }
+  claim if kept.has(slot) { kept[result] == slot }
+
+  proof slots_rise(kept)
   max(kept.partition_point(other => other <= slot) - 1, 0)
 }
 
@@ -37,7 +58,16 @@ pub spec fn are_renumbered(had: [Thread], has: [Thread], kept: [Size]) -> Bool {
 }
 
 fn Thread.closed_up(self, kept: Slots) -> Thread {
+  claim result.yarn == @yarn and result.slots.size == @slots.size
+  claim every nth, slot in result.slots {
+    if kept.has(@slots[nth]) { slot < kept.size and kept[slot] == @slots[nth] }
+  }
+
   Thread(@slots.map(slot => renumbered(slot, kept)), @yarn)
+}
+
+fn Draft.ties_between(self, treadles: [Size], shafts: [Size]) -> List<List<Bool>> {
+  treadles.map(treadle => shafts.map(shaft => @tie_up[treadle][shaft]))
 }
 
 pub fn Draft.without_unused(self) -> Draft {
@@ -59,7 +89,7 @@ pub fn Draft.without_unused(self) -> Draft {
     treadles: treadles.size,
     ends: @ends.map(end => end.closed_up(shafts)),
     picks: @picks.map(pick => pick.closed_up(treadles)),
-    tie_up: treadles.map(treadle => shafts.map(shaft => @tie_up[treadle][shaft])),
+    tie_up: @ties_between(treadles, shafts),
     max_float: @max_float,
   }
 }
@@ -71,16 +101,19 @@ pub fn Unused.describe(self) -> Text {
   "{@shafts.with_noun("shaft", "shafts")} and {@treadles.with_noun("treadle", "treadles")}"
 }
 
+fn count_ties(tie_up: [List<Bool>]) -> Int { tie_up.sum(ties => ties.count(is_tied => is_tied)) }
+
 pub fn Draft.unused(self) -> Unused {
-  spec left = @without_unused()
-  claim result.shafts == @shafts - left.shafts and result.treadles == @treadles - left.treadles
-  claim result.ties == @tie_count() - left.tie_count()
+  claim if @without_unused() returns left {
+    result.shafts == @shafts - left.shafts
+      and result.treadles == @treadles - left.treadles
+      and result.ties == @tie_count() - left.tie_count()
+  }
 
   (shafts, treadles) = (@kept_slots(:warp), @kept_slots(:weft))
-  kept_ties = treadles.sum(treadle => shafts.count(shaft => @tie_up[treadle][shaft]))
   Unused {
     shafts: @shafts - shafts.size,
     treadles: @treadles - treadles.size,
-    ties: @tie_up.sum(ties => ties.count(is_tied => is_tied)) - kept_ties,
+    ties: count_ties(@tie_up) - count_ties(@ties_between(treadles, shafts)),
   }
 }

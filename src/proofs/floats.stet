@@ -32,6 +32,19 @@ pub fn tour(survey: Survey, from: Float?, way: Way) -> List<Float> {
   seen
 }
 
+// Dropping unused shafts and treadles leaves every thread the same overlong floats.
+pub proof fn dropping_keeps_floats(before: Survey, after: Survey) {
+  require after.draft.value == before.draft.without_unused()
+  claim every float: Float { after.has(float) == before.has(float) }
+
+  draft.dropping_keeps_cloth(before.draft.value, after.draft.value)
+  prove every side: Side {
+    every thread in 0..before.draft.threads(side).size {
+      thread_line(after.draft.value, side, thread) == thread_line(before.draft.value, side, thread)
+    }
+  }
+}
+
 proof fn has_runs_just_if_too_long(survey: Survey, side: Side) {
   spec draft = survey.draft
   claim every thread in 0..draft.threads(side).size {
