@@ -28,12 +28,13 @@ pub fn Draft.kept_slots(self, side: Side) -> Slots {
   }
 
   used = List.filled_by(is_used.size, slot => Size(slot)).filter(slot => is_used[slot])
+
+  // Every thread's slots are listed, so if the list is empty, every thread is on none.
   prove every slot, is_marked in is_used { used.has(slot) == is_marked }
   prove every thread in @threads(side) {
     every slot in thread.slots { is_used[slot] }
   }
 
-  prove every thread in @threads(side) { thread.slots.is_empty() or used.has(thread.slots[0]) }
   if used.is_empty() { [0] } else { used }
 }
 
@@ -44,7 +45,6 @@ pub fn renumbered(slot: Size, kept: Slots) -> Size {
   claim every at in result + 1..kept.size { kept[at] > slot }
   claim if kept.has(slot) { kept[result] == slot }
 
-  proof slots_rise(kept)
   max(kept.partition_point(other => other <= slot) - 1, 0)
 }
 

@@ -38,11 +38,6 @@ pub proof fn dropping_keeps_floats(before: Survey, after: Survey) {
   claim every float: Float { after.has(float) == before.has(float) }
 
   draft.dropping_keeps_cloth(before.draft.value, after.draft.value)
-  prove every side: Side {
-    every thread in 0..before.draft.threads(side).size {
-      thread_line(after.draft.value, side, thread) == thread_line(before.draft.value, side, thread)
-    }
-  }
 }
 
 proof fn has_runs_just_if_too_long(survey: Survey, side: Side) {

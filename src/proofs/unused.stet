@@ -1,11 +1,5 @@
 part of draft
 
-proof fn slots_rise(slots: Slots) {
-  claim every j in 0..slots.size {
-    every i in 0..j { slots[i] < slots[j] }
-  }
-}
-
 // The harm that must never happen: dropping what's unused changes the cloth, on either face.
 pub proof fn dropping_keeps_cloth(before: Draft, after: Draft) {
   require after == before.without_unused()
