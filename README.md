@@ -33,12 +33,15 @@ With only 16 or 256 colors, each yarn is shown in a color near its own, and the 
 | `+` `-`, `n` `N` | Set the longest acceptable float, jump to the next or the previous offender |
 | `b`, `w` | See the back, see the weave without its yarns |
 | `>` `<`, `)` `(` | More or fewer shafts, more or fewer treadles |
+| `z` | Drop every shaft and treadle that no thread uses |
 | `u`, `U` | Undo, redo |
 | `o`, `s`, `S` | Open a ready-made draft, a saved one or a WIF, save, save as |
 | `e` | Export as WIF |
 | `?`, `q` | Help, quit |
 
 To try it, press `a` and `m` on the twill, which mirrors the whole threading. Four floats appear where the repeats join, since the first and last ends are now both on shaft 1. `n` jumps to one. Tab, End and `x` delete the last end, and they're gone.
+
+`z` works in any grid. It drops the shafts that have no end and the treadles that no pick presses, and the rest close up in order, so the cloth and its warnings stay as they were. If no shaft is in use, the first stays, and likewise with treadles. It's one step to undo. If any that would go are tied, it first says how many ties would be lost, and waits for `y`.
 
 ## Trading drafts as WIF
 Name a .wif file on the command line, or choose one with `o`. It opens untitled, with a limit of 3, so saving never touches it. The threading, tie-up, treadling and colors are read, and everything else is ignored. The bottom line says if it was converted:
@@ -65,8 +68,9 @@ The proofs hold for drafts of any size. Each item ends with where they stop.
 - **The cloth.** The warp is on top exactly where any pressed treadle lifts its shaft, and the back shows the other yarn. Drawing it is only tested.
 - **Floats.** In cloth that repeats for ever, every stretch of an end or a pick that's longer than the limit is found, on either face and across the join. Everything that's found is such a float, with its true start, length and face, and is counted once. With no float singled out, there's a warning exactly when some thread has such a stretch. The editor's floats are always those of the draft as it is now. Drawing the marks, wording the warning, and showing "No float is longer than 3" when there's none are only tested.
 - **Jumps.** A jump puts the cursor at the start of the very next or previous float, even if the one that you came from has been mended. If you add or delete threads, those that were ahead of you stay ahead, and those behind stay behind. A jump is refused only if there are none. Jumping one way, from anywhere and with no edits in between, meets every float once and then starts again. Scrolling there, and its number on the screen, are only tested.
-- **Edits.** Toggling a square or typing a thread changes that thread or tie, and nothing else in the draft. `t` changes one treadle of one pick. Repeating, mirroring, flipping, coloring, inserting and deleting give just the threads that they should, in place of the selection or at the cursor. Each is refused only when it can't apply, or when a repeat or a mirror would make more than 100,000 ends or picks, and then nothing changes. Moving and selecting never change the draft, and the cursor and the selection stay inside it. Which key gives which command, and where a command other than a jump leaves the cursor and the selection, are only tested.
+- **Edits.** Toggling a square or typing a thread changes that thread or tie, and nothing else in the draft. `t` changes one treadle of one pick. Repeating, mirroring, flipping, coloring, inserting and deleting give just the threads that they should, in place of the selection or at the cursor. Each is refused only when it can't apply, or when a repeat or a mirror would make more than 100,000 ends or picks, and then nothing changes. Moving and selecting never change the draft, and the cursor and the selection stay inside it. Which key gives which command, and where a command other than a jump or `z` leaves the cursor and the selection, are only tested.
 - **Shafts and treadles.** A new one comes empty. Removing one takes it from exactly as many threads, and takes as many ties, as you agreed to. It keeps the limit and all the other work, including a pick's other treadles. One that holds any work goes only by `y` in the dialog that has those numbers, or by undo and redo. Printing the numbers there is only tested.
+- **Dropping what's unused.** `z` keeps just the shafts and treadles that a thread is on, or else the first, in their old order, with their threads, the ties between them, the yarns and the limit. The cloth is the same on both faces, and so are its floats. It's refused only if nothing would go. It takes no tie, except by `y` in the dialog that has their number. The cursor follows its shaft and treadle, or else goes to the nearest lower one or the first, and its thread, the selection and your place among the floats stay. Printing the numbers is only tested.
 - **Undo.** Every command that changes the draft adds one step to undo, and keeps all the earlier ones. Undoing any number of steps brings back the draft that you had then, and redoing them brings back the latest. Where the cursor goes is only tested.
 - **Files.** The text that's saved reads back as the same draft, and no draft has a thread on a shaft or a treadle that isn't there. Only saving and exporting can replace a file. Saving has the standard library check that the file is as the editor last saw it, unless you've pressed `y` at "Replace the file?". If the write fails, you stay in the draft, and it's still unsaved. That check, the write itself, which file is used, and opening drafts from earlier versions are only tested.
 - **Opening a WIF.** Converting a sinking shed keeps the threading and the yarns, and puts the warp on top just where its shaft doesn't sink, with a thread on none left unwoven. A color's levels are scaled to the nearest, with halves going up. A WIF that's refused changes nothing in the editor, and one that opens is untitled. Reading the text, which WIFs are refused, and saying why or which conversion was made are only tested.
@@ -80,6 +84,7 @@ It isn't proved that a command can't panic. Indexes, sums and each function's `r
 - Each square's color and mark, the three grids beside it and the warning are compared with a plain model. That's done on generated drafts, scrolled, on both faces, with the yarns and without.
 - Generated runs of editing, saving, opening and quitting are compared with a plain model, while another program changes the files and the disk fills up.
 - On generated drafts, the numbers in the question about a shaft or a treadle are what a yes takes away. Under generated keys, undo goes back through every draft and the cursor stays on the screen.
+- `z` is compared with a plain model on generated drafts, from generated places in them. A script runs it on 100,000 ends and picks.
 - A crash while saving or exporting leaves the old file or the new one, and of two windows that write one file, the later has to ask.
 - Generated WIFs, rising and sinking, are compared with a plain model of the loom, and generated drafts are exported and opened again. A script does that with 100,000 ends and picks on 256 shafts. No other weaving program has been tried.
 - With generated names and screen widths, the screen shows whether the draft is saved, and why a save failed.
