@@ -63,20 +63,24 @@ Your unsaved changes go in a new file, as they do if a signal stops the editor. 
 The parting message says where the file is. Open it like any other draft, as in `tmp/main ~/weave-recovered/recovered-1.draft`. If neither folder can be written, the draft is printed instead, which helps only if the terminal is still there.
 
 ## What's proved
-The proofs hold for drafts of any size. Each item ends with where they stop.
+The proofs hold for drafts of any size, but say nothing of time or memory. Two things are only tested throughout:
+- What's on the screen, including the cloth, the marks, the messages and the numbers in a question.
+- That each key runs its command, and that answering a question goes on to do what it offered.
 
-- **The cloth.** The warp is on top exactly where any pressed treadle lifts its shaft, and the back shows the other yarn. Drawing it is only tested.
-- **Floats.** In cloth that repeats for ever, every stretch of an end or a pick that's longer than the limit is found, on either face and across the join. Everything that's found is such a float, with its true start, length and face, and is counted once. With no float singled out, there's a warning exactly when some thread has such a stretch. The editor's floats are always those of the draft as it is now. Drawing the marks, wording the warning, and showing "No float is longer than 3" when there's none are only tested.
-- **Jumps.** A jump puts the cursor at the start of the very next or previous float, even if the one that you came from has been mended. If you add or delete threads, those that were ahead of you stay ahead, and those behind stay behind. A jump is refused only if there are none. Jumping one way, from anywhere and with no edits in between, meets every float once and then starts again. Scrolling there, and its number on the screen, are only tested.
-- **Edits.** Toggling a square or typing a thread changes that thread or tie, and nothing else in the draft. `t` changes one treadle of one pick. Repeating, mirroring, flipping, coloring, inserting and deleting give just the threads that they should, in place of the selection or at the cursor. Each is refused only when it can't apply, or when a repeat or a mirror would make more than 100,000 ends or picks, and then nothing changes. Moving and selecting never change the draft, and the cursor and the selection stay inside it. Which key gives which command, and where a command other than a jump or `z` leaves the cursor and the selection, are only tested.
-- **Shafts and treadles.** A new one comes empty. Removing one takes it from exactly as many threads, and takes as many ties, as you agreed to. It keeps the limit and all the other work, including a pick's other treadles. One that holds any work goes only by `y` in the dialog that has those numbers, or by undo and redo. Printing the numbers there is only tested.
-- **Dropping what's unused.** `z` keeps just the shafts and treadles that a thread is on, or else the first, in their old order, with their threads, the ties between them, the yarns and the limit. The cloth is the same on both faces, and so are its floats. It's refused only if nothing would go. It takes no tie, except by `y` in the dialog that has their number. The cursor follows its shaft and treadle, or else goes to the nearest lower one or the first, and its thread, the selection and your place among the floats stay. Printing the numbers is only tested.
-- **Undo.** Every command that changes the draft adds one step to undo, and keeps all the earlier ones. Undoing any number of steps brings back the draft that you had then, and redoing them brings back the latest. Where the cursor goes is only tested.
-- **Files.** The text that's saved reads back as the same draft, and no draft has a thread on a shaft or a treadle that isn't there. Only saving and exporting can replace a file. Saving has the standard library check that the file is as the editor last saw it, unless you've pressed `y` at "Replace the file?". If the write fails, you stay in the draft, and it's still unsaved. That check, the write itself, which file is used, and opening drafts from earlier versions are only tested.
-- **Opening a WIF.** Converting a sinking shed keeps the threading and the yarns, and puts the warp on top just where its shaft doesn't sink, with a thread on none left unwoven. A color's levels are scaled to the nearest, with halves going up. A WIF that's refused changes nothing in the editor, and one that opens is untitled. Reading the text, which WIFs are refused, and saying why or which conversion was made are only tested.
-- **Exporting.** An export leaves the draft, its name, its unsaved mark and undo as they were. It uses the standard library's call that refuses a name that's taken, unless you've pressed `y` when asked about that name. A draft is turned into WIF exactly when it's within the limits. That the text opens with the same threading, tie-up, treadling and yarns is checked on every export, before anything is written. The write itself, and the sections that only other programs read, are only tested.
-- **Unsaved changes.** If the draft differs from the editor's copy of what was last opened or saved, quitting or opening another asks first, and goes ahead only after a save or `d`. That this copy always matches what was opened or saved, and that there's no other way to lose the draft, are only tested.
-- **Rescues.** A rescue writes only text that reads back as the draft that it was given, by the standard library's call that refuses a name that's taken. It succeeds only if that write did, and gives up only after trying both places. When it happens, and which folders and names it uses, are only tested.
+Any other gap is named with its rule.
+
+- **The cloth.** The warp is on top exactly where any pressed treadle lifts its shaft, and the back shows the other yarn.
+- **Floats.** In cloth that repeats for ever, every stretch of an end or a pick that's longer than the limit is found, on either face and across the join. Everything that's found is such a float, with its true start, length and face, and is counted once. Unless you've jumped to a float, there's a warning exactly when some thread has such a stretch. The editor's floats are always those of the draft as it is now.
+- **Jumps.** A jump puts the cursor at the start of the very next or previous float, even if the one that you came from has been mended. If you add or delete threads, the floats that were ahead of you stay ahead, and those behind stay behind. A jump is refused only if there are none. Jumping one way, from anywhere and with no edits in between, meets every float once and then starts again.
+- **Edits.** Toggling a square or typing a thread changes that thread or tie, and nothing else in the draft. `t` changes one treadle of one pick. Repeating, mirroring, flipping, coloring, inserting and deleting give just the threads that they should, in place of the selection or at the cursor. Each is refused only when it can't apply, or when a repeat or a mirror would make more than 100,000 ends or picks, and then nothing changes. Moving and selecting never change the draft, and the cursor and the selection stay inside it. Just where an edit leaves the cursor and the selection is only tested.
+- **Shafts and treadles.** A new one comes empty. `<` and `(` remove one that has threads or ties only after you've answered `y` to a question that counts them, and those counts are exact. The limit and all your other work stay, including a pick's other treadles. Undo and redo don't ask.
+- **Dropping what's unused.** `z` keeps just the shafts and treadles that a thread is on, in their old order. If no shaft is in use, the first stays, and likewise with treadles. The threads, their yarns, the limit and the ties between what's left all stay. The cloth is the same on both faces, and so are its floats. It's refused only if nothing would go. No tie is lost unless you've answered `y` to a question that counts them. The cursor stays on its thread, shaft and treadle. If its shaft or treadle went, it moves to the nearest lower one, or else the first. The selection and your place among the floats stay.
+- **Undo.** Every command that changes the draft adds one step to undo, and keeps all the earlier ones. Undoing any number of steps brings back the draft that you had then, and redoing them brings back the latest. That holds until you open another draft. Where the cursor goes is only tested.
+- **Files.** The text that's saved reads back as the same draft, and no draft has a thread on a shaft or a treadle that isn't there. Only saving and exporting can replace a file. A save first checks that the file is as the editor last saw it, unless you've pressed `y` at "Replace the file?". If the write fails, you stay in the draft, and it's still unsaved. Whether that check catches a change, the write itself, which file is used, and opening drafts from earlier versions are only tested.
+- **Opening a WIF.** Converting a sinking shed keeps the threading and the yarns, and puts the warp on top just where its shaft doesn't sink, with a thread on none left unwoven. Red, green and blue are each scaled to the nearest whole number from 0 to 255, with halves going up. A WIF that's refused changes nothing in the editor, and one that opens is untitled. Reading the text is only tested, so it isn't proved that a WIF opens as the cloth that it describes, or that a damaged one is refused. One that's cut short can still open, with the missing entries as none.
+- **Exporting.** An export leaves the draft, its name, its unsaved mark and undo as they were. It writes only to a name that's free, unless you've pressed `y` when asked about that name. A draft is refused as too large exactly when it's over a WIF's limits. That the text opens with the same threading, tie-up, treadling and yarns is checked on every export, before anything is written. The write itself, and the sections that only other programs read, are only tested.
+- **Unsaved changes.** If you have any, quitting with `q` or opening another draft asks first, and goes ahead only after a save or `d`. The editor tells by its own copy of what was last opened or saved, and doesn't look at the file again. Keeping that copy right is only tested. Closing the terminal, a signal, or Ctrl-C in a dialog doesn't ask, and relies on a rescue.
+- **Rescues.** A rescue writes text that reads back as the same draft, and only to a name that's free. It succeeds only if that write did, and gives up only after trying both places. The write itself, and which folders and names it uses, are only tested. It isn't proved that a rescue happens at all, and there's a known bug: if the editor is still busy 5 seconds after the terminal closes or a signal comes, your unsaved changes are lost (see REVIEWS.md).
 
 It isn't proved that a command can't panic. Indexes, sums and each function's `require` lines are checked at run time where the compiler can't rule out a failure. If one fails during a key, the editor goes back to how it was before that key.
 
