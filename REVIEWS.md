@@ -42,3 +42,52 @@ I read the code and its claims, and typed into the built program in a terminal.
 - Links, a pipe and a folder named .wif, odd file names, a paste, Ctrl-C in a dialog, and screens down to 1 by 1.
 
 I didn't measure the marks' contrast, or try another weaving program's files.
+
+## 2027-01-06, at d499b5b
+I looked where the review above didn't, and found one more bug in the rescue and a small one in a message. The code hasn't changed, so that review's bug still stands.
+
+### Bug: one Ctrl-C too many loses the unsaved changes
+**Input.** Open the lift plan of 5,000 by 5,000 from the review above, in a folder that can be written. Press `>`, and wait for the `*`. Send ten `c`s at once, which is about a second's work. While the editor is busy with those, hold Ctrl-C (30 a second) until it ends.
+
+For a case that fails every time, start with no file, and press `a`, `m` 13 times, Tab twice, `a`, and `m` 13 times. That makes 57,345 ends and picks. Wait until the editor is idle, and then hold Ctrl-C.
+
+**Right answer.** recovered-1.draft has the changes, and the parting message names it. NOTES.md says that Ctrl-C in a dialog leaves at once, and that unsaved changes then go to the first free recovered-N.draft, or else are printed. Rule 6 says that they're never thrown away without asking, and nobody pressed `d`.
+
+**What it did.** It left the screen and died of SIGINT, with no recovered-1.draft, no message and no printed draft. Sometimes it left a hidden `.recovered-1.draft.….saving~`, which was cut short in some tries.
+
+| Draft | Ctrl-C | Lost |
+|-|-|-|
+| The lift plan, busy | held | 10 of 40 |
+| The lift plan, busy | tapped 5 times a second | 3 of 60 |
+| The lift plan, busy | exactly twice | 0 of 20 |
+| 57,345 by 57,345, idle | held | 8 of 8 |
+| A twill of 100,000 by 100,000, idle | held | 15 of 15 |
+| Twills of up to 20,000 by 20,000, and the lift plan, idle | held | none |
+
+This isn't the 5 seconds of the earlier bug. The danger lasts from a few milliseconds after the second Ctrl-C on the starting twill, to about 70 on the largest twill. Closing the terminal or sending SIGTERM in that moment loses the work too, which is against rule 8. On the largest twill, 30 ms after the second Ctrl-C, each did so in 5 tries of 5.
+
+### Small bug: two messages run together, and the second is cut off
+**Input.** At 80 columns, start on towel.draft, with a sinking-shed WIF in the folder that has several treadles on a pick. Press `>`, choose the WIF with `o`, and answer `s`.
+
+**Right answer.** The bottom line says which conversion was made, as it does in full when nothing needs saving.
+
+**What it did.** It said `Saved towel.draft.The WIF has a sinking shed, so it's now a lift plan of the sh…`. A refusal is run together in the same way: `Saved towel.draft.Not opened: [THREADING] 4 has 5, which isn't from 1 to 4 (a.w…`. Nothing is lost.
+
+### For the owner to decide
+1. **`weave towel` doesn't open what was saved as "towel".** Saving adds .draft, and the command line doesn't. So it starts a fresh twill and says "This file is new." Then `s` writes a second file, `towel`, which `o` never lists. Should the command line add .draft too?
+2. **Exporting over the WIF that was opened drops all that the editor ignores,** such as its NOTES. The question says only "a.wif is already there." Should it say what would go?
+3. **A whole WIF can be refused with a misleading reason.** With carriage returns alone for line ends, or in UTF-16, it gets "[WEAVING] Shafts is missing", though the weaver can see Shafts in the file. With a DOS end-of-file byte (1A), it's refused for a line that looks empty.
+4. **A WIF's CONTENTS isn't heeded.** If it says `TREADLING=false` and `LIFTPLAN=true`, and both sections have picks, the treadling's cloth opens with no word. That follows the ticket.
+5. **On a screen 12 rows tall, `o` can open a file that isn't in sight.** With 30 files, End chooses the last, but the list stops two short of it. At 14 rows it's shown.
+
+### What I tried with no fault found
+All of it was with the built program, in a terminal.
+- The rescue under an interactive shell: closing the window, Ctrl-Z and then closing, `exit`, `kill %1`, `bg` or `fg`, each of SIGINT, SIGQUIT, SIGHUP and SIGTERM, and two signals close together.
+- The marks' contrast, in what's sent for 4,000 random yarns. The lowest was 4.69 with 16 colors, 4.60 with 256 and 4.58 with 24-bit. I also looked at NO_COLOR, and at TERM empty, dumb, vt100 and linux.
+- 25 drafts saved by the editor as it was at 15e23f7, before several treadles. Each opened and saved again with the same contents.
+- 80 runs of 1,000 random keys, with dialogs, pastes and resizing. None panicked or hung.
+- Saving outside the current folder, through a link there, into a missing folder, and under a name of 255 bytes. A saved file keeps its permissions. File names in Latin-1, or with an escape in them, are listed safely.
+- Speed with 256 shafts, with 100,000 different yarns, and on lopsided drafts. A move took under 0.4 seconds. An edit to a lift plan of 5,000 by 5,000 took README.md's tenth of a second on 32 shafts, and half a second on 256.
+- The question about a shaft on small screens, and that Esc in the help keeps the place among the floats.
+
+I had no files from another weaving program, and couldn't try a full disk or a file that I may not write.
