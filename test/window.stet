@@ -50,6 +50,25 @@ pub fn Window.quit(self) {
   if not exec.wait_for_end(@child) is :exited(0) { panic("it didn't end cleanly") }
 }
 
+// Types a key 30 times a second until the program ends, and returns what it prints meanwhile.
+pub fn Window.hold(self, key: Str) -> Text {
+  output = tasks.cancel_when(() => @read_to_end(), () => {
+    while tasks.sleep(33ms) is :woke {
+      @terminal.add(key.bytes) catch _ {}  // The program may have just ended.
+    }
+  })
+
+  _ = exec.wait_for_end(@child)
+  output
+}
+
+// Sends SIGTERM to a program that may be ending already, and waits for it to end.
+pub fn Window.hurry(self) {
+  _ = Exec.signal(@child, :term, group: false)
+  _ = @read_to_end()
+  _ = exec.wait_for_end(@child)
+}
+
 // Sends SIGTERM, and returns what the program then prints.
 pub fn Window.terminate(self) -> Text {
   :done = Exec.signal(@child, :term, group: false) else panic("it can't be signaled")

@@ -1,0 +1,36 @@
+// Large drafts with an unsaved change, for the scripts that stop the built program, PROGRAM.
+import io
+import settings
+import ./window { Window }
+
+// A 2/2 twill with this many ends and picks.
+pub fn twill(threads: Size) -> Text {
+  var text = "[WEAVING]\nShafts=4\nTreadles=4\n[TIEUP]\n1=1,2\n2=2,3\n3=3,4\n4=1,4\n"
+  for (side, grid) in [("WARP", "THREADING"), ("WEFT", "TREADLING")] {
+    text.add("[{side}]\nThreads={threads}\n[{grid}]\n")
+    for thread in 0..threads { text.add("{thread + 1}={thread % 4 + 1}\n") }
+  }
+
+  text
+}
+
+// Opens the WIF from an empty folder, and adds a shaft.
+pub fn with_shaft_added(wif: Str) -> Window {
+  program = settings.program("PROGRAM") else panic("PROGRAM isn't set")
+  io.save("large.wif", wif)
+  io.remove_tree("current")
+  io.make_folders("current")
+  var window = Window.start("{program} ../large.wif", folder: "current")
+  window.press("", "Untitled")
+  window.press(">", "Untitled *")
+  window
+}
+
+// Checks that the folder holds nothing but one rescue, with every end and pick.
+pub fn check_rescued(shafts: Size, threads: Size) {
+  names = io.list_names("current")
+  if names != ["recovered-1.draft"] { panic("the folder has {names}") }
+  saved = io.read_text("current/recovered-1.draft")
+  if not saved.contains("\"shafts\":{shafts},") { panic("the new shaft was lost") }
+  if saved.count(`"slots"`) != 2 * threads { panic("some threads were lost") }
+}
