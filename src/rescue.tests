@@ -2,7 +2,9 @@
 import file_details
 import io
 import unix { SignalKind }
-import server/scenarios { HostProcess, main_host, read_file, start_command, wait, write_file }
+import server/scenarios {
+  HostProcess, main_host, read_file, set_disk_fault, start_command, wait, write_file,
+}
 import ./helpers { draft_of }
 import ./main
 import ./patterns { twill_ties }
@@ -145,5 +147,48 @@ test "windows that close together each get a file of their own" with scenarios {
     for window in windows { expect window.wait_for_exit(5s) is not none }
     rescued = [1, 2, 3].filter_map(number => read_file("{fallback}/recovered-{number}.draft"))
     expect rescued.sorted() == shafts.map(shaft => file_of("{shaft}2341234"))
+  })
+}
+
+table Interruption | signal: SignalKind? {
+  two_ctrl_cs      | none
+  end_of_input     | none
+  hangup           | :hup
+  sigint           | :int
+  sigquit          | :quit
+  sigterm          | :term
+}
+
+fn interrupt(window: HostProcess, how: Interruption) {
+  if how is :two_ctrl_cs { window.type_text("\x03\x03") }
+  if how is :end_of_input { window.close_input() }
+  if how.signal is some(signal) { window.signal(signal) }
+}
+
+// Each comes after a pause, in hundredths of a second.
+type Interruptions = List<(u8, Interruption)> where it.size <= 6
+
+fn interrupt_again(window: HostProcess, more: Interruptions) {
+  for (pause, how) in more {
+    wait(10ms * Int(pause))
+    interrupt(window, how)
+  }
+}
+
+test "once the editor is leaving, nothing stops it from writing one file and naming it" (
+  first: Interruption,
+  more: Interruptions,
+) with scenarios {
+  scenarios.run(main.main, autostart: false, scene: () => {
+    var expected = all_files()
+    window = window_after("am")
+    set_disk_fault(:slow(2s))
+    interrupt(window, first)
+    interrupt_again(window, more)
+    expect window.wait_for_exit(10s) is not none
+
+    expected["recovered-1.draft"] = file_of("123412343214321").into_bytes()
+    expect all_files() == expected
+    expect window.terminal_output().count("your unsaved changes are in recovered-1.draft") == 1
   })
 }
