@@ -44,6 +44,7 @@
 - Saving asks first if another program has changed the file, or if a new name is taken.
 - A ready-made draft opens untitled, unless the command line named a file that doesn't exist yet.
 - Ctrl-C asks about unsaved changes, but in a dialog it leaves at once. Then, or if the terminal closes or a signal stops the program, unsaved changes go to the first free recovered-N.draft in the current folder. If that fails for any reason, they go to the first free one in weave-recovered in the home folder. If that fails too, or HOME is unset or empty, they're printed, with both reasons.
+- Once the editor is leaving, no Ctrl-C, signal or closing of the terminal stops the rescue. It writes one file, and names it if the terminal is still there.
 - weave-recovered is created only when a rescue needs it, and a missing home folder isn't created. It may be a link to another folder, but a link inside it can't lead out, as with the current folder. The editor reaches the rest of the home folder only through the current folder or the command line.
 - A terminal with no colors starts with the weave alone, as after `w`.
 - With 256 colors, a yarn is shown in the nearest of the 240 that themes usually leave alone. With 16, it's shown in the nearest hue, or in black, gray or white if it has little color.

@@ -7,8 +7,10 @@ import file_changes
 import file_details
 import io
 import screen_io { ScreenIo }
+import sockets
 import system
 import terminal
+import unix { SignalKind }
 import extra/term_ui as ui
 import ./app { App }
 import ./draft { Draft }
@@ -30,6 +32,8 @@ claim never uses files except [
 data Options { file: cli.File? }
 
 Options is cli.Cli { file as "FILE" }
+
+const stop_signals: List<SignalKind> = [:hup, :int, :quit, :term]
 
 // How long the program has to finish after a signal such as SIGTERM.
 const time_to_stop = 5s
@@ -75,14 +79,7 @@ fn rescue(draft: Draft) {
   Log.line("weave: your unsaved changes are in {path}")
 }
 
-fn main() -> u8 {
-  options = cli.read<Options>("weave") catch e { return cli.report(e) }
-  var app = start(options.file) catch problem {
-    return io.report(1, "weave: {system.unquoted_line(problem.message)}")
-  }
-
-  app.look.colors = terminal.palette(:output)
-  app.look.shows_yarns = app.look.colors is not (:plain | :no_color)
+fn edit_and_rescue(edit app: App) -> u8 {
   code: u8 = {
     match run_on_screen(edit app) {
       :quit => 0
@@ -94,4 +91,17 @@ fn main() -> u8 {
 
   if app.is_modified() and not app.has_quit { rescue(app.editor.draft) }
   code
+}
+
+fn main() -> u8 {
+  options = cli.read<Options>("weave") catch e { return cli.report(e) }
+  var app = start(options.file) catch problem {
+    return io.report(1, "weave: {system.unquoted_line(problem.message)}")
+  }
+
+  app.look.colors = terminal.palette(:output)
+  app.look.shows_yarns = app.look.colors is not (:plain | :no_color)
+
+  // The screen catches these signals while it's up. After that, they'd cut the rescue short.
+  sockets.ignore_signals(stop_signals, () => edit_and_rescue(edit app))
 }

@@ -52,11 +52,14 @@ pub fn Window.quit(self) {
 
 // Types a key 30 times a second until the program ends, and returns what it prints meanwhile.
 pub fn Window.hold(self, key: Str) -> Text {
-  output = tasks.cancel_when(() => @read_to_end(), () => {
-    while tasks.sleep(33ms) is :woke {
-      @terminal.add(key.bytes) catch _ {}  // The program may have just ended.
-    }
-  })
+  output = tasks.cancel_when(
+    () => @read_to_end(),
+    () => {
+      while tasks.sleep(33ms) is :woke {
+        @terminal.add(key.bytes) catch _ {}  // The program may have just ended.
+      }
+    },
+  )
 
   _ = exec.wait_for_end(@child)
   output
