@@ -5,12 +5,14 @@ import tasks
 import extra/tui
 
 // The screen is a terminal emulator, which the program's output is played on.
-pub type Window { child: exec.Child, terminal: net.ConnId, screen: tui.Pane }
+// `patience` is how long the program may go without any.
+pub type Window { child: exec.Child, terminal: net.ConnId, screen: tui.Pane, patience: Duration }
 
 pub fn Window.start(
   command: exec.Command,
   folder: Path = ".",
   take settings: List<exec.EnvVar> = [],
+  patience: Duration = 10s,
 ) -> Window {
   options = exec.Start {
     input: :terminal,
@@ -25,14 +27,14 @@ pub fn Window.start(
 
   :started(child) = exec.start(command, options) else panic("it didn't start")
   terminal = Exec.stream(child, :input) else panic("it has no terminal")
-  Window { child, terminal, screen: tui.Pane.new(80, 24, 0) }
+  Window { child, terminal, screen: tui.Pane.new(80, 24, 0), patience }
 }
 
 // Types some keys, and waits until the screen shows `text`.
 pub fn Window.press(edit self, keys: Str, text: Str) {
   @terminal.add(keys.bytes)
   while not @screen.frame(0).text().contains(text) {
-    output = tasks.limit_waits(10s, () => @terminal.next()) catch _ { none }
+    output = tasks.limit_waits(@patience, () => @terminal.next()) catch _ { none }
     _ = @screen.push(output else panic("it didn't show {text}, but {@screen.frame(0).text()}"))
   }
 }
@@ -40,7 +42,7 @@ pub fn Window.press(edit self, keys: Str, text: Str) {
 // The program can't end while the terminal's buffer is full.
 fn Window.read_to_end(self) -> Text {
   var output = List<u8>()
-  while tasks.limit_waits(10s, () => @terminal.next()) is some(more) { output.extend(more) }
+  while tasks.limit_waits(@patience, () => @terminal.next()) is some(more) { output.extend(more) }
   output.utf8_lossy()
 }
 
