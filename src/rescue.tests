@@ -5,6 +5,7 @@ import unix { SignalKind }
 import server/scenarios {
   HostProcess, main_host, read_file, set_disk_fault, start_command, wait, write_file,
 }
+import ./bench { end }
 import ./helpers { draft_of }
 import ./main
 import ./patterns { twill_ties }
@@ -191,4 +192,66 @@ test "once the editor is leaving, nothing stops it from writing one file and nam
     expect all_files() == expected
     expect window.terminal_output().count("your unsaved changes are in recovered-1.draft") == 1
   })
+}
+
+type FewKeys = Size where it <= 5
+
+// The editor is kept busy by opening a WIF from a disk that hangs. It's refused, so the draft
+// stays.
+test "however long the editor is busy, a rescue has every change that the screen showed" (
+  typed_ahead: FewKeys,
+  busy_seconds: u8?,
+  more: Interruptions,
+) with scenarios {
+  signal: SignalKind = each(:hup, :int, :quit, :term)
+  scenarios.run(main.main, autostart: false, scene: () => {
+    write_file("slow.wif", "")
+    window = window_after(">o{end}\r")
+    set_disk_fault(:stalled("slow.wif"))
+    window.type_text("d{">".repeat(typed_ahead)}")
+    wait(1s)
+    window.signal(signal)
+    interrupt_again(window, more)
+    if busy_seconds is some(seconds) {
+      wait(1s * Int(seconds))
+      set_disk_fault(:ok)
+    }
+
+    expect window.wait_for_exit(5s) is not none
+    expect all_files().keys().sorted() == ["recovered-1.draft", "slow.wif"]
+    check_has_shafts_shown(window, typed: 1 + typed_ahead)
+  })
+}
+
+test "so has one that takes any time to write, while keys keep coming" (
+  typed_after: FewKeys,
+  sync_seconds: u8,
+  first: Interruption,
+) with scenarios {
+  scenarios.run(main.main, autostart: false, scene: () => {
+    window = window_after(">")
+    set_disk_fault(:slow(1s * Int(sync_seconds)))
+    interrupt(window, first)
+    for _ in 0..typed_after {
+      window.type_text(">")
+      wait(100ms)
+    }
+
+    expect window.wait_for_exit(1h) is not none
+    expect all_files().keys() == ["recovered-1.draft"]
+    check_has_shafts_shown(window, typed: 1 + typed_after)
+  })
+}
+
+// The rescue has to be the first draft after some of the `>`s, including all that were ever shown.
+fn check_has_shafts_shown(window: HostProcess, typed: Size) {
+  var draft = patterns.first_draft(), allowed = List<Text>()
+  for _ in 0..typed {
+    draft = draft.with_slot_added(:warp)
+    if window.terminal_output().contains(" {draft.shafts} shafts") { allowed.clear() }
+    allowed.push(storage.encode(draft))
+  }
+
+  expect window.terminal_output().contains(" 5 shafts")
+  expect read_file("recovered-1.draft") is some(rescued) and allowed.has(rescued)
 }
