@@ -16,6 +16,7 @@
 10. A draft that I export opens again with the same threading, tie-up, treadling and yarns.
 11. A WIF opens as the cloth that it describes, or is refused with the reason.
 12. `z` never changes the cloth, on either face, or its float warnings.
+13. However busy the editor is, and however often I interrupt it, a rescue keeps every unsaved change that I had seen, so long as one of its two folders can be written.
 
 ## Other rules
 - An end is on one shaft at most. `t` works only in the treadling, and one past the last pick it adds a pick, as Space does.
@@ -45,6 +46,7 @@
 - A ready-made draft opens untitled, unless the command line named a file that doesn't exist yet.
 - Ctrl-C asks about unsaved changes, but in a dialog it leaves at once. Then, or if the terminal closes or a signal stops the program, unsaved changes go to the first free recovered-N.draft in the current folder. If that fails for any reason, they go to the first free one in weave-recovered in the home folder. If that fails too, or HOME is unset or empty, they're printed, with both reasons.
 - Once the editor is leaving, no Ctrl-C, signal or closing of the terminal stops the rescue. It writes one file, and names it if the terminal is still there.
+- At a signal or when the terminal closes, keys that haven't been handled are dropped, and no later change is shown. Ctrl-C is a key, so it waits its turn. SIGINT doesn't end an editor that's suspended until it's back in the foreground.
 - weave-recovered is created only when a rescue needs it, and a missing home folder isn't created. It may be a link to another folder, but a link inside it can't lead out, as with the current folder. The editor reaches the rest of the home folder only through the current folder or the command line.
 - A terminal with no colors starts with the weave alone, as after `w`.
 - With 256 colors, a yarn is shown in the nearest of the 240 that themes usually leave alone. With 16, it's shown in the nearest hue, or in black, gray or white if it has little color.

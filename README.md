@@ -62,6 +62,8 @@ Your unsaved changes go in a new file, as they do if a signal stops the editor. 
 
 The parting message says where the file is. Open it like any other draft, as in `tmp/main ~/weave-recovered/recovered-1.draft`. If neither folder can be written, the draft is printed instead, which helps only if the terminal is still there.
 
+The file has every change that the screen had shown, and is written at once, however busy the editor is. More Ctrl-Cs or signals don't stop it, though SIGKILL does. Keys that you had typed ahead may be dropped. One that's under way gets 3 more seconds, and then the editor ends without it. If that cuts off a save or an export, the old file stays whole, perhaps with a hidden one beside it. A draft that has to be printed waits for that key, however long it takes.
+
 ## What's proved
 The proofs hold for drafts of any size, but say nothing of time or memory. Two things are only tested throughout:
 - What's on the screen, including the cloth, the marks, the messages and the numbers in a question.
@@ -80,7 +82,7 @@ Any other gap is named with its rule.
 - **Opening a WIF.** Converting a sinking shed keeps the threading and the yarns, and puts the warp on top just where its shaft doesn't sink, with a thread on none left unwoven. Red, green and blue are each scaled to the nearest whole number from 0 to 255, with halves going up. A WIF that's refused changes nothing in the editor, and one that opens is untitled. Reading the text is only tested, so it isn't proved that a WIF opens as the cloth that it describes, or that a damaged one is refused. One that's cut short can still open, with the missing entries as none.
 - **Exporting.** An export leaves the draft, its name, its unsaved mark and undo as they were. It writes only to a name that's free, unless you've pressed `y` when asked about that name. A draft is refused as too large exactly when it's over a WIF's limits. That the text opens with the same threading, tie-up, treadling and yarns is checked on every export, before anything is written. The write itself, and the sections that only other programs read, are only tested.
 - **Unsaved changes.** If you have any, quitting with `q` or opening another draft asks first, and goes ahead only after a save or `d`. The editor tells by its own copy of what was last opened or saved, and doesn't look at the file again. Keeping that copy right is only tested. Closing the terminal, a signal, or Ctrl-C in a dialog doesn't ask, and relies on a rescue.
-- **Rescues.** A rescue writes text that reads back as the same draft, and only to a name that's free. It succeeds only if that write did, and gives up only after trying both places. The write itself, and which folders and names it uses, are only tested. It isn't proved that a rescue happens at all, and there's a known bug: if the editor is still busy 5 seconds after the terminal closes or a signal comes, your unsaved changes are lost (see REVIEWS.md).
+- **Rescues.** A rescue writes text that reads back as the same draft, and only to a name that's free. It succeeds only if that write did, and gives up only after trying both places. It has a thread of its own, which the editor hands its draft to. On leaving, that thread tries one rescue exactly when the draft has unsaved changes and you didn't quit, and it doesn't cut the editor short unless they're safe. It's only tested that each draft is handed over before it's shown, that the thread wakes when it should, and that no signal ends the program first. So are the write itself, and which folders and names it uses.
 
 It isn't proved that a command can't panic. Indexes, sums and each function's `require` lines are checked at run time where the compiler can't rule out a failure. If one fails during a key, the editor goes back to how it was before that key.
 
@@ -94,4 +96,5 @@ It isn't proved that a command can't panic. Indexes, sums and each function's `r
 - With generated names and screen widths, the screen shows whether the draft is saved, and why a save failed.
 - The contrast of marks is measured in what the program sends to terminals with 16, 256 and 24-bit color, on random yarns. It's also checked on every color that can stand in for a yarn, and the choice of that color on a grid of yarns.
 - With obstacles and earlier rescues in either folder, unsaved changes go to the right file and no other changes, even if three windows close at once. A script also removes the folder and closes the terminal of the built program.
+- Generated runs of Ctrl-Cs and signals interrupt the editor while a key hangs, and while the rescue is being written. Scripts do the like to the built program, on large drafts. slow/busy.stet has the largest, and is run by hand.
 - Examples check what each key does, and the numbers along the grids.
