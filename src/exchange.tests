@@ -3,7 +3,7 @@ import system { FakeDisk }
 import ./app { App }
 import ./bench { Bench, end, escape }
 import ./patterns
-import ./samples { green, red, sample, sample_draft, untidy_sample, wrong_entries }
+import ./samples { damaged_samples, green, red, sample, sample_draft, untidy_sample, wrong_entries }
 import ./storage
 
 with Fs, Disk, FileInfo, FileControl = FakeDisk.new()
@@ -65,8 +65,9 @@ test "a WIF that's refused leaves my changes, unsaved" {
   var bench = Bench.new(patterns.first_draft())
   _ = bench.press("sa\r4")
   changed = bench.app.editor.draft
-  for (entry, reason) in wrong_entries {
-    Fs.files["sample.wif"] = sample(entry).into_bytes()
+  wrong_samples = wrong_entries.map(((entry, reason)) => (sample(entry), reason))
+  for (contents, reason) in wrong_samples + damaged_samples {
+    Fs.files["sample.wif"] = copy contents.bytes
     screen = bench.press("{open_last}d")
     expect screen.contains(reason) and screen.starts_with("a.draft *")
     expect bench.app.editor.draft == changed

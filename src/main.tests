@@ -2,7 +2,7 @@
 import sockets { FakeSignals }
 import system { FakeDisk, FakeEnv, FakeLog, FakeStdin, FakeStdout }
 import unix { FakeTerminal }
-import ./samples { sample, sample_draft, wrong_entries }
+import ./samples { damaged_samples, sample, sample_draft, wrong_entries }
 
 with Env = FakeEnv.new(),
   Fs, Disk, FileInfo, FileControl = FakeDisk.new(),
@@ -103,6 +103,15 @@ test "a WIF that's refused or missing gives its reason, and exits with 1" {
   Env.arguments = ["missing.wif"]
   expect main() == 1
     and Log.lines.any(line => line.contains("no such file or folder (missing.wif)"))
+}
+
+test "so does one that has lost a heading" {
+  run_as_written()
+  (contents, reason) = each(damaged_samples)
+  Env.arguments = ["sample.wif"]
+  Fs.files["sample.wif"] = copy contents.bytes
+  Stdin.after(1s, "q")
+  expect main() == 1 and Log.lines.any(line => line.contains(reason))
 }
 
 test "a ready-made draft can be saved under a new name from the command line" {

@@ -30,6 +30,21 @@ pub const wrong_entries: List<(Text, Text)> = [
   ("[WARP] Threads=100001", "[WARP] Threads isn't from 1 to 100,000"),
 ]
 
+// Puts some notes and then `typed` in place of one of the sample's headings.
+pub fn sample_with_heading(name: Str, typed: Str) -> Text {
+  sample().replace("[{name}]", "[NOTES]\n1=x\n{typed}")
+}
+
+// WIFs that have lost a heading, each with the reason that's given.
+pub const damaged_samples: List<(Text, Text)> = [
+  (sample_with_heading("WARP COLORS", "[WARP COLORS"), "[WARP COLORS] line 21 lacks its closing ]"),
+  (sample_with_heading("TIEUP", "[ tieup"), "[TIEUP] line 28 lacks its closing ]"),
+  (
+    sample("[CONTENTS] NOTES=true | LIFTPLAN=true | weft colors=Yes | TREADLING=false"),
+    "[WEFT COLORS] is missing, though CONTENTS lists it",
+  ),
+]
+
 // The sample in reverse order and lower case, with all that a reader has to ignore.
 pub fn untidy_sample() -> List<u8> {
   reversed = wif_of(sketch.lines().reversed().join("\n")).lower_ascii()

@@ -109,6 +109,28 @@ test "so is a missing count, and a line that may be damaged" {
     == "[TREADLING] line 36 isn't key=value"
 }
 
+test "other text that begins with [ stays ignored in the notes" {
+  expect opened(sample() + "[NOTES]\n[see page 4\n[warp is linen\n[1] a book\n") == sample_draft()
+}
+
+fn missing(name: Str) -> Text { "[{name}] is missing, though CONTENTS lists it" }
+
+test "an export that has lost a section is refused, but not one that's cut inside its last" {
+  export = encode(sample_draft())
+  expect refusal(export.cut_text("[TREADLING]").0) == missing("TREADLING")
+  expect refusal(export.cut_text("[TIEUP]").0) == missing("TIEUP")
+  expect refusal(export.replace("[WARP COLORS]\n1=1\n2=2\n3=1\n4=1\n", ""))
+    == missing("WARP COLORS")
+  expect opened(export.cut_text("[TREADLING]").0 + "[TREADLING]\n")
+    == sample_draft(treadling: ". . . .")
+}
+
+test "CONTENTS decides nothing else, and isn't itself checked" {
+  listed = "[CONTENTS] NOTES=true | LIFTPLAN=true | WEFT COLORS=false | TREADLING=false"
+  expect opened(sample("{listed} | {each("", "stray", "WEFT COLORS=maybe", "[CONTENTS")}"))
+    == sample_draft()
+}
+
 test "the largest counts are accepted" {
   draft = opened(sample("[WEAVING] Shafts=256 | Treadles=256 | [WARP] Threads=100000"))
   expect (draft.shafts, draft.treadles, draft.ends.size) == (256, 256, 100_000)
