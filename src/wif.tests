@@ -251,6 +251,71 @@ test "a damaged WIF is refused or opens, and never panics" (damage: List<(u16, u
   expect message == "it opened" or message.starts_with("[")
 }
 
+const names_read = "WEAVING,WARP,WEFT,COLOR PALETTE,COLOR TABLE,WARP COLORS,WEFT COLORS,"
+  + "THREADING,TIEUP,TREADLING,LIFTPLAN"
+
+test "a heading that has lost its ] is refused by its name and line, wherever it stands" {
+  whole = sample("{lift_plan} | [NOTES] 1=x | [CONTENTS] WARP=true")
+  lines = whole.lines()
+  for name in names_read.split(',') {
+    for typed in ["[{name}", " \t[ {name.lower_ascii()} \r"] {
+      for at in 0..=lines.size {
+        var damaged = copy lines
+        damaged.insert(at, typed)
+        expect refusal(damaged.join("\n")) == "[{name}] line {at + 1} lacks its closing ]"
+      }
+    }
+  }
+}
+
+test "an export that's cut anywhere before its last section is refused" (seed: u32) {
+  var rng = random.new(seed)
+  export = encode(random_draft(edit rng))
+  last_heading_end = export.cut_last(']').0.size
+  for _ in 0..20 {
+    expect refusal(export.bytes[..rng.below(last_heading_end + 1)]) != "it opened"
+  }
+}
+
+test "CONTENTS refuses just the WIFs that lack a section that it lists and the cloth needs" (
+  seed: u32,
+) {
+  var rng = random.new(seed)
+  (yes, no) = (["true", "Yes", "ON", "1"], ["false", "0", "", "maybe"])
+
+  // Each section is whole, or only a heading, or gone.
+  var body = "", contents = "[CONTENTS] NOTES=true", whole = List<Text>(), lost = List<Text>()
+  sketched = "{sketch}\n[WEFT COLORS] 1=3\n{lift_plan}"
+  for section in sketched.lines() {
+    name = section[1..].cut(']').0
+    is_listed = rng.below(4) > 0
+    contents.add(" | {name.lower_ascii()}={(if is_listed { yes } else { no })[rng.below(4)]}")
+    match rng.below(if name is "TIEUP" | "TREADLING" | "LIFTPLAN" { 3 } else { 20 }) {
+      0 => if is_listed { lost.push(name) }
+      1 => body.add("[{name}]\n")
+      else => {
+        body.add("{section}\n")
+        whole.push(name)
+      }
+    }
+  }
+
+  needed = lost.filter(name => match name[..] {
+    "WIF" => false
+    "LIFTPLAN" => not whole.has("TREADLING")
+    "TIEUP" | "TREADLING" => whole.has("TREADLING") or not whole.has("LIFTPLAN")
+    else => true
+  })
+
+  (plain, listed) = (wif_of(body), wif_of(each("{contents} | {body}", "{body}{contents}")))
+  if needed.is_empty() {
+    expect refusal(listed) == refusal(plain)
+    if refusal(plain) == "it opened" { expect decode(listed) == decode(plain) }
+  } else {
+    expect needed.any(name => refusal(listed) == missing(name))
+  }
+}
+
 test "a draft is written with every section that it needs, and each yarn once" {
   expected = """
     [WIF] Version=1.1 | Date=April 20, 1997 | Developers=wif@mhsoft.com | Source Program=weave
