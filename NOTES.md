@@ -17,6 +17,9 @@
 11. A WIF opens as the cloth that it describes, or is refused with the reason.
 12. `z` never changes the cloth, on either face, or its float warnings.
 13. However busy the editor is, and however often I interrupt it, a rescue keeps every unsaved change that I had seen, so long as one of its two folders can be written.
+14. A WIF that has lost a heading, in either of these ways, is refused with the reason, and I keep my draft. Every export still opens.
+    - A line is just `[` and the name of a section that's read, wherever it stands, in any case and with any spaces around them. The reason has that name and the line's number.
+    - CONTENTS lists a section that's read as true, yes, on or 1, and there's no such heading. The reason names a missing section. LIFTPLAN doesn't matter if TREADLING has picks, nor TIEUP or TREADLING if it opens as a lift plan.
 
 ## Other rules
 - An end is on one shaft at most. `t` works only in the treadling, and one past the last pick it adds a pick, as Space does.
@@ -37,7 +40,8 @@
 - A draft is saved as JSON, with shafts and treadles counted from 0. Drafts from before a pick could have several treadles still open, and are saved in the new form. A file that's damaged, or has a field that this version doesn't know, is refused and left alone.
 - `S` and `o` work in the current folder, on names that end in .draft, and `o` lists WIFs too. A file anywhere else has to be named on the command line.
 - A WIF that has just been opened has no unsaved changes, like a ready-made draft. A draft that an earlier version saved under a name ending in .wif opens untitled too, with its own limit.
-- TREADLING or LIFTPLAN "has picks" if one of its entries is neither empty nor 0. A section that's ignored isn't checked, and nor is a value that a later one replaces.
+- TREADLING or LIFTPLAN "has picks" if one of its entries is neither empty nor 0. A section that's ignored isn't checked, except by rule 14, and nor is a value that a later one replaces.
+- CONTENTS decides nothing but rule 14, and needn't be there. It isn't itself checked, so `[CONTENTS` without its `]` is like any other stray line. A heading with nothing under it counts as there.
 - In a WIF, a section that's repeated carries on, `01` and `1` are one key, and a number that's repeated in a list counts once. A comment may follow a section's name, but not a value. In a numbered section, a key that isn't a whole number is ignored. The palette's Entries is ignored. Every color in the table has to be valid, and so does a default Color, even if no thread uses it. Range's low has to be below its high. UTF-16 isn't read.
 - A WIF with an untidy list, such as `1=2,0` or `1=2,`, is refused, and so is one with a line that has no `=` in a section that's read. A thread's color that's empty or 0 means its side's default.
 - `e` adds .wif unless the name already ends in it, in any case. It doesn't write through a symbolic link. The float limit isn't exported, and a thread or treadle on none has no entry.

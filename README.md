@@ -53,6 +53,8 @@ Name a .wif file on the command line, or choose one with `o`. It opens untitled,
 There are limits:
 - A WIF can have up to 100,000 ends, 100,000 picks, 256 shafts and 256 treadles. A larger one isn't opened, and a larger draft isn't exported.
 - An end can't be on several shafts. That's refused by its section and key, as is a missing or zero count, a value that can't be read, a number that's out of range, or a color that's not in the table. You keep the draft that you had.
+- A WIF is also refused if the heading of a section that's read has lost its `]`, or if its CONTENTS lists one that's missing. It may lack the lift plan if its treadling has picks, or the tie-up and treadling if it opens as a lift plan.
+- A WIF that's cut inside its last section can still open, with the missing entries as none and perhaps a wrong last one. With no CONTENTS, so can one that has lost whole sections.
 - Opening and each edit take time in proportion to the ends times the number of *different* picks. With 5,000 of each, that's about a tenth of a second, and with 100,000 of each, about half a minute. Moving around doesn't have to wait for it.
 
 ## If the terminal closes
@@ -79,7 +81,7 @@ Any other gap is named with its rule.
 - **Dropping what's unused.** `z` keeps just the shafts and treadles that a thread is on, in their old order. If no shaft is in use, the first stays, and likewise with treadles. The threads, their yarns, the limit and the ties between what's left all stay. The cloth is the same on both faces, and so are its floats. It's refused only if nothing would go. No tie is lost unless you've answered `y` to a question that counts them. The cursor stays on its thread, shaft and treadle. If its shaft or treadle went, it moves to the nearest lower one, or else the first. The selection and your place among the floats stay.
 - **Undo.** Every command that changes the draft adds one step to undo, and keeps all the earlier ones. Undoing any number of steps brings back the draft that you had then, and redoing them brings back the latest. That holds until you open another draft. Where the cursor goes is only tested.
 - **Files.** The text that's saved reads back as the same draft, and no draft has a thread on a shaft or a treadle that isn't there. Only saving and exporting can replace a file. A save first checks that the file is as the editor last saw it, unless you've pressed `y` at "Replace the file?". If the write fails, you stay in the draft, and it's still unsaved. Whether that check catches a change, the write itself, which file is used, and opening drafts from earlier versions are only tested.
-- **Opening a WIF.** Converting a sinking shed keeps the threading and the yarns, and puts the warp on top just where its shaft doesn't sink, with a thread on none left unwoven. Red, green and blue are each scaled to the nearest whole number from 0 to 255, with halves going up. A WIF that's refused changes nothing in the editor, and one that opens is untitled. Reading the text is only tested, so it isn't proved that a WIF opens as the cloth that it describes, or that a damaged one is refused. One that's cut short can still open, with the missing entries as none.
+- **Opening a WIF.** Converting a sinking shed keeps the threading and the yarns, and puts the warp on top just where its shaft doesn't sink, with a thread on none left unwoven. Red, green and blue are each scaled to the nearest whole number from 0 to 255, with halves going up. A WIF that's refused changes nothing in the editor, and one that opens is untitled. Reading the text is only tested, so it isn't proved that a WIF opens as the cloth that it describes, or that a damaged one is refused.
 - **Exporting.** An export leaves the draft, its name, its unsaved mark and undo as they were. It writes only to a name that's free, unless you've pressed `y` when asked about that name. A draft is refused as too large exactly when it's over a WIF's limits. That the text opens with the same threading, tie-up, treadling and yarns is checked on every export, before anything is written. The write itself, and the sections that only other programs read, are only tested.
 - **Unsaved changes.** If you have any, quitting with `q` or opening another draft asks first, and goes ahead only after a save or `d`. The editor tells by its own copy of what was last opened or saved, and doesn't look at the file again. Keeping that copy right is only tested. Closing the terminal, a signal, or Ctrl-C in a dialog doesn't ask, and relies on a rescue.
 - **Rescues.** A rescue writes text that reads back as the same draft, and only to a name that's free. It succeeds only if that write did, and gives up only after trying both places. It has a thread of its own, which the editor hands its draft to. On leaving, that thread tries one rescue exactly when the draft has unsaved changes and you didn't quit, and it doesn't cut the editor short unless they're safe. It's only tested that each draft is handed over before it's shown, that the thread wakes when it should, and that no signal ends the program first. So are the write itself, and which folders and names it uses.
@@ -92,7 +94,7 @@ It isn't proved that a command can't panic. Indexes, sums and each function's `r
 - On generated drafts, the numbers in the question about a shaft or a treadle are what a yes takes away. Under generated keys, undo goes back through every draft and the cursor stays on the screen.
 - `z` is compared with a plain model on generated drafts, from generated places in them. A script runs it on 100,000 ends and picks.
 - A crash while saving or exporting leaves the old file or the new one, and of two windows that write one file, the later has to ask.
-- Generated WIFs, rising and sinking, are compared with a plain model of the loom, and generated drafts are exported and opened again. A script does that with 100,000 ends and picks on 256 shafts. No other weaving program has been tried.
+- Generated WIFs, rising and sinking, are compared with a plain model of the loom, and generated drafts are exported and opened again. A script does that with 100,000 ends and picks on 256 shafts. WIFs are also tried with unclosed headings, with sections gone and cut short. No other weaving program has been tried.
 - With generated names and screen widths, the screen shows whether the draft is saved, and why a save failed.
 - The contrast of marks is measured in what the program sends to terminals with 16, 256 and 24-bit color, on random yarns. It's also checked on every color that can stand in for a yarn, and the choice of that color on a grid of yarns.
 - With obstacles and earlier rescues in either folder, unsaved changes go to the right file and no other changes, even if three windows close at once. A script also removes the folder and closes the terminal of the built program.

@@ -1,7 +1,7 @@
 // The text of a WIF, which is made of `[SECTION]` lines that are each followed by `key=value`
 // lines. Case doesn't matter in it, so everything is kept in capitals.
 
-// Why a WIF is refused. The message begins with the section and key that are at fault.
+// Why a WIF is refused. The message begins with the section that's at fault, and any key.
 pub data Fault { message: Text }
 
 pub type Section {
@@ -12,6 +12,14 @@ pub type Section {
 }
 
 pub type Sections { by_name: Map<Text, Section> }
+
+// The sections that a draft is read from. CONTENTS isn't one, since it's never checked itself.
+pub const read_names: List<Text> = [
+  "COLOR PALETTE", "WEAVING", "WARP", "WEFT", "COLOR TABLE", "WARP COLORS", "WEFT COLORS",
+  "THREADING", "TIEUP", "TREADLING", "LIFTPLAN",
+]
+
+fn is_read(name: Str) -> Bool { read_names.any(known => known == name) }
 
 const byte_order_mark = "\u{feff}"
 
@@ -24,7 +32,12 @@ pub fn Sections.parse(contents: [u8]) -> Sections {
     if line.is_empty() or line.starts_with(";") { continue }
     if heading(line) is some(next) {
       name = next
+      if not by_name.has(name) { by_name[name] = Section { name } }
       continue
+    }
+
+    if line.strip_prefix("[") is some(rest) and is_read(rest.trim()) {
+      fail Section { name: rest.trim() }.fault("line {at + 1}", "lacks its closing ]")
     }
 
     edit section = by_name.get_or_insert_by(name, () => Section { name })
@@ -49,8 +62,24 @@ fn plain_key(key: Str) -> Text {
   if key.to_int() is some(number) { "{number}" } else { key }
 }
 
+// Whether CONTENTS lists a section that has no heading. Ask before any is taken out.
+pub fn Sections.has_lost(self, name: Str) -> Bool {
+  contents = @by_name.get("CONTENTS") else return false
+  contents.get(name) is some(listed) and truth(listed) == true and not @by_name.has(name)
+}
+
+pub fn truth(value: Str) -> Bool? {
+  match value {
+    "TRUE" | "YES" | "ON" | "1" => true
+    "FALSE" | "NO" | "OFF" | "0" => false
+    else => none
+  }
+}
+
 // Takes a section out to be read. One that's missing is empty.
 pub fn Sections.section(edit self, name: Str) -> Section {
+  require is_read(name)
+
   section = @by_name.swap_remove(name) else Section { name }
   if section.stray_line is some(line) { fail section.fault("line {line}", "isn't key=value") }
   section

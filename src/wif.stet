@@ -1,6 +1,6 @@
 // Drafts in WIF, the format that weavers trade them in. Its numbers start at 1.
 import ./draft { Draft, Positive, Slots, Thread, lift_plan_ties, weaves_as_sunk }
-import ./sections { Section, Sections }
+import ./sections { Fault, Section, Sections }
 import ./yarn { Yarn }
 
 part wif_writing
@@ -15,13 +15,30 @@ pub table Conversion | message: Str {
   inverted_lift_plan | "The WIF has a sinking shed, so it's now a lift plan of the shafts that rise."
 }
 
-// Fails with a `sections.Fault` if the WIF is refused.
+// Fails with a `Fault` if the WIF is refused.
 pub fn decode(contents: [u8]) -> (Draft, Conversion?) {
   var wif = Sections.parse(contents)
-  weaving = wif.section("WEAVING")
   is_lift_plan = wif.lists_any("LIFTPLAN") and not wif.lists_any("TREADLING")
+  check_contents(wif, is_lift_plan)
+  weaving = wif.section("WEAVING")
   listed = read_draft(edit wif, weaving, is_lift_plan)
   with_rising_shed(listed, has_rising_shed(weaving), is_lift_plan)
+}
+
+// Refuses a WIF that has lost a section, unless its picks are given in the other way.
+fn check_contents(wif: Sections, is_lift_plan: Bool) {
+  for name in sections.read_names {
+    if not wif.has_lost(name) { continue }
+    matters = match name[..] {
+      "LIFTPLAN" => not wif.lists_any("TREADLING")
+      "TIEUP" | "TREADLING" => not is_lift_plan
+      else => true
+    }
+
+    if matters {
+      fail Fault { message: "[{name}] is missing, though CONTENTS lists it" }
+    }
+  }
 }
 
 // `listed` is the draft with the shafts that the WIF lists, whether those rise or sink.
@@ -40,11 +57,7 @@ fn with_rising_shed(listed: Draft, is_rising: Bool, is_lift_plan: Bool) -> (Draf
 }
 
 fn has_rising_shed(weaving: Section) -> Bool {
-  match weaving.get("Rising Shed") else "TRUE" {
-    "TRUE" | "YES" | "ON" | "1" => true
-    "FALSE" | "NO" | "OFF" | "0" => false
-    else => fail weaving.unreadable("Rising Shed")
-  }
+  sections.truth(weaving.get("Rising Shed") else "TRUE") else fail weaving.unreadable("Rising Shed")
 }
 
 fn read_draft(edit wif: Sections, weaving: Section, is_lift_plan: Bool) -> Draft {

@@ -105,8 +105,9 @@ test "so is a missing count, and a line that may be damaged" {
   expect refusal("") == "[WEAVING] Shafts is missing"
   expect refusal(sample_without(" | Treadles=3")) == "[WEAVING] Treadles is missing"
   expect refusal(sample_without("[WEFT] Threads=4 | Color=2")) == "[WEFT] Threads is missing"
-  expect refusal(sample() + each("4 3", "[TIEUP", "[TIEUP] 1=1"))
+  expect refusal(sample() + each("4 3", "[NOTES", "[TIEUP] 1=1"))
     == "[TREADLING] line 36 isn't key=value"
+  expect refusal(sample() + "[TIEUP") == "[TIEUP] line 36 lacks its closing ]"
 }
 
 test "other text that begins with [ stays ignored in the notes" {
