@@ -56,6 +56,36 @@ test "a file that's named is created by saving, and reopened by the next run" {
   expect main() == 0 and Stdout.out.contains("16 ends")
 }
 
+// Runs the program on a name until these keys end it, and returns all that it drew.
+fn shown_for(name: Str, keys: Str) -> Text {
+  Env.arguments = [name]
+  Stdout.out.clear()
+  Stdin.after(1s, keys)
+  expect main() == 0
+  Stdout.out.utf8_lossy()
+}
+
+test "what was saved as towel opens as towel, unless a file has just that name" {
+  run_as_written()
+  Stdin.after(1s, "amstowel\rq")
+  expect main() == 0
+  shown = shown_for("towel", "q")
+  expect shown.contains("towel.draft") and shown.contains("15 ends")
+
+  mirrored = Fs.files["towel.draft"]
+  Fs.files["towel"] = storage.encode(patterns.first_draft()).into_bytes()
+  expect shown_for("towel", "arsq").contains("8 ends")
+  expect storage.open_listed("towel").1.ends.size == 16 and Fs.files["towel.draft"] == mirrored
+}
+
+test "a new name gets .draft, unless it has a slash" {
+  run_as_written()
+  expect shown_for("scarf", "sq").contains("scarf.draft")
+  expect Fs.files.keys() == ["scarf.draft"] and storage.list_drafts() == ["scarf.draft"]
+  _ = shown_for("./shawl", "sq")
+  expect Fs.files.keys().sorted() == ["scarf.draft", "shawl"]
+}
+
 test "a long path doesn't hide that the file is new, that it's unsaved, or why" {
   run_as_written()
   Env.arguments = ["documents/weaving/guild-exhibition-2027/tea-towels/rosepath-in-blue.draft"]
