@@ -86,6 +86,39 @@ test "a new name gets .draft, unless it has a slash" {
   expect Fs.files.keys().sorted() == ["scarf.draft", "shawl"]
 }
 
+// A name is made of pieces that could be mistaken for an extension.
+type NamePieces = List<u8> where it.size <= 3
+
+fn name_of(pieces: NamePieces) -> Text {
+  likely = [".draft", ".DRAFT", ".wif", ".Wif", "draft", ".", ".v2", " b", "é"]
+  "a" + pieces.map(piece => likely[Int(piece) % likely.size]).join("")
+}
+
+test "a name means the same file on the command line as in Save as" (pieces: NamePieces) {
+  run_as_written()
+  name = name_of(pieces)
+  if name.lower_ascii().ends_with(".wif") { return }  // On the command line, that's a WIF.
+
+  Stdin.after(1s, "ams{name}\rq")
+  expect main() == 0
+  expect shown_for(name, "2sq").contains("15 ends")
+  expect Fs.files.size == 1 and storage.list_drafts() == Fs.files.keys()
+}
+
+test "a draft opens and is saved under its exact name, whatever that is" (pieces: NamePieces) {
+  run_as_written()
+  (name, other) = (each("", "drafts/") + name_of(pieces), storage.encode(patterns.first_draft()))
+  Fs.files[name] = storage.encode(sample_draft()).into_bytes()
+  Fs.files["{name}.draft"] = copy other.bytes
+
+  // One with a WIF's name opens untitled.
+  is_untitled = name.lower_ascii().ends_with(".wif")
+  expect shown_for(name, if is_untitled { "q" } else { ">sq" }).contains("4 ends")
+  expect is_untitled
+    or Fs.files[name] == storage.encode(sample_draft().with_slot_added(:warp)).bytes
+  expect Fs.files.size == 2 and Fs.files["{name}.draft"] == other.bytes
+}
+
 test "a long path doesn't hide that the file is new, that it's unsaved, or why" {
   run_as_written()
   Env.arguments = ["documents/weaving/guild-exhibition-2027/tea-towels/rosepath-in-blue.draft"]
