@@ -20,6 +20,7 @@
 14. A WIF that has lost a heading, in either of these ways, is refused with the reason, and I keep my draft. Every export still opens.
     - A line is just `[` and the name of a section that's read, wherever it stands, in any case and with any spaces around them. The reason has that name and the line's number.
     - CONTENTS lists a section that's read as true, yes, on or 1, and there's no such heading. The reason names a missing section. LIFTPLAN doesn't matter if TREADLING has picks, nor TIEUP or TREADLING if it opens as a lift plan.
+15. A draft that I've saved still opens under its exact name.
 
 ## Other rules
 - An end is on one shaft at most. `t` works only in the treadling, and one past the last pick it adds a pick, as Space does.
@@ -39,13 +40,14 @@
 - Undo goes back to when the draft was opened. Opening another draft starts it afresh.
 - A draft is saved as JSON, with shafts and treadles counted from 0. Drafts from before a pick could have several treadles still open, and are saved in the new form. A file that's damaged, or has a field that this version doesn't know, is refused and left alone.
 - `S` and `o` work in the current folder, on names that end in .draft, and `o` lists WIFs too. A file anywhere else has to be named on the command line.
+- On the command line, a folder or a link counts as being there, so its name doesn't get .draft. Only a lower-case .draft counts as that ending, as in `S` and `o`.
 - A WIF that has just been opened has no unsaved changes, like a ready-made draft. A draft that an earlier version saved under a name ending in .wif opens untitled too, with its own limit.
 - TREADLING or LIFTPLAN "has picks" if one of its entries is neither empty nor 0. A section that's ignored isn't checked, except by rule 14, and nor is a value that a later one replaces.
 - CONTENTS decides nothing but rule 14, and needn't be there. It isn't itself checked, so `[CONTENTS` without its `]` is like any other stray line. A heading with nothing under it counts as there.
 - In a WIF, a section that's repeated carries on, `01` and `1` are one key, and a number that's repeated in a list counts once. A comment may follow a section's name, but not a value. In a numbered section, a key that isn't a whole number is ignored. The palette's Entries is ignored. Every color in the table has to be valid, and so does a default Color, even if no thread uses it. Range's low has to be below its high. UTF-16 isn't read.
 - A WIF with an untidy list, such as `1=2,0` or `1=2,`, is refused, and so is one with a line that has no `=` in a section that's read. A thread's color that's empty or 0 means its side's default.
 - `e` adds .wif unless the name already ends in it, in any case. It doesn't write through a symbolic link. The float limit isn't exported, and a thread or treadle on none has no entry.
-- A symbolic link in the current folder that leads out of it is refused, even on the command line. One that stays inside opens with `o`, but can't be saved under that name. Otherwise whoever made the link could choose which file is replaced.
+- A symbolic link in the current folder that leads out of it is refused, even on the command line. One that stays inside opens with `o`, or by a name that gets .draft, but then can't be saved under that name. Otherwise whoever made the link could choose which file is replaced.
 - Saving asks first if another program has changed the file, or if a new name is taken.
 - A ready-made draft opens untitled, unless the command line named a file that doesn't exist yet.
 - Ctrl-C asks about unsaved changes, but in a dialog it leaves at once. Then, or if the terminal closes or a signal stops the program, unsaved changes go to the first free recovered-N.draft in the current folder. If that fails for any reason, they go to the first free one in weave-recovered in the home folder. If that fails too, or HOME is unset or empty, they're printed, with both reasons.

@@ -5,7 +5,7 @@ A handweaving draft editor for the terminal. Edit the threading, tie-up and trea
     stet build
     tmp/main towel.draft
 
-That opens towel.draft, or starts on a 2/2 twill if there's no such file yet. The name is optional, and may be that of a WIF. It looks best in a terminal with 24-bit color, of 80 by 24 or more.
+That opens towel.draft, or starts on a 2/2 twill if there's no such file yet. The name is optional, and may be that of a WIF. `towel` means towel.draft too: any other name with no slash gets .draft, unless it ends in that, or is already there exactly as typed. It looks best in a terminal with 24-bit color, of 80 by 24 or more.
 
 ## The screen
 The threading is at the top and reads from right to left, the tie-up is in the corner, and the treadling runs down the right side. Your draft is one repeat. It's echoed faintly to fill the screen, so you can see where the repeats join. A pick can be on any number of treadles, and lifts every shaft that's tied to any of them. In the treadling, the status line lists them, as in `on 1+2`.

@@ -1,7 +1,8 @@
 // weave [FILE]
 //
 // Edits a handweaving draft on the terminal. If FILE isn't there yet, saving creates it. A FILE
-// that ends in .wif is only read, and has to be there.
+// that ends in .wif is only read, and has to be there. Any other with no slash gets .draft, unless
+// it ends in that already, or is there as it's typed.
 import cli
 import file_changes
 import file_details
@@ -36,7 +37,7 @@ fn start(given: cli.File?) -> App {
     return app
   }
 
-  (file, saved) = storage.open(named.path(), named.text())
+  (file, saved) = storage.open_named(named.path(), named.text())
   if saved is some(draft) { return App.new(draft, file) }
   App { ..App.new(patterns.first_draft(), file), notice: "This file is new. Saving creates it." }
 }

@@ -53,6 +53,20 @@ pub fn open(path: Path, name: Str) -> (DraftFile, Draft?) {
   (DraftFile { path, name, seen: Frozen.of(seen) }, draft)
 }
 
+// Opens what the command line names. A bare name gets .draft, as it does in "Save as".
+pub fn open_named(path: Path, name: Str) -> (DraftFile, Draft?) {
+  is_bare = not name.has('/') and not name.ends_with(extension)
+  if is_bare and not is_there(path) and path.name() is some(stem) {
+    open("./{stem}.draft", "{name}.draft")
+  } else {
+    open(path, name)
+  }
+}
+
+fn is_there(path: Path) -> Bool {
+  io.exists(path) catch e { fail FileProblem { message: "Can't open {e}" } }
+}
+
 // Returns whether the file was there when this program last looked.
 pub fn DraftFile.exists(self) -> Bool { @seen.bytes is not none }
 
