@@ -167,6 +167,7 @@ fn read_color(section: Section, key: Str, colors: Map<Int, Yarn>) -> Yarn? {
 
 // Reads the yarn of each thread of the warp or the weft.
 fn read_yarns(edit wif: Sections, side: Str, colors: Map<Int, Yarn>, plain: Yarn) -> List<Yarn> {
+  // allow(slow-guard): each name is only compared with the few that are read.
   (section, by_thread) = (wif.section(side), wif.section("{side} COLORS"))
   count = read_count(section, "Threads", max_threads)
   usual = read_color(section, "Color", colors) else plain
