@@ -1,7 +1,7 @@
 // These tests open and export WIFs by typing into the whole view.
 import system { FakeDisk }
 import ./app { App }
-import ./bench { Bench, end, escape }
+import ./bench { Bench, end, escape, up }
 import ./patterns
 import ./samples { damaged_samples, green, red, sample, sample_draft, untidy_sample, wrong_entries }
 import ./storage
@@ -76,6 +76,31 @@ test "a WIF that's refused leaves my changes, unsaved" {
   _ = bench.press(open_last)
   _ = Fs.files.swap_remove("sample.wif")
   expect bench.press("d").contains("no such file") and bench.app.editor.draft == changed
+}
+
+fn bottom_line(screen: Str) -> Text { (screen.lines().last() else "").trim() }
+
+test "after a save on the way to a WIF, the bottom line has one whole message" {
+  run_as_written()
+  (entries, title, told) = each(
+    (
+      "[WEAVING] Rising Shed=no",
+      "Untitled",
+      "The WIF has a sinking shed, so it's now a lift plan of the shafts that rise.",
+    ),
+    (
+      "[THREADING] 4=5",
+      "towel.draft",
+      "Not opened: [THREADING] 4 has 5, which isn't from 1 to 4 (sample.wif)",
+    ),
+    ("", "Untitled", "Saved towel.draft."),
+  )
+
+  Fs.files["sample.wif"] = sample(entries).into_bytes()
+  var bench = Bench.new(patterns.first_draft())
+  screen = bench.press("stowel\r>o{end}{up}\rs")
+  expect storage.open_listed("towel.draft").1 == patterns.first_draft().with_slot_added(:warp)
+  expect screen.starts_with("{title}  ") and bottom_line(screen) == told
 }
 
 test "a draft that was saved under a name ending in .wif still opens" {
