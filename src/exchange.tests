@@ -48,14 +48,16 @@ test "a WIF isn't saved to the file that was open before it, even if that's new"
   expect bench.press("{each("", "s")}{open_last}s").contains("Save as")
 }
 
+// Entries that have the sample converted, each with what the screen then says.
+const conversions: List<(Text, Text)> = [
+  ("[WEAVING] Rising Shed=no", "it's now a lift plan of the shafts that rise."),
+  ("[WEAVING] Rising Shed=no | [TREADLING] 2=2 | 3=0", "its tie-up was inverted."),
+  ("[TREADLING] 1= | 2= | 3= | 4= | [LIFTPLAN] 1=1", "Opened as a lift plan"),
+]
+
 test "the screen says which conversion was made" {
   run_as_written()
-  (entries, told) = each(
-    ("[WEAVING] Rising Shed=no", "it's now a lift plan of the shafts that rise."),
-    ("[WEAVING] Rising Shed=no | [TREADLING] 2=2 | 3=0", "its tie-up was inverted."),
-    ("[TREADLING] 1= | 2= | 3= | 4= | [LIFTPLAN] 1=1", "Opened as a lift plan"),
-  )
-
+  (entries, told) = each(conversions)
   var bench = opened(sample(entries))
   expect bench.press("").contains(told)
 }
@@ -101,6 +103,43 @@ test "after a save on the way to a WIF, the bottom line has one whole message" {
   screen = bench.press("stowel\r>o{end}{up}\rs")
   expect storage.open_listed("towel.draft").1 == patterns.first_draft().with_slot_added(:warp)
   expect screen.starts_with("{title}  ") and bottom_line(screen) == told
+}
+
+// Every kind of file that `o` can open or refuse. One with no contents goes once it's been listed.
+fn files_to_open() -> List<(Text, Text?)> {
+  converted = conversions.map(((entries, _)) => sample(entries))
+  refused = wrong_entries.map(((entry, _)) => sample(entry)) + damaged_samples.map(pair => pair.0)
+  var files = List<(Text, Text?)>()
+  for name in ["z.wif", "z.draft"] {
+    files.push((name, none))
+    for contents in [sample(), storage.encode(sample_draft()), ""] + converted + refused {
+      files.push((name, contents))
+    }
+  }
+
+  files
+}
+
+// Returns the editor after some keys, with the last file in `o`'s list chosen but not yet opened.
+fn about_to_open(keys: Str, name: Str, contents: Text?) -> Bench {
+  Fs.files[name] = copy (contents else "").bytes
+  var bench = Bench.new(patterns.first_draft())
+  _ = bench.press("{keys}o{end}")
+  if contents is none { _ = Fs.files.swap_remove(name) }
+  bench
+}
+
+test "however it's saved on the way, opening says just what it would have, or else the save does" {
+  run_as_written()
+  (name, contents) = each(files_to_open())
+  var unchanged = about_to_open("", name, contents)
+  usual = bottom_line(unchanged.press("\r"))
+  expected = if unchanged.app.notice.is_empty() { "Saved a.draft." } else { usual }
+
+  // The draft has a file already, or gets a new one, or replaces one.
+  (before, answers) = each(("sa\r>", "s"), (">", "sa\r"), ("sa\ro\r>", "sa\ry"))
+  var changed = about_to_open(before, name, contents)
+  expect bottom_line(changed.press("\r{answers}")) == expected
 }
 
 test "a draft that was saved under a name ending in .wif still opens" {
