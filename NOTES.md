@@ -49,6 +49,7 @@
 - `e` adds .wif unless the name already ends in it, in any case. It doesn't write through a symbolic link. The float limit isn't exported, and a thread or treadle on none has no entry.
 - A symbolic link in the current folder that leads out of it is refused, even on the command line. One that stays inside opens with `o`, or by a name that gets .draft, but then can't be saved under that name. Otherwise whoever made the link could choose which file is replaced.
 - Saving asks first if another program has changed the file, or if a new name is taken.
+- After a save on the way to opening, the bottom line has only what opening has to say, if anything. Otherwise it says that the draft was saved.
 - A ready-made draft opens untitled, unless the command line named a file that doesn't exist yet.
 - Ctrl-C asks about unsaved changes, but in a dialog it leaves at once. Then, or if the terminal closes or a signal stops the program, unsaved changes go to the first free recovered-N.draft in the current folder. If that fails for any reason, they go to the first free one in weave-recovered in the home folder. If that fails too, or HOME is unset or empty, they're printed, with both reasons.
 - Once the editor is leaving, no Ctrl-C, signal or closing of the terminal stops the rescue. It writes one file, and names it if the terminal is still there.

@@ -56,6 +56,9 @@ pub spec fn stays(before: App, after: App) -> Bool {
     and after.has_quit == before.has_quit
 }
 
+// There's room for one message, so this takes the place of any that the same key has led to.
+pub fn App.say(edit self, message: Str) { @notice = message }
+
 pub fn App.ask(edit self, take dialog: Dialog) {
   @dialog = dialog
   @typed.clear()
@@ -63,7 +66,7 @@ pub fn App.ask(edit self, take dialog: Dialog) {
 }
 
 pub fn App.take_typed_yarn(edit self) {
-  typed = Yarn.parse(@typed) else return @notice.add("That isn't a color that I know.")
+  typed = Yarn.parse(@typed) else return @say("That isn't a color that I know.")
   @editor.choose_yarn(typed)
   @dialog = none
 }
@@ -80,7 +83,7 @@ pub fn App.remove_slot(edit self, side: Side, agreed: Loss = Loss {}) {
   }
 
   @dialog = none
-  unagreed = @editor.remove_slot(side, agreed) catch refusal { return @notice.add(refusal.message) }
+  unagreed = @editor.remove_slot(side, agreed) catch refusal { return @say(refusal.message) }
   if unagreed is some(loss) { @ask(:remove_slot(side, loss)) }
 }
 
@@ -95,9 +98,9 @@ pub fn App.drop_unused(edit self, agreed_ties: Size = 0) {
   }
 
   @dialog = none
-  unused = @editor.drop_unused(agreed_ties) catch refusal { return @notice.add(refusal.message) }
+  unused = @editor.drop_unused(agreed_ties) catch refusal { return @say(refusal.message) }
   if unused.ties != agreed_ties { return @ask(:drop_unused(unused)) }
-  @notice = "Dropped {unused.describe()}."
+  @say("Dropped {unused.describe()}.")
 }
 
 pub fn App.request(edit self, departure: Departure) {
@@ -119,14 +122,11 @@ pub fn App.depart(edit self, departure: Departure) {
       @begin(pattern.draft())
     }
     :open(:saved(name)) => {
-      (file, draft) = storage.open_listed(name) catch problem {
-        return @notice.add(problem.message)
-      }
-
+      (file, draft) = storage.open_listed(name) catch problem { return @say(problem.message) }
       @file = file
       @begin(draft)
     }
-    :open(:wif(name)) => @open_wif("./{name}", name) catch problem { @notice.add(problem.message) }
+    :open(:wif(name)) => @open_wif("./{name}", name) catch problem { @say(problem.message) }
   }
 }
 
@@ -137,7 +137,7 @@ pub fn App.open_wif(edit self, path: Path, name: Str) {
   (draft, conversion) = storage.open_wif(path, name)
   @file = none
   @begin(draft)
-  if conversion is some(made) { @notice.add(made.message) }
+  if conversion is some(made) { @say(made.message) }
 }
 
 fn App.begin(edit self, take draft: Draft) {
@@ -147,7 +147,7 @@ fn App.begin(edit self, take draft: Draft) {
 
 pub fn App.choose_draft(edit self) {
   names = storage.list_drafts() catch problem {
-    @notice.add(problem.message)
+    @say(problem.message)
     List<Text>()
   }
 
@@ -163,7 +163,7 @@ pub fn App.save(edit self, then: Departure? = none) {
 }
 
 pub fn App.save_as_typed(edit self, then: Departure?) {
-  file = DraftFile.named(@typed) catch problem { return @notice.add(problem.message) }
+  file = DraftFile.named(@typed) catch problem { return @say(problem.message) }
   @save_to(file, may_replace: false, then: then)
 }
 
@@ -183,18 +183,18 @@ pub fn App.save_to(edit self, take file: DraftFile, may_replace: Bool, then: Dep
   file.save(@editor.draft, may_replace) catch e {
     return match e {
       WouldReplace(_) => @ask(:replace(file, then))
-      FileProblem(problem) => @notice.add(problem.message)
+      FileProblem(problem) => @say(problem.message)
     }
   }
 
-  @notice = "Saved {file.name}."
+  @say("Saved {file.name}.")
   @file = file
   @baseline = Frozen.of(@editor.draft)
   if then is some(departure) { @depart(departure) }
 }
 
 pub fn App.export_as_typed(edit self) {
-  name = storage.wif_name(@typed) catch problem { return @notice.add(problem.message) }
+  name = storage.wif_name(@typed) catch problem { return @say(problem.message) }
   @export(name, may_replace: false)
 }
 
@@ -211,9 +211,9 @@ pub fn App.export(edit self, name: Str, may_replace: Bool) {
   storage.export(@editor.draft, name, may_replace) catch e {
     return match e {
       WouldReplace(_) => @ask(:replace_export(name))
-      FileProblem(problem) => @notice.add(problem.message)
+      FileProblem(problem) => @say(problem.message)
     }
   }
 
-  @notice = "Exported {name}."
+  @say("Exported {name}.")
 }

@@ -62,7 +62,7 @@ pub fn handle(edit app: App) {
   })
 
   movement(edit app.editor)
-  editing(edit app.editor) catch refusal { app.notice = refusal.message }
+  editing(edit app.editor) catch refusal { app.say(refusal.message) }
   if is_typed('>') { app.editor.add_slot(:warp) }
   if is_typed('<') { app.remove_slot(:warp) }
   if is_typed(')') { app.editor.add_slot(:weft) }
