@@ -1,7 +1,7 @@
 # Notes
 
 ## Open questions
-- **Should `z` drop ties without asking?** The ticket has it drop everything in one go, but a shaft or a treadle that no thread uses can still have ties, and rule 4 says that those never go unasked. So for now, if any tie would be lost, `z` says how many and waits for `y`. Otherwise it doesn't ask. The alternative is to exempt `z` from rule 4, since undo brings the ties back.
+None.
 
 ## Rules that must always hold
 1. The warp shows on top exactly where any pressed treadle lifts its shaft.
@@ -34,7 +34,7 @@
 - Enter, Delete and `=` do what Space, `x` and `+` do. Alt with a letter is read as Esc and then that letter.
 - A new thread takes the yarn of its neighbor.
 - The shaft or treadle that `<` or `(` removes is always the last. Its threads stay where they are. A pick keeps its other treadles, and is counted in the question even so.
-- `z` drops every shaft with no end on it and every treadle that no pick presses, tied or not, as one step to undo. If none of a side's is in use, the first stays. The rest close up in their old order. Answering no to its question drops nothing, and a tie between a shaft and a treadle that both go is counted once.
+- `z` drops every shaft with no end on it and every treadle that no pick presses, tied or not, as one step to undo. If none of a side's is in use, the first stays. The rest close up in their old order. It asks first if any tie would be lost, even one that a conversion made. Answering no drops nothing, and a tie between a shaft and a treadle that both go is counted once.
 - After `z`, and after redoing it, the cursor is on its shaft and treadle under their new numbers. If one went, it's on the nearest lower one that's left, or else the first. `z` keeps the cursor's thread, the selection, the limit and the place among the floats.
 - A draft has at least one end, pick, shaft and treadle. `r` and `m` are refused if they'd make more than 100,000 ends or picks, which is enough. Nothing else has an upper limit, except in a WIF.
 - Undo goes back to when the draft was opened. Opening another draft starts it afresh.
@@ -44,7 +44,7 @@
 - A WIF that has just been opened has no unsaved changes, like a ready-made draft. A draft that an earlier version saved under a name ending in .wif opens untitled too, with its own limit.
 - TREADLING or LIFTPLAN "has picks" if one of its entries is neither empty nor 0. A section that's ignored isn't checked, except by rule 14, and nor is a value that a later one replaces.
 - CONTENTS decides nothing but rule 14, and needn't be there. It isn't itself checked, so `[CONTENTS` without its `]` is like any other stray line. A heading with nothing under it counts as there.
-- In a WIF, a section that's repeated carries on, `01` and `1` are one key, and a number that's repeated in a list counts once. A comment may follow a section's name, but not a value. In a numbered section, a key that isn't a whole number is ignored. The palette's Entries is ignored. Every color in the table has to be valid, and so does a default Color, even if no thread uses it. Range's low has to be below its high. UTF-16 isn't read.
+- In a WIF, a section that's repeated carries on, `01` and `1` are one key, and a number that's repeated in a list counts once. A comment may follow a section's name, but not a value. In a numbered section, a key that isn't a whole number is ignored. The palette's Entries is ignored. Every color in the table has to be valid, and so does a default Color, even if no thread uses it. Range's low has to be below its high.
 - A WIF with an untidy list, such as `1=2,0` or `1=2,`, is refused, and so is one with a line that has no `=` in a section that's read. A thread's color that's empty or 0 means its side's default.
 - `e` adds .wif unless the name already ends in it, in any case. It doesn't write through a symbolic link. The float limit isn't exported, and a thread or treadle on none has no entry.
 - A symbolic link in the current folder that leads out of it is refused, even on the command line. One that stays inside opens with `o`, or by a name that gets .draft, but then can't be saved under that name. Otherwise whoever made the link could choose which file is replaced.

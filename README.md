@@ -39,19 +39,22 @@ With only 16 or 256 colors, each yarn is shown in a color near its own, and the 
 | `e` | Export as WIF |
 | `?`, `q` | Help, quit |
 
+Undo keeps every step since the draft was opened, and the memory that it takes has no limit. On a very short screen, the end of `o`'s list can be hidden, even when you've chosen a file there.
+
 To try it, press `a` and `m` on the twill, which mirrors the whole threading. Four floats appear where the repeats join, since the first and last ends are now both on shaft 1. `n` jumps to one. Tab, End and `x` delete the last end, and they're gone.
 
-`z` works in any grid. It drops the shafts that have no end and the treadles that no pick presses, and the rest close up in order, so the cloth and its warnings stay as they were. If no shaft is in use, the first stays, and likewise with treadles. It's one step to undo. If any that would go are tied, it first says how many ties would be lost, and waits for `y`.
+`z` works in any grid. It drops the shafts that have no end and the treadles that no pick presses, and the rest close up in order, so the cloth and its warnings stay as they were. If no shaft is in use, the first stays, and likewise with treadles. It's one step to undo. If any that would go are tied, it first says how many ties would be lost, and waits for `y`. That includes ties that came from converting a WIF.
 
 ## Trading drafts as WIF
 Name a .wif file on the command line, or choose one with `o`. It opens untitled, with a limit of 3, so saving never touches it. The threading, tie-up, treadling and colors are read, and everything else is ignored. The bottom line says if it was converted:
 - A lift plan gets one treadle for each shaft, tied to it alone.
 - A sinking shed has its tie-up inverted. If it's a lift plan, or some pick has several treadles, it becomes a lift plan of the shafts that rise.
 
-`e` writes NAME.wif in the current folder, and asks before replacing a file. Exporting isn't saving, so the draft keeps its name, its unsaved mark and its undo.
+`e` writes NAME.wif in the current folder, and asks before replacing a file. Exporting isn't saving, so the draft keeps its name, its unsaved mark and its undo. Exporting over a WIF drops all in it that the editor ignores, such as its notes.
 
 There are limits:
 - A WIF can have up to 100,000 ends, 100,000 picks, 256 shafts and 256 treadles. A larger one isn't opened, and a larger draft isn't exported.
+- A WIF in UTF-16, or with only carriage returns to end its lines, isn't read. The reason given is that Shafts is missing.
 - An end can't be on several shafts. That's refused by its section and key, as is a missing or zero count, a value that can't be read, a number that's out of range, or a color that's not in the table. You keep the draft that you had.
 - A WIF is also refused if the heading of a section that's read has lost its `]`, or if its CONTENTS lists one that's missing. It may lack the lift plan if its treadling has picks, or the tie-up and treadling if it opens as a lift plan.
 - A WIF that's cut inside its last section can still open, with the missing entries as none and perhaps a wrong last one. With no CONTENTS, so can one that has lost whole sections.
@@ -95,7 +98,7 @@ It isn't proved that a command can't panic. Indexes, sums and each function's `r
 - `z` is compared with a plain model on generated drafts, from generated places in them. A script runs it on 100,000 ends and picks.
 - A crash while saving or exporting leaves the old file or the new one, and of two windows that write one file, the later has to ask.
 - Generated WIFs, rising and sinking, are compared with a plain model of the loom, and generated drafts are exported and opened again. A script does that with 100,000 ends and picks on 256 shafts. WIFs are also tried with unclosed headings, with sections gone and cut short. No other weaving program has been tried.
-- With generated names and screen widths, the screen shows whether the draft is saved, and why a save failed.
+- With generated names and screen widths, the screen shows whether the draft is saved, and why a save failed. Opening each kind of file says the same whether or not you save on the way.
 - The contrast of marks is measured in what the program sends to terminals with 16, 256 and 24-bit color, on random yarns. It's also checked on every color that can stand in for a yarn, and the choice of that color on a grid of yarns.
 - With obstacles and earlier rescues in either folder, unsaved changes go to the right file and no other changes, even if three windows close at once. A script also removes the folder and closes the terminal of the built program.
 - Generated runs of Ctrl-Cs and signals interrupt the editor while a key hangs, and while the rescue is being written. Scripts do the like to the built program, on large drafts. slow/busy.stet has the largest, and is run by hand.
