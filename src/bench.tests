@@ -1,8 +1,10 @@
 // Runs the whole view with no terminal, for tests to type into.
+import io
 import extra/term_ui as ui
 import extra/tui { Frame }
 import ./app { App }
 import ./draft { Draft }
+import ./patterns
 import ./view
 
 pub const left = "\x1b[D"
@@ -12,11 +14,20 @@ pub const shift_tab = "\x1b[Z"
 pub const escape = "\x1b"
 pub const home = "\x1b[H"
 pub const end = "\x1b[F"
+pub const open_last = "o{end}\r"
 
 pub data Bench { app: App, session: ui.Session }
 
 pub fn Bench.new(take draft: Draft) -> Bench {
   Bench { app: App.new(draft), session: ui.Session.new((80, 24)) }
+}
+
+// Puts sample.wif on the test's disk, and returns the editor just after it has opened that.
+pub fn opened(contents: [u8]) -> Bench {
+  io.save("sample.wif", contents)
+  var bench = Bench.new(patterns.first_draft())
+  _ = bench.press(open_last)
+  bench
 }
 
 pub fn Bench.frame(edit self) -> Frame {
@@ -27,4 +38,10 @@ pub fn Bench.frame(edit self) -> Frame {
 pub fn Bench.press(edit self, keys: Str) -> Text {
   @session.send_keys(keys, uses_alt: false)
   @frame().text()
+}
+
+// Returns the bottom line of the screen after these keys.
+pub fn Bench.says(edit self, keys: Str) -> Text {
+  screen = @press(keys)
+  (screen.lines().last() else panic("the screen is empty")).trim()
 }

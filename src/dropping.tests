@@ -1,6 +1,6 @@
 // These tests drop unused shafts and treadles by typing into the whole view.
 import system { FakeDisk }
-import ./bench { Bench, end, escape }
+import ./bench { Bench, escape, opened }
 import ./draft { Draft, Thread }
 import ./helpers { SmallDraft, draft_of, drawdown, treadled }
 import ./patterns { twill_ties }
@@ -17,18 +17,11 @@ const gaps = """
   """
 
 // Returns the editor just after it has opened a WIF of the bare loom with these entries.
-fn opened(entries: Str) -> Bench {
+fn loom_with(entries: Str) -> Bench {
   run_as_written()
-  Fs.files["gaps.wif"] = wif_of("{bare_loom}\n{entries}").into_bytes()
-  var bench = Bench.new(patterns.first_draft())
-  expect bench.press("o{end}\r").contains("8 shafts, 6 treadles")
+  var bench = opened(wif_of("{bare_loom}\n{entries}"))
+  expect bench.press("").contains("8 shafts, 6 treadles")
   bench
-}
-
-// Returns the bottom line of the screen after these keys.
-fn Bench.says(edit self, keys: Str) -> Text {
-  screen = @press(keys)
-  (screen.lines().last() else panic("the screen is empty")).trim()
 }
 
 // Whether the editor has this draft's three grids, in any yarns.
@@ -40,7 +33,7 @@ fn Bench.has_grids(self, wanted: Draft) -> Bool {
 }
 
 test "z closes every gap, as one step to undo" {
-  var bench = opened(gaps)
+  var bench = loom_with(gaps)
   before = bench.app.editor.draft
   expect bench.says("{"\t".repeat(each(0..4))}z") == "Dropped 4 shafts and 2 treadles."
   expect bench.has_grids(draft_of("1234", twill_ties, "1234"))
@@ -60,7 +53,7 @@ test "with nothing to drop, z says so and changes nothing" {
 }
 
 test "picks on several treadles, or on none, follow the new numbers into an export" {
-  var bench = opened("{gaps} | 2=2,4 | 3=0")
+  var bench = loom_with("{gaps} | 2=2,4 | 3=0")
   expect bench.says("zeout\r") == "Exported out.wif."
   expect bench.has_grids(treadled("1234", twill_ties, "1 23 . 4"))
   expect Fs.files["out.wif"].contains("\nShafts=4\nTreadles=4\n")
@@ -69,7 +62,7 @@ test "picks on several treadles, or on none, follow the new numbers into an expo
 
 test "the cursor follows its shaft, or goes to the nearest lower one" {
   (from, to) = each((5, 3), (4, 2), (8, 4))
-  var bench = opened(gaps)
+  var bench = loom_with(gaps)
   expect bench.press("h{"k".repeat(from - 1)}").contains("end 2 of 4, shaft {from}")
   expect bench.press("z").contains("end 2 of 4, shaft {to}")
 }
@@ -81,7 +74,7 @@ test "with no lower one it goes to the first, and past the last thread it stays 
 }
 
 test "undo and redo keep the cursor on its shaft and treadle" {
-  var bench = opened(gaps)
+  var bench = loom_with(gaps)
   expect bench.press("\tkkkklllz").contains("Tie-up: treadle 3, shaft 3")
   for _ in 0..2 {
     expect bench.press("u").contains("Tie-up: treadle 4, shaft 5")
@@ -90,7 +83,7 @@ test "undo and redo keep the cursor on its shaft and treadle" {
 }
 
 test "the selection stays" {
-  var bench = opened(gaps)
+  var bench = loom_with(gaps)
   expect bench.press("amz").contains("ends 1 to 7 selected")
   expect bench.has_grids(draft_of("1234321", twill_ties, "1234"))
 }
@@ -98,7 +91,7 @@ test "the selection stays" {
 test "the place among the floats stays" {
   first = "1/2: pick 1 floats on the back for 4 ends, 6 to 2, across the join"
   second = "2/2: pick 3 floats on the face for 4 ends, 6 to 2, across the join"
-  var bench = opened(gaps)
+  var bench = loom_with(gaps)
   expect bench.press("amn").contains(first)
   screen = bench.press("z")
   expect screen.contains("Dropped") and screen.contains(first) and screen.contains("◆")
@@ -106,7 +99,7 @@ test "the place among the floats stays" {
 }
 
 test "a loom with nothing on it keeps one shaft and one treadle" {
-  var bench = opened("")
+  var bench = loom_with("")
   expect bench.says("z") == "Dropped 7 shafts and 5 treadles."
   expect bench.has_grids(draft_of("....", ".", "...."))
   expect bench.says("z") == "There's nothing to drop."
@@ -114,7 +107,7 @@ test "a loom with nothing on it keeps one shaft and one treadle" {
 
 test "ties on what's unused go only after yes" {
   (ties, told) = each(("1=1,2,3", "1 tie"), ("3=1,7", "2 ties"), ("6=8", "1 tie"))
-  var bench = opened("{gaps} | [TIEUP] {ties}")
+  var bench = loom_with("{gaps} | [TIEUP] {ties}")
   before = bench.app.editor.draft
   for refusal in ["n", escape, "z \r1<{escape}"] {
     screen = bench.press("z")
@@ -131,7 +124,7 @@ test "ties on what's unused go only after yes" {
 }
 
 test "z doesn't reach the draft from behind a dialog" {
-  var bench = opened(gaps)
+  var bench = loom_with(gaps)
   _ = bench.press("{each("?", "y", "o", "S", "e")}z")
   expect not bench.app.is_modified()
 }

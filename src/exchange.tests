@@ -1,22 +1,12 @@
 // These tests open and export WIFs by typing into the whole view.
 import system { FakeDisk }
 import ./app { App }
-import ./bench { Bench, end, escape, up }
+import ./bench { Bench, end, escape, open_last, opened, up }
 import ./patterns
 import ./samples { damaged_samples, green, red, sample, sample_draft, untidy_sample, wrong_entries }
 import ./storage
 
 with Fs, Disk, FileInfo, FileControl = FakeDisk.new()
-
-const open_last = "o{end}\r"
-
-// Returns the editor just after it has opened sample.wif.
-fn opened(contents: [u8]) -> Bench {
-  Fs.files["sample.wif"] = copy contents
-  var bench = Bench.new(patterns.first_draft())
-  _ = bench.press(open_last)
-  bench
-}
 
 test "a WIF opens untitled, with its floats flagged, and is saved under a new name" {
   run_as_written()
@@ -80,8 +70,6 @@ test "a WIF that's refused leaves my changes, unsaved" {
   expect bench.press("d").contains("no such file") and bench.app.editor.draft == changed
 }
 
-fn bottom_line(screen: Str) -> Text { (screen.lines().last() else "").trim() }
-
 test "after a save on the way to a WIF, the bottom line has one whole message" {
   run_as_written()
   (entries, title, told) = each(
@@ -100,9 +88,9 @@ test "after a save on the way to a WIF, the bottom line has one whole message" {
 
   Fs.files["sample.wif"] = sample(entries).into_bytes()
   var bench = Bench.new(patterns.first_draft())
-  screen = bench.press("stowel\r>o{end}{up}\rs")
+  expect bench.says("stowel\r>o{end}{up}\rs") == told
   expect storage.open_listed("towel.draft").1 == patterns.first_draft().with_slot_added(:warp)
-  expect screen.starts_with("{title}  ") and bottom_line(screen) == told
+  expect bench.press("").starts_with("{title}  ")
 }
 
 // Every kind of file that `o` can open or refuse. One with no contents goes once it's been listed.
@@ -133,13 +121,13 @@ test "however it's saved on the way, opening says just what it would have, or el
   run_as_written()
   (name, contents) = each(files_to_open())
   var unchanged = about_to_open("", name, contents)
-  usual = bottom_line(unchanged.press("\r"))
+  usual = unchanged.says("\r")
   expected = if unchanged.app.notice.is_empty() { "Saved a.draft." } else { usual }
 
   // The draft has a file already, or gets a new one, or replaces one.
   (before, answers) = each(("sa\r>", "s"), (">", "sa\r"), ("sa\ro\r>", "sa\ry"))
   var changed = about_to_open(before, name, contents)
-  expect bottom_line(changed.press("\r{answers}")) == expected
+  expect changed.says("\r{answers}") == expected
 }
 
 test "a draft that was saved under a name ending in .wif still opens" {

@@ -184,7 +184,7 @@ fn check(model: Model, edit bench: Bench) {
   expect bench.app.editor.draft == model.draft
   expect bench.session.has_quit() == (model.ending is not none)
 
-  // main rescues the changes by these two.
+  // session.stet decides from these two whether there are changes to rescue.
   expect bench.app.has_quit == (model.ending == :quit)
   expect bench.app.is_modified() == (model.draft != model.kept)
   if model.ending is not none { return }
