@@ -6,6 +6,7 @@ import server/scenarios { HostProcess, read_file, start_command, wait }
 import ./main
 import ./patterns
 import ./storage
+import ./windows { screen_of }
 import ./xterm
 import ./yarn { Yarn }
 
@@ -31,9 +32,7 @@ fn on_terminal(settings: [Text], scene: fn(HostProcess)) {
 fn press(window: HostProcess, keys: Str) -> List<List<Run>> {
   window.type_text(keys)
   wait(1s)
-  var pane = tui.Pane.new(80, 24, 0)
-  _ = pane.push(window.terminal_output().bytes)
-  pane.frame(0).runs()
+  screen_of(window).runs()
 }
 
 // It lowers the limit too, so that every square of the cloth is marked.

@@ -6,10 +6,10 @@ import server/scenarios {
   HostProcess, main_host, read_file, set_disk_fault, start_command, wait, write_file,
 }
 import ./bench { end }
-import ./helpers { draft_of }
 import ./main
-import ./patterns { twill_ties }
+import ./patterns
 import ./storage
+import ./windows { file_of }
 
 const home = "/home/ann"
 const fallback = "/home/ann/weave-recovered"
@@ -27,8 +27,6 @@ table Home                | can_be_written: Bool {
   blank                   | false
   unset                   | false
 }
-
-fn file_of(threading: Str) -> Text { storage.encode(draft_of(threading, twill_ties, "12341234")) }
 
 fn all_files() -> Map<Text, List<u8>> { main_host().edit_disk(disk => disk.files) }
 

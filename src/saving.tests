@@ -1,88 +1,74 @@
-// These tests run whole copies of the program on a simulated machine.
-import extra/tui
+// These tests save and export from whole copies of the program, on a simulated machine.
 import server/scenarios { HostProcess, becomes_true, read_file, start_command, write_file }
-import ./helpers { draft_of }
 import ./main
-import ./patterns { twill_ties }
-import ./storage
 import ./wif
+import ./windows { file_of, rethreaded, screen_of }
 
-fn screen(app: HostProcess) -> Text {
-  var pane = tui.Pane.new(80, 24, 0)
-  _ = pane.push(app.terminal_output().bytes)
-  pane.frame(0).text()
+table Writing | file: Str     | keys: Str | done: Str  | question: Str {
+  save        | "towel.draft" | "s"       | "Saved"    | "changed by another"
+  export      | "out.wif"     | "eout\r"  | "Exported" | "is already there"
 }
 
-fn file_of(threading: Str) -> Text { storage.encode(draft_of(threading, twill_ties, "1234")) }
+fn Writing.contents(self, threading: Str) -> Text {
+  match self {
+    :save => file_of(threading)
+    :export => wif.encode(rethreaded(threading))
+  }
+}
 
-test "of two windows that save one file at once, the later has to ask" with scenarios {
+fn shows(window: HostProcess, text: Str) -> Bool { screen_of(window).text().contains(text) }
+
+// Two windows open towel.draft, change it in different ways, and write it at the same time.
+fn check_later_asks(writing: Writing) {
   scenarios.run(main.main, autostart: false, () => {
     write_file("towel.draft", file_of("1234"))
     windows = List.filled_by(2, _ => start_command("towel.draft", has_terminal: true))
-    expect becomes_true(1s, () => windows.all(window => screen(window).contains("Threading")))
-    windows[0].type_text("2s")
-    windows[1].type_text("3s")
+    expect becomes_true(1s, () => windows.all(window => shows(window, "Threading")))
+    windows[0].type_text("2{writing.keys}")
+    windows[1].type_text("3{writing.keys}")
     expect becomes_true(5s, () => {
-      windows.count(window => screen(window).contains("Saved")) == 1
-        and windows.count(window => screen(window).contains("changed by another")) == 1
+      windows.count(window => shows(window, writing.done)) == 1
+        and windows.count(window => shows(window, writing.question)) == 1
     })
 
-    is_first_saved = screen(windows[0]).contains("Saved")
-    expect read_file("towel.draft") == file_of(if is_first_saved { "2234" } else { "3234" })
+    is_first_written = shows(windows[0], writing.done)
+    expect read_file(writing.file)
+      == writing.contents(if is_first_written { "2234" } else { "3234" })
     for window in windows { window.signal(:kill) }
+  })
+}
+
+test "of two windows that save one file at once, the later has to ask" with scenarios {
+  check_later_asks(:save)
+}
+
+test "of two windows that export under one new name, the later has to ask" with scenarios {
+  check_later_asks(:export)
+}
+
+// A window opens a file, changes it and writes over it, while anything may fail.
+fn check_old_or_new(writing: Writing, answer: Str = "") {
+  scenarios.run(main.main, autostart: false, () => {
+    write_file(writing.file, writing.contents("1234"))
+    var is_said_done = false
+    simulate(() => {
+      window = start_command(writing.file, has_terminal: true)
+      window.type_text("2{writing.keys}{answer}")
+      is_said_done = becomes_true(5s, () => shows(window, writing.done))
+      window.signal(:kill)
+    })
+
+    scenarios.power_loss()
+    contents = read_file(writing.file)
+    expect contents == writing.contents("2234")
+      or (contents == writing.contents("1234") and not is_said_done)
   })
 }
 
 test "a crash or a failing disk leaves the old draft or the new one" with scenarios {
-  scenarios.run(main.main, autostart: false, () => {
-    write_file("towel.draft", file_of("1234"))
-    var is_said_saved = false
-    simulate(() => {
-      window = start_command("towel.draft", has_terminal: true)
-      window.type_text("2s")
-      is_said_saved = becomes_true(5s, () => screen(window).contains("Saved"))
-      window.signal(:kill)
-    })
-
-    scenarios.power_loss()
-    contents = read_file("towel.draft")
-    expect contents == file_of("2234") or (contents == file_of("1234") and not is_said_saved)
-  })
-}
-
-fn wif_of(threading: Str) -> Text { wif.encode(draft_of(threading, twill_ties, "1234")) }
-
-test "of two windows that export under one new name, the later has to ask" with scenarios {
-  scenarios.run(main.main, autostart: false, () => {
-    write_file("towel.draft", file_of("1234"))
-    windows = List.filled_by(2, _ => start_command("towel.draft", has_terminal: true))
-    expect becomes_true(1s, () => windows.all(window => screen(window).contains("Threading")))
-    windows[0].type_text("2eout\r")
-    windows[1].type_text("3eout\r")
-    expect becomes_true(5s, () => {
-      windows.count(window => screen(window).contains("Exported")) == 1
-        and windows.count(window => screen(window).contains("is already there")) == 1
-    })
-
-    is_first_written = screen(windows[0]).contains("Exported")
-    expect read_file("out.wif") == wif_of(if is_first_written { "2234" } else { "3234" })
-    for window in windows { window.signal(:kill) }
-  })
+  check_old_or_new(:save)
 }
 
 test "a crash or a failing disk leaves the old WIF or the new one" with scenarios {
-  scenarios.run(main.main, autostart: false, () => {
-    write_file("out.wif", wif_of("1234"))
-    var is_said_exported = false
-    simulate(() => {
-      window = start_command("out.wif", has_terminal: true)
-      window.type_text("2eout\ry")
-      is_said_exported = becomes_true(5s, () => screen(window).contains("Exported"))
-      window.signal(:kill)
-    })
-
-    scenarios.power_loss()
-    contents = read_file("out.wif")
-    expect contents == wif_of("2234") or (contents == wif_of("1234") and not is_said_exported)
-  })
+  check_old_or_new(:export, answer: "y")
 }
