@@ -2,13 +2,13 @@
 // cloth. They find their way by what's drawn, and not by the layout, so a slip in that shows too.
 import random { Rng }
 import system { FakeDisk }
-import extra/tui { Color, Frame, Style }
+import extra/tui { Frame, Style }
 import ./app { App }
 import ./bench { Bench }
 import ./draft { Draft }
 import ./floats { Float, Survey }
 import ./helpers { SmallDraft, is_lifted, random_draft, stretch_through }
-import ./yarn { Yarn }
+import ./xterm { color_of }
 
 with Fs, Disk, FileInfo, FileControl = FakeDisk.new()
 
@@ -65,8 +65,6 @@ fn Screen.square(self, x: Int, y: Int) -> (Text, Style) {
   (@text(x, x + 2, y), @cells[y][x].1)
 }
 
-fn rgb(yarn: Yarn) -> Color { :rgb(yarn.red, yarn.green, yarn.blue) }
-
 fn expected_mark(draft: Draft, end: Int, pick: Int, is_warp_seen: Bool) -> Str {
   is_long_warp = stretch_through(draft, end, pick, 0, 1) > draft.max_float
   is_long_weft = stretch_through(draft, end, pick, 1, 0) > draft.max_float
@@ -103,7 +101,7 @@ fn check_cloth(screen: Screen, app: App) {
       (mark, style) = screen.square(x, y)
       expect style
         == if app.look.shows_yarns {
-          Style { color: rgb(yarn.ink()), background: rgb(yarn) }
+          Style { color: color_of(yarn.ink()), background: color_of(yarn) }
         } else {
           Style { reverse: is_warp_seen }
         }
@@ -122,7 +120,7 @@ fn check_cloth(screen: Screen, app: App) {
 fn check_borders(screen: Screen, draft: Draft) {
   for (end, x) in screen.ends {
     thread = draft.ends[end % draft.ends.size]
-    expect screen.square(x, warp_yarn_row).1.color == rgb(thread.yarn)
+    expect screen.square(x, warp_yarn_row).1.color == color_of(thread.yarn)
     for (shaft, y) in screen.shafts {
       expect screen.text(x, x + 2, y).trim().to_int()
         == if thread.slots.has(shaft) { shaft + 1 } else { none }
@@ -131,7 +129,7 @@ fn check_borders(screen: Screen, draft: Draft) {
 
   for (pick, y) in screen.picks {
     thread = draft.picks[pick % draft.picks.size]
-    expect screen.square(screen.weft_yarn_column, y).1.color == rgb(thread.yarn)
+    expect screen.square(screen.weft_yarn_column, y).1.color == color_of(thread.yarn)
     number = screen.text(2 * screen.ends.size, screen.treadles[0].1, y).trim().to_int()
     expect number == if pick < draft.picks.size { pick + 1 } else { none }
     for (treadle, x) in screen.treadles {

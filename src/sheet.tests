@@ -1,7 +1,7 @@
-import extra/tui { Color }
 import ./draft { Face }
 import ./helpers { draft_of }
 import ./patterns { twill_ties }
+import ./xterm { color_of }
 
 fn drawn(draft: Draft, columns: Int, rows: Int, look: Look = Look {}) -> Frame {
   var frame = Frame.new((columns, rows))
@@ -10,8 +10,6 @@ fn drawn(draft: Draft, columns: Int, rows: Int, look: Look = Look {}) -> Frame {
 }
 
 fn lines_of(frame: Frame) -> List<Text> { frame.text().lines().map(line => "{line.trim_end()}") }
-
-fn color_of(yarn: Yarn) -> Color { :rgb(yarn.red, yarn.green, yarn.blue) }
 
 fn style_at(frame: Frame, column: Int, row: Int) -> Style {
   var edge = 0

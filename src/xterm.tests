@@ -1,5 +1,6 @@
 // A plain model of the colors that xterm shows, and of how well two of them can be told apart.
 import extra/tui { Color, Style }
+import ./yarn { Yarn }
 
 pub type Rgb = (Int, Int, Int)
 
@@ -22,6 +23,9 @@ pub fn numbered(number: Int) -> Rgb {
   at = number - 16
   (cube_level(at / 36), cube_level(at / 6 % 6), cube_level(at % 6))
 }
+
+// How a terminal with 24-bit color is sent a yarn.
+pub fn color_of(yarn: Yarn) -> Color { :rgb(yarn.red, yarn.green, yarn.blue) }
 
 pub fn shown(color: Color) -> Rgb {
   named: List<Color> = [:black, :red, :green, :yellow, :blue, :magenta, :cyan, :white]
