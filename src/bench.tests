@@ -4,7 +4,8 @@ import extra/term_ui as ui
 import extra/tui { Frame }
 import ./app { App }
 import ./draft { Draft }
-import ./patterns
+import ./helpers { draft_of }
+import ./patterns { twill_ties }
 import ./view
 
 pub const left = "\x1b[D"
@@ -44,4 +45,22 @@ pub fn Bench.press(edit self, keys: Str) -> Text {
 pub fn Bench.says(edit self, keys: Str) -> Text {
   screen = @press(keys)
   (screen.lines().last() else panic("the screen is empty")).trim()
+}
+
+// A 2/2 twill of four ends and four picks.
+pub fn twill() -> Draft { draft_of("1234", twill_ties, "1234") }
+
+// That twill with another threading.
+pub fn threaded(threading: Str) -> Draft { draft_of(threading, twill_ties, "1234") }
+
+// Returns the screen after these keys, starting from that twill.
+pub fn screen_after(keys: Str) -> Text {
+  var bench = Bench.new(twill())
+  bench.press(keys)
+}
+
+pub fn draft_after(keys: Str) -> Draft {
+  var bench = Bench.new(twill())
+  _ = bench.press(keys)
+  bench.app.editor.draft
 }
