@@ -17,6 +17,10 @@ pub const home = "\x1b[H"
 pub const end = "\x1b[F"
 pub const open_last = "o{end}\r"
 
+// The sizes of screen that tests generate.
+pub type Columns = Int where 20 <= it <= 100
+pub type Rows = Int where 8 <= it <= 30
+
 pub data Bench { app: App, session: ui.Session }
 
 pub fn Bench.new(take draft: Draft) -> Bench {
