@@ -1,16 +1,7 @@
 // These tests run the real main on a fake terminal. Time is simulated, so waiting takes no time.
-import sockets { FakeSignals }
-import system { FakeDisk, FakeEnv, FakeLog, FakeStdin, FakeStdout }
-import unix { FakeTerminal }
 import ./samples { damaged_samples, sample, sample_draft, wrong_entries }
 
-with Env = FakeEnv.new(),
-  Fs, Disk, FileInfo, FileControl = FakeDisk.new(),
-  Log = FakeLog.new(),
-  Signals = FakeSignals.new(),
-  Stdin = FakeStdin { input: [], stays_open: true },
-  Stdout, Console = FakeStdout.new(),
-  Terminal = FakeTerminal.new()
+with main
 
 test "q quits, and the terminal is put back" {
   // If the q were lost, the program would rightly keep running.
@@ -182,47 +173,4 @@ test "a ready-made draft can be saved under a new name from the command line" {
   Env.arguments = ["towel.draft"]
   Stdin.after(1s, "o\rsq")
   expect main() == 0 and storage.open_listed("towel.draft").1 == patterns.all[0].draft()
-}
-
-test "changes are rescued after a hangup, and no earlier file is replaced" {
-  run_as_written()
-  Fs.files["recovered-1.draft"] = copy "earlier".bytes
-  Stdin.after(1s, "ar")
-  Signals.after(2s, :hup)
-  _ = main()
-  expect storage.open_listed("recovered-2.draft").1.ends.size == 16
-  expect Fs.files["recovered-1.draft"] == "earlier"
-  expect Log.lines.any(line => line.contains("recovered-2.draft"))
-}
-
-test "changes are rescued if the input ends, even in the middle of a question" {
-  run_as_written()
-  Stdin.input = copy each("+", "+q", "+qs").bytes
-  Stdin.stays_open = false
-  _ = main()
-  var expected = patterns.first_draft()
-  expected.max_float = 4
-  expect storage.open_listed("recovered-1.draft").1 == expected
-}
-
-test "a second Ctrl-C leaves at once, and rescues the changes" {
-  run_as_written()
-  Stdin.after(1s, "ar\x03")
-  Stdin.after(2s, "\x03")
-  expect main() == 130 and Fs.files.has("recovered-1.draft")
-}
-
-test "changes that were discarded aren't rescued" {
-  run_as_written()
-  Stdin.after(1s, "arqd")
-  expect main() == 0 and Fs.files.is_empty()
-}
-
-test "changes that can't be rescued are printed" {
-  run_as_written()
-  Fs.free_bytes = 0
-  Stdin.after(1s, "ar")
-  Signals.after(2s, :term)
-  _ = main()
-  expect Stdout.out.contains(`{"stet_version":2,"shafts":4,`)
 }

@@ -1,4 +1,5 @@
-// These tests stop the whole program on a simulated machine, with something in the way of a rescue.
+// These tests stop the whole program while it has unsaved changes. The first few run it on a fake
+// terminal. The rest run it on a simulated machine, with something in the way of a rescue.
 import file_details
 import io
 import unix { SignalKind }
@@ -10,6 +11,49 @@ import ./main
 import ./patterns
 import ./storage
 import ./windows { file_of }
+
+test "changes are rescued after a hangup, and no earlier file is replaced" with main {
+  run_as_written()
+  Fs.files["recovered-1.draft"] = copy "earlier".bytes
+  Stdin.after(1s, "ar")
+  Signals.after(2s, :hup)
+  _ = main.main()
+  expect storage.open_listed("recovered-2.draft").1.ends.size == 16
+  expect Fs.files["recovered-1.draft"] == "earlier"
+  expect Log.lines.any(line => line.contains("recovered-2.draft"))
+}
+
+test "changes are rescued if the input ends, even in the middle of a question" with main {
+  run_as_written()
+  Stdin.input = copy each("+", "+q", "+qs").bytes
+  Stdin.stays_open = false
+  _ = main.main()
+  var expected = patterns.first_draft()
+  expected.max_float = 4
+  expect storage.open_listed("recovered-1.draft").1 == expected
+}
+
+test "a second Ctrl-C leaves at once, and rescues the changes" with main {
+  run_as_written()
+  Stdin.after(1s, "ar\x03")
+  Stdin.after(2s, "\x03")
+  expect main.main() == 130 and Fs.files.has("recovered-1.draft")
+}
+
+test "changes that were discarded aren't rescued" with main {
+  run_as_written()
+  Stdin.after(1s, "arqd")
+  expect main.main() == 0 and Fs.files.is_empty()
+}
+
+test "changes that can't be rescued are printed" with main {
+  run_as_written()
+  Fs.free_bytes = 0
+  Stdin.after(1s, "ar")
+  Signals.after(2s, :term)
+  _ = main.main()
+  expect Stdout.out.contains(`{"stet_version":2,"shafts":4,`)
+}
 
 const home = "/home/ann"
 const fallback = "/home/ann/weave-recovered"
