@@ -200,6 +200,16 @@ test "c colors the selection, or one thread after another" {
   expect drawdown(draft_after("ac")) == drawdown(twill())
 }
 
+test "past the last thread, there's nothing to color, pick up or select" {
+  var bench = Bench.new(patterns.first_draft())
+  expect bench.press("{end}c").contains("end 9 (new)")
+  for key in ["c", "p", "v"] {
+    expect bench.says(key) == "There's no thread here yet. Space or a digit adds one."
+  }
+
+  expect bench.press("").starts_with("Untitled *") and bench.press("u").starts_with("Untitled  ")
+}
+
 test "a thread keeps its yarn when it's moved, repeated or mirrored" {
   expect yarn_names(draft_after("cl3"), :warp) == "madder indigo indigo indigo"
   expect yarn_names(draft_after("cvlmr"), :warp)

@@ -129,6 +129,19 @@ test "a file that isn't a draft is left alone" {
   expect Log.lines.any(line => line.contains("list.txt isn't a draft"))
 }
 
+test "a folder isn't opened, and its name doesn't get .draft" {
+  run_as_written()
+  Env.arguments = ["towel"]
+  Fs.folders["towel"] = true
+  expect main() == 1 and Log.lines == [`weave: Can't open "towel": it's a folder`]
+  expect Fs.files.is_empty() and Fs.folders.keys() == ["towel"]
+}
+
+test "two names are a mistake on the command line" {
+  Env.arguments = ["a", "b"]
+  expect main() == 2
+}
+
 test "a WIF that's named opens untitled, and saving doesn't touch it" {
   run_as_written()
   name = each("sample.wif", "SAMPLE.Wif")
@@ -166,6 +179,14 @@ test "so does one that has lost a heading" {
   Fs.files["sample.wif"] = copy contents.bytes
   Stdin.after(1s, "q")
   expect main() == 1 and Log.lines.any(line => line.contains(reason))
+}
+
+test "so does one in UTF-16, or with only carriage returns to end its lines" {
+  run_as_written()
+  utf16 = concat([[0xff, 0xfe], sample().bytes.flat_map(byte => [byte, 0].list())])
+  Env.arguments = ["a.wif"]
+  Fs.files["a.wif"] = each(utf16, sample().replace("\n", "\r").into_bytes())
+  expect main() == 1 and Log.lines == ["weave: Not opened: [WEAVING] Shafts is missing (a.wif)"]
 }
 
 test "a ready-made draft can be saved under a new name from the command line" {

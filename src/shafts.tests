@@ -14,6 +14,13 @@ test "a shaft or a treadle is added empty, and an empty one goes without a quest
   expect draft_after(">)<(") == twill()
 }
 
+test "past the ninth, only every other treadle is numbered" {
+  var bench = Bench.new(patterns.first_draft())
+  screen = bench.press(")".repeat(8))
+  expect screen.contains("12 treadles")
+  expect screen.lines().any(line => line.trim_end().ends_with(" 1 2 3 4 5 6 7 8 9  11"))
+}
+
 test "removing one that's in use says what would be lost, and waits" {
   screen = screen_after("ar<")
   expect screen.contains("Remove shaft 4?")

@@ -25,6 +25,13 @@ test "the help fits a small terminal, and the hints follow the selection" {
   expect screen_after("v").contains("m mirror") and screen_after("vv").contains("? help")
 }
 
+test "q or ? closes the help, and the editor keeps running" {
+  var bench = Bench.new(patterns.first_draft())
+  usual = bench.press("")
+  expect bench.press("?").contains("Keys")
+  expect bench.press(each("q", "?")) == usual and not bench.session.has_quit()
+}
+
 // Every key that works on the draft. A y answers yes to a question, or else opens the yarn dialog.
 const editing_keys = "hjklHJKL\t\t  12345ttvarmfixcp[]+-nNuU><)(zybw"
 

@@ -1,6 +1,7 @@
 // Stops the built program, PROGRAM, while it has unsaved changes, and checks where they go. Only
 // here is the folder really removed and the terminal really closed, under the program's limits.
 import exec
+import file_details
 import io
 import settings
 import ./window { Window }
@@ -66,4 +67,11 @@ fn main() {
   }
 
   check(io.read_text("home/weave-recovered") == "a plain file", "the plain file is kept")
+
+  io.remove("home/weave-recovered")
+  io.make_folders("elsewhere")
+  file_details.make_symlink("../elsewhere", "home/weave-recovered")
+  _ = interrupt(home, removes_folder: true, ending: :terminated)
+  check(io.list_names("elsewhere") == ["recovered-1.draft"], "the linked folder has one file")
+  check(io.read_text("elsewhere/recovered-1.draft") == first, "they're in the linked folder")
 }
