@@ -10,7 +10,7 @@ import ./grids { slot_axis, thread_axis }
 import ./selection { Selection }
 import ./yarn as yarns { Yarn }
 
-part proofs/editor
+part editor/jumps, editor/loom, editor/undo, proofs/editor
 
 // Why a key did nothing.
 pub table Refusal   | message: Str {
@@ -30,11 +30,6 @@ pub table Refusal   | message: Str {
   nothing_to_undo   | "There's nothing to undo."
   nothing_to_redo   | "There's nothing to redo."
 }
-
-// A version of the draft, where the change that led away from it was made, and the weaver's place
-// among its floats. `cursor_back` is the cursor's place in the draft on the other side of that
-// change, whose shafts and treadles may have other numbers.
-data Version { draft: Frozen<Draft>, cursor: Cursor, cursor_back: Cursor, visited: Float? }
 
 pub type Editor {
   pub readonly draft: Draft,
@@ -120,18 +115,6 @@ pub type Editor {
     if @draft != old @draft { @past.last()?.visited == old @visited }
   }
 
-fn is_same_size(one: Draft, other: Draft) -> Bool {
-  one.ends.size == other.ends.size and one.picks.size == other.picks.size
-}
-
-// Whether the weaver still has their place among the floats, if they had one, now that threads have
-// been added or deleted here.
-pub spec fn Editor.has_kept_place(self, before: Editor, side: Side, at: Size) -> Bool {
-  place = before.visited else return @visited is none
-  added = @draft.threads(side).size - before.draft.threads(side).size
-  @visited is some(kept) and Shift { side, at, added }.keeps_place(place, kept)
-}
-
 // The place after the last thread counts as inside, in the grid where a thread can be added there.
 pub spec fn Editor.is_inside(self) -> Bool {
   @cursor.shaft < @draft.shafts
@@ -144,12 +127,6 @@ pub spec fn Editor.is_inside(self) -> Bool {
       true
     }
 }
-
-// The drafts that undo can bring back, with the next one last.
-pub spec fn Editor.undoable(self) -> [Draft] { @past.map(version => version.draft.value) }
-
-// The same for redo.
-pub spec fn Editor.redoable(self) -> [Draft] { @future.map(version => version.draft.value) }
 
 pub fn Editor.new(take draft: Draft) -> Editor {
   claim result.draft == draft and result.undoable().is_empty() and result.redoable().is_empty()
@@ -165,83 +142,6 @@ pub fn Editor.go_to_edge(edit self, is_last: Bool) { @cursor.go_to_edge(is_last,
 pub fn Editor.switch_grid(edit self, steps: Int) {
   @anchor = none
   @cursor.switch_grid(steps, @draft)
-}
-
-// Returns the draft that was there.
-fn Editor.swap_draft(edit self, take next: Draft) -> Frozen<Draft> {
-  left = @survey.draft
-  (@draft, @survey) = (next, Frozen.of(Survey.of(next)))
-  left
-}
-
-// Every edit goes through here, so that it can be undone. One that renumbers shafts or treadles
-// gives the cursor's new numbers.
-fn Editor.change(edit self, take next: Draft, next_cursor: Cursor? = none) {
-  claim @draft == next
-
-  if next == @draft { return }
-  left = @swap_draft(next)
-  cursor = next_cursor else @cursor
-  @past.push(Version { draft: left, cursor: @cursor, cursor_back: cursor, visited: @visited })
-  @future.clear()
-  @cursor = cursor
-  @cursor.fit(@draft)
-}
-
-// For an edit that adds or deletes threads at this one, and so renumbers those after it.
-fn Editor.change_threads(edit self, side: Side, at: Size, take next: Draft) {
-  shift = Shift { side, at, added: next.threads(side).size - @draft.threads(side).size }
-  @change(next)
-  if @visited is some(float) { @visited = float.shifted(shift) }
-}
-
-// Goes to a version, and returns the one that it has left.
-fn Editor.restore(edit self, version: Version) -> Version {
-  left = Version {
-    draft: @swap_draft(version.draft.value),
-    cursor: version.cursor_back,
-    cursor_back: version.cursor,
-    visited: @visited,
-  }
-
-  if not is_same_size(@draft, left.draft.value) { @visited = version.visited }
-  @anchor = none
-  @cursor = version.cursor
-  @cursor.fit(@draft)
-  left
-}
-
-pub fn Editor.undo(edit self) {
-  claim fails == (old self).undoable().is_empty()
-  claim if succeeds {
-    @undoable() + [@draft] == (old self).undoable()
-      and @redoable() == (old self).redoable() + [old @draft]
-      and @future.last()?.visited == old @visited
-      and @visited
-        == if is_same_size(@draft, old @draft) { old @visited } else { (old @past).last()?.visited }
-  }
-
-  version = @past.pop() else fail Refusal.nothing_to_undo
-  left = @restore(version)
-  @future.push(left)
-}
-
-pub fn Editor.redo(edit self) {
-  claim fails == (old self).redoable().is_empty()
-  claim if succeeds {
-    @redoable() + [@draft] == (old self).redoable()
-      and @undoable() == (old self).undoable() + [old @draft]
-      and @visited
-        == if is_same_size(@draft, old @draft) {
-          old @visited
-        } else {
-          (old @future).last()?.visited
-        }
-  }
-
-  version = @future.pop() else fail Refusal.nothing_to_redo
-  left = @restore(version)
-  @past.push(left)
 }
 
 // The side, thread and slot of the cursor's square, if it's in the threading or the treadling. This
@@ -525,113 +425,4 @@ pub fn Editor.shelf(self) -> (List<Yarn>, Size) {
 pub fn Editor.switch_yarn(edit self, steps: Int) {
   (shelf, current) = @shelf()
   @yarn = shelf[(current + steps).floor_mod(shelf.size)]
-}
-
-pub fn Editor.adjust_max_float(edit self, by: Int) {
-  spec wanted = old @draft.max_float + by
-  claim if wanted < 1 {
-    fails Refusal.lowest_limit
-  } else if wanted > 1 << 56 {
-    fails Refusal.highest_limit
-  } else {
-    succeeds and @draft.max_float == wanted
-  }
-
-  claim @draft.ends == old @draft.ends and @draft.picks == old @draft.picks
-  claim @draft.tie_up == old @draft.tie_up
-
-  limit = @draft.max_float + by
-  if limit < 1 { fail Refusal.lowest_limit }
-  var next = @draft
-  next.max_float = Positive.of(limit) else fail Refusal.highest_limit
-  @change(next)
-}
-
-pub spec fn Editor.is_at_start_of(self, float: Float) -> Bool {
-  start = if float.side is :warp {
-    (float.thread, float.run.start)
-  } else {
-    (float.run.start, float.thread)
-  }
-
-  @cursor.grid is :cloth and (@cursor.end, @cursor.pick) == start
-}
-
-// Puts the cursor in the cloth, at the start of the next float that's over the limit.
-pub fn Editor.jump(edit self, way: Way) {
-  claim fails == (is_within_limit(@draft, :warp) and is_within_limit(@draft, :weft))
-  claim if succeeds {
-    @visited is some(float) and @survey.is_next(old @visited, way, float) and @is_at_start_of(float)
-  }
-
-  float = @survey.neighbor(@visited, way) else fail Refusal.no_floats
-  @visited = float
-  @anchor = none
-  @cursor.grid = :cloth
-  @go_to_thread(float.side, float.thread)
-  @go_to_thread(float.side.other(), float.run.start)
-}
-
-// Returns the float that the weaver jumped to, for as long as it's there.
-pub fn Editor.current_float(self) -> Float? {
-  float = try @visited
-  if @survey.has(float) { float } else { none }
-}
-
-pub fn Editor.add_slot(edit self, side: Side) {
-  claim @draft == (old @draft).with_slot_added(side)
-
-  @change(@draft.with_slot_added(side))
-}
-
-// Removes the last shaft or treadle, if what it holds is just what the weaver has agreed to lose.
-// Otherwise it changes nothing, and returns what they have to be asked about.
-pub fn Editor.remove_slot(edit self, side: Side, agreed: Loss) -> Loss? {
-  claim fails == ((old @draft).slot_count(side) == 1)
-  claim if succeeds and agreed == (old @draft).loss(side) {
-    result is none and @draft == (old @draft).without_last_slot(side)
-  } else {
-    @draft == old @draft and (fails or result == @draft.loss(side))
-  }
-
-  // Nothing is ever lost without asking.
-  claim if agreed == Loss {} { keeps_work(old @draft, @draft) }
-
-  if @draft.slot_count(side) == 1 { fail Refusal.last_slot }
-  loss = @draft.loss(side)
-  if loss != agreed { return loss }
-  @change(@draft.without_last_slot(side))
-  none
-}
-
-// Returns what's unused, and drops it if it has just as many ties as the weaver has agreed to lose.
-// Otherwise it changes nothing, and they have to be asked.
-pub fn Editor.drop_unused(edit self, agreed_ties: Size) -> Unused {
-  spec had = old @draft
-  claim fails == (had.unused().shafts == 0 and had.unused().treadles == 0)
-  claim if succeeds { result == had.unused() }
-  claim if succeeds and agreed_ties == had.unused().ties {
-    @draft == had.without_unused()
-      and @cursor.shaft == renumbered(old @cursor.shaft, had.kept_slots(:warp))
-      and @cursor.treadle == renumbered(old @cursor.treadle, had.kept_slots(:weft))
-  } else {
-    identical(self, old self)
-  }
-
-  claim if (old self).is_inside() {
-    @selection() == (old self).selection()
-      and @cursor == Cursor { ..old @cursor, shaft: @cursor.shaft, treadle: @cursor.treadle }
-  }
-
-  unused = @draft.unused()
-  if unused.shafts == 0 and unused.treadles == 0 { fail Refusal.nothing_to_drop }
-  if unused.ties != agreed_ties { return unused }
-  cursor = Cursor {
-    ..@cursor,
-    shaft: renumbered(@cursor.shaft, @draft.kept_slots(:warp)),
-    treadle: renumbered(@cursor.treadle, @draft.kept_slots(:weft)),
-  }
-
-  @change(@draft.without_unused(), cursor)
-  unused
 }
