@@ -52,8 +52,8 @@ pub type Editor {
   anchor: Size? = none,
   // The float that the weaver last jumped to, which may have been mended since.
   visited: Float? = none,
-  past: List<Version> = [],
-  future: List<Version> = [],
+  past: List<Step> = [],
+  future: List<Step> = [],
 }
   // The warnings are always those of the draft as it is now.
   claim @survey.draft.value == @draft

@@ -55,6 +55,6 @@ pub fn Editor.drop_unused(edit self, agreed_ties: Size) -> Unused {
     treadle: renumbered(@cursor.treadle, @draft.kept_slots(:weft)),
   }
 
-  @change(@draft.without_unused(), cursor)
+  @change_with_cursor(@draft.without_unused(), cursor)
   unused
 }

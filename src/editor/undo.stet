@@ -1,16 +1,22 @@
 // Changing the draft, and undoing and redoing those changes.
 part of editor
 
-// A version of the draft, where the change that led away from it was made, and the weaver's place
-// among its floats. `cursor_back` is the cursor's place in the draft on the other side of that
-// change, whose shafts and treadles may have other numbers.
-data Version { draft: Frozen<Draft>, cursor: Cursor, cursor_back: Cursor, visited: Float? }
+// A change that can be undone, or redone once it has been.
+data Step {
+  // The draft that doing so brings back, and the weaver's place among that draft's floats.
+  draft: Frozen<Draft>,
+  visited: Float?,
+  // Where the change was made. Undo takes the cursor to the first, and redo to the second. They
+  // differ only if the change renumbered shafts or treadles.
+  cursor_before: Cursor,
+  cursor_after: Cursor,
+}
 
 // The drafts that undo can bring back, with the next one last.
-pub spec fn Editor.undoable(self) -> [Draft] { @past.map(version => version.draft.value) }
+pub spec fn Editor.undoable(self) -> [Draft] { @past.map(step => step.draft.value) }
 
 // The same for redo.
-pub spec fn Editor.redoable(self) -> [Draft] { @future.map(version => version.draft.value) }
+pub spec fn Editor.redoable(self) -> [Draft] { @future.map(step => step.draft.value) }
 
 // Returns the draft that was there.
 fn Editor.swap_draft(edit self, take next: Draft) -> Frozen<Draft> {
@@ -19,19 +25,21 @@ fn Editor.swap_draft(edit self, take next: Draft) -> Frozen<Draft> {
   left
 }
 
-// Every edit goes through here, so that it can be undone. One that renumbers shafts or treadles
-// gives the cursor's new numbers.
-fn Editor.change(edit self, take next: Draft, next_cursor: Cursor? = none) {
+// Every edit comes through here in the end, so that it can be undone. One that renumbers shafts or
+// treadles calls it directly, with the cursor under its new numbers.
+fn Editor.change_with_cursor(edit self, take next: Draft, cursor_after: Cursor) {
   claim @draft == next
 
   if next == @draft { return }
   left = @swap_draft(next)
-  cursor = next_cursor else @cursor
-  @past.push(Version { draft: left, cursor: @cursor, cursor_back: cursor, visited: @visited })
+  @past.push(Step { draft: left, visited: @visited, cursor_before: @cursor, cursor_after })
   @future.clear()
-  @cursor = cursor
+  @cursor = cursor_after
   @cursor.fit(@draft)
 }
+
+// For an edit that renumbers nothing.
+fn Editor.change(edit self, take next: Draft) { @change_with_cursor(next, @cursor) }
 
 // For an edit that adds or deletes threads at this one, and so renumbers those after it.
 fn Editor.change_threads(edit self, side: Side, at: Size, take next: Draft) {
@@ -44,20 +52,14 @@ fn is_same_size(one: Draft, other: Draft) -> Bool {
   one.ends.size == other.ends.size and one.picks.size == other.picks.size
 }
 
-// Goes to a version, and returns the one that it has left.
-fn Editor.restore(edit self, version: Version) -> Version {
-  left = Version {
-    draft: @swap_draft(version.draft.value),
-    cursor: version.cursor_back,
-    cursor_back: version.cursor,
-    visited: @visited,
-  }
-
-  if not is_same_size(@draft, left.draft.value) { @visited = version.visited }
+// Brings back a step's draft, and returns the step that leads the other way.
+fn Editor.restore(edit self, step: Step, cursor: Cursor) -> Step {
+  back = Step { ..step, draft: @swap_draft(step.draft.value), visited: @visited }
+  if not is_same_size(@draft, back.draft.value) { @visited = step.visited }
   @anchor = none
-  @cursor = version.cursor
+  @cursor = cursor
   @cursor.fit(@draft)
-  left
+  back
 }
 
 pub fn Editor.undo(edit self) {
@@ -70,9 +72,9 @@ pub fn Editor.undo(edit self) {
         == if is_same_size(@draft, old @draft) { old @visited } else { (old @past).last()?.visited }
   }
 
-  version = @past.pop() else fail Refusal.nothing_to_undo
-  left = @restore(version)
-  @future.push(left)
+  step = @past.pop() else fail Refusal.nothing_to_undo
+  back = @restore(step, step.cursor_before)
+  @future.push(back)
 }
 
 pub fn Editor.redo(edit self) {
@@ -88,7 +90,7 @@ pub fn Editor.redo(edit self) {
         }
   }
 
-  version = @future.pop() else fail Refusal.nothing_to_redo
-  left = @restore(version)
-  @past.push(left)
+  step = @future.pop() else fail Refusal.nothing_to_redo
+  back = @restore(step, step.cursor_after)
+  @past.push(back)
 }

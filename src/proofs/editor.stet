@@ -1,18 +1,5 @@
 part of editor
 
-// Undo brings back exactly the draft from before a change, and redo the one from after it.
-pub fn is_undone_and_redone(take editor: Editor, next: Draft) -> Bool {
-  claim succeeds and result
-
-  before = editor.draft
-  if next == before { return true }
-  editor.change(next)
-  editor.undo()
-  is_undone = editor.draft == before
-  editor.redo()
-  is_undone and editor.draft == next
-}
-
 // However far the weaver goes back, they get the draft that they had then, and can come forward
 // again.
 pub fn goes_back_and_forth(take editor: Editor, steps: Size) -> ProofOnly<Bool> {
