@@ -83,8 +83,11 @@ pub fn App.remove_slot(edit self, side: Side, agreed: Loss = Loss {}) {
   }
 
   @dialog = none
-  unagreed = @editor.remove_slot(side, agreed) catch refusal { return @say(refusal.message) }
-  if unagreed is some(loss) { @ask(:remove_slot(side, loss)) }
+  removal = @editor.remove_slot(side, agreed) catch refusal { return @say(refusal.message) }
+  match removal {
+    :done(_) => {}
+    :must_ask(loss) => @ask(:remove_slot(side, loss))
+  }
 }
 
 // Asks first, unless the weaver has already agreed to any ties that would be lost.
@@ -98,9 +101,11 @@ pub fn App.drop_unused(edit self, agreed_ties: Size = 0) {
   }
 
   @dialog = none
-  unused = @editor.drop_unused(agreed_ties) catch refusal { return @say(refusal.message) }
-  if unused.ties != agreed_ties { return @ask(:drop_unused(unused)) }
-  @say("Dropped {unused.describe()}.")
+  removal = @editor.drop_unused(agreed_ties) catch refusal { return @say(refusal.message) }
+  match removal {
+    :done(unused) => @say("Dropped {unused.describe()}.")
+    :must_ask(unused) => @ask(:drop_unused(unused))
+  }
 }
 
 pub fn App.request(edit self, departure: Departure) {

@@ -7,14 +7,17 @@ pub fn Editor.add_slot(edit self, side: Side) {
   @change(@draft.with_slot_added(side))
 }
 
-// Removes the last shaft or treadle, if what it holds is just what the weaver has agreed to lose.
-// Otherwise it changes nothing, and returns what they have to be asked about.
-pub fn Editor.remove_slot(edit self, side: Side, agreed: Loss) -> Loss? {
+// What came of a command that takes something away. Unless the weaver has agreed to just the work
+// that would go with it, nothing changes, and they have to be asked.
+pub type Removal<T> = done(T) | must_ask(T)
+
+// Removes the last shaft or treadle.
+pub fn Editor.remove_slot(edit self, side: Side, agreed: Loss) -> Removal<Loss> {
   claim fails == ((old @draft).slot_count(side) == 1)
   claim if succeeds and agreed == (old @draft).loss(side) {
-    result is none and @draft == (old @draft).without_last_slot(side)
+    result == :done(agreed) and @draft == (old @draft).without_last_slot(side)
   } else {
-    @draft == old @draft and (fails or result == @draft.loss(side))
+    @draft == old @draft and (fails or result == :must_ask(@draft.loss(side)))
   }
 
   // Nothing is ever lost without asking.
@@ -22,23 +25,22 @@ pub fn Editor.remove_slot(edit self, side: Side, agreed: Loss) -> Loss? {
 
   if @draft.slot_count(side) == 1 { fail Refusal.last_slot }
   loss = @draft.loss(side)
-  if loss != agreed { return loss }
+  if loss != agreed { return :must_ask(loss) }
   @change(@draft.without_last_slot(side))
-  none
+  :done(loss)
 }
 
-// Returns what's unused, and drops it if it has just as many ties as the weaver has agreed to lose.
-// Otherwise it changes nothing, and they have to be asked.
-pub fn Editor.drop_unused(edit self, agreed_ties: Size) -> Unused {
+// Drops the shafts and treadles that no thread uses. The only work on those is their ties.
+pub fn Editor.drop_unused(edit self, agreed_ties: Size) -> Removal<Unused> {
   spec had = old @draft
   claim fails == (had.unused().shafts == 0 and had.unused().treadles == 0)
-  claim if succeeds { result == had.unused() }
   claim if succeeds and agreed_ties == had.unused().ties {
-    @draft == had.without_unused()
+    result == :done(had.unused())
+      and @draft == had.without_unused()
       and @cursor.shaft == renumbered(old @cursor.shaft, had.kept_slots(:warp))
       and @cursor.treadle == renumbered(old @cursor.treadle, had.kept_slots(:weft))
   } else {
-    identical(self, old self)
+    identical(self, old self) and (fails or result == :must_ask(had.unused()))
   }
 
   claim if (old self).is_inside() {
@@ -48,7 +50,7 @@ pub fn Editor.drop_unused(edit self, agreed_ties: Size) -> Unused {
 
   unused = @draft.unused()
   if unused.shafts == 0 and unused.treadles == 0 { fail Refusal.nothing_to_drop }
-  if unused.ties != agreed_ties { return unused }
+  if unused.ties != agreed_ties { return :must_ask(unused) }
   cursor = Cursor {
     ..@cursor,
     shaft: renumbered(@cursor.shaft, @draft.kept_slots(:warp)),
@@ -56,5 +58,5 @@ pub fn Editor.drop_unused(edit self, agreed_ties: Size) -> Unused {
   }
 
   @change_with_cursor(@draft.without_unused(), cursor)
-  unused
+  :done(unused)
 }
