@@ -46,10 +46,18 @@ pub fn show(edit app: App) {
     :drop_unused(unused) => drop_unused_dialog(edit app, unused)
     :open(sources) => open_dialog(edit app, sources)
     :unsaved(departure) => unsaved_dialog(edit app, departure)
-    :file_name(then) => file_name_dialog(edit app, then)
-    :replace(file, then) => replace_dialog(edit app, file, then)
-    :export_name => export_name_dialog(edit app)
-    :replace_export(name) => replace_export_dialog(edit app, name)
+    :file_name(then) => if ask_for_name(edit app, "Save as", "save in the current folder") {
+      app.save_as_typed(then)
+    }
+    :export_name => if ask_for_name(edit app, "Export as WIF", "export to the current folder") {
+      app.export_as_typed()
+    }
+    :replace(file, then) => if confirm_replace(edit app, file.name, was_changed: file.exists()) {
+      app.save_to(file, may_replace: true, then: then)
+    }
+    :replace_export(name) => if confirm_replace(edit app, name) {
+      app.export(name, may_replace: true)
+    }
   }
 }
 
@@ -153,38 +161,25 @@ fn unsaved_dialog(edit app: App, departure: Departure) {
   })
 }
 
-fn file_name_dialog(edit app: App, then: Departure?) {
-  ui.dialog("name", "Save as", () => {
-    if ui.text_input("name", edit app.typed, placeholder: "a name, such as tea-towel") {
-      app.save_as_typed(then)
-    }
-
-    footer(edit app, "Enter save in the current folder")
+// Asks what to call a file, and returns true when a name is entered.
+fn ask_for_name(edit app: App, title: Str, action: Str) -> Bool {
+  var is_entered = false
+  ui.dialog(title, title, () => {
+    is_entered = ui.text_input("name", edit app.typed, placeholder: "a name, such as tea-towel")
+    footer(edit app, "Enter {action}")
   })
+
+  is_entered
 }
 
-fn replace_dialog(edit app: App, file: DraftFile, then: Departure?) {
+// Says why a file is in the way, and returns true if the weaver agrees to replace it.
+fn confirm_replace(edit app: App, name: Str, was_changed: Bool = false) -> Bool {
+  reason = if was_changed { "was changed by another program" } else { "is already there" }
+  var is_agreed = false
   ui.dialog("replace", "Replace the file?", () => {
-    ui.text(
-      "{file.name} {if file.exists() { "was changed by another program" } else { "is already there" }}."
-    )
-    if is_confirmed(edit app, "replace it") { app.save_to(file, may_replace: true, then: then) }
+    ui.text("{name} {reason}.")
+    is_agreed = is_confirmed(edit app, "replace it")
   })
-}
 
-fn export_name_dialog(edit app: App) {
-  ui.dialog("export", "Export as WIF", () => {
-    if ui.text_input("name", edit app.typed, placeholder: "a name, such as tea-towel") {
-      app.export_as_typed()
-    }
-
-    footer(edit app, "Enter export to the current folder")
-  })
-}
-
-fn replace_export_dialog(edit app: App, name: Str) {
-  ui.dialog("replace export", "Replace the file?", () => {
-    ui.text("{name} is already there.")
-    if is_confirmed(edit app, "replace it") { app.export(name, may_replace: true) }
-  })
+  is_agreed
 }
