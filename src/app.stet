@@ -4,10 +4,10 @@ import colors { ColorSupport }
 import ./draft { Draft, Face, Loss, Side, Unused, keeps_work }
 import ./editor { Editor }
 import ./patterns { Pattern }
-import ./storage { DraftFile, FileProblem, WouldReplace }
+import ./storage { DraftFile, FileProblem, Name, WouldReplace }
 import ./yarn { Yarn }
 
-pub type Source = ready_made(Pattern) | saved(name: Text) | wif(name: Text)
+pub type Source = ready_made(Pattern) | file(Name)
 
 // Something that takes the weaver away from the current draft.
 pub type Departure = quit | open(Source)
@@ -126,12 +126,12 @@ pub fn App.depart(edit self, departure: Departure) {
       if @file is some(file) and file.exists() { @file = none }
       @begin(pattern.draft())
     }
-    :open(:saved(name)) => {
+    :open(:file(:draft(name))) => {
       (file, draft) = storage.open_listed(name) catch problem { return @say(problem.message) }
       @file = file
       @begin(draft)
     }
-    :open(:wif(name)) => @open_wif("./{name}", name) catch problem { @say(problem.message) }
+    :open(:file(:wif(name))) => @open_wif("./{name}", name) catch problem { @say(problem.message) }
   }
 }
 
@@ -153,13 +153,11 @@ fn App.begin(edit self, take draft: Draft) {
 pub fn App.choose_draft(edit self) {
   names = storage.list_drafts() catch problem {
     @say(problem.message)
-    List<Text>()
+    List<Name>()
   }
 
   ready_made = patterns.all.map(pattern => Source.ready_made(pattern))
-  files =
-    names.map(name => if storage.is_wif(name) { Source.wif(name) } else { Source.saved(name) })
-  @ask(:open(ready_made + files))
+  @ask(:open(ready_made + names.map(name => Source.file(name))))
 }
 
 pub fn App.save(edit self, then: Departure? = none) {

@@ -137,8 +137,8 @@ fn open_dialog(edit app: App, sources: [Source]) {
     app.chosen = ui.list("drafts", sources.size, app.chosen, height: height, item: row => {
       (title, kind) = match sources[row] {
         :ready_made(pattern) => (pattern.title, "ready-made")
-        :saved(name) => (name, "saved")
-        :wif(name) => (name, "WIF")
+        :file(:draft(name)) => (name, "saved")
+        :file(:wif(name)) => (name, "WIF")
       }
 
       ui.row(gap: 1, () => {

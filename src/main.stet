@@ -31,13 +31,18 @@ Options is cli.Cli { file as "FILE" }
 
 fn start(given: cli.File?) -> App {
   named = given else return App.new(patterns.first_draft())
-  if storage.is_wif(named.text()) {
-    var app = App.new(patterns.first_draft())
-    app.open_wif(named.path(), named.text())
-    return app
+  match storage.from_command_line(named.path(), named.text()) {
+    (path, :draft(name)) => start_on_draft(path, name)
+    (path, :wif(name)) => {
+      var app = App.new(patterns.first_draft())
+      app.open_wif(path, name)
+      app
+    }
   }
+}
 
-  (file, saved) = storage.open_named(named.path(), named.text())
+fn start_on_draft(path: Path, name: Str) -> App {
+  (file, saved) = storage.open(path, name)
   if saved is some(draft) { return App.new(draft, file) }
   App { ..App.new(patterns.first_draft(), file), notice: "This file is new. Saving creates it." }
 }

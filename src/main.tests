@@ -72,7 +72,7 @@ test "what was saved as towel opens as towel, unless a file has just that name" 
 test "a new name gets .draft, unless it has a slash" {
   run_as_written()
   expect shown_for("scarf", "sq").contains("scarf.draft")
-  expect Fs.files.keys() == ["scarf.draft"] and storage.list_drafts() == ["scarf.draft"]
+  expect Fs.files.keys() == ["scarf.draft"] and storage.list_drafts() == [:draft("scarf.draft")]
   _ = shown_for("./shawl", "sq")
   expect Fs.files.keys().sorted() == ["scarf.draft", "shawl"]
 }
@@ -93,7 +93,7 @@ test "a name means the same file on the command line as in Save as" (pieces: Nam
   Stdin.after(1s, "ams{name}\rq")
   expect main() == 0
   expect shown_for(name, "2sq").contains("15 ends")
-  expect Fs.files.size == 1 and storage.list_drafts() == Fs.files.keys()
+  expect Fs.files.size == 1 and storage.list_drafts() == [:draft(Fs.files.keys()[0])]
 }
 
 test "a draft opens and is saved under its exact name, whatever that is" (pieces: NamePieces) {

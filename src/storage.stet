@@ -7,6 +7,8 @@ import settings
 import ./draft { Draft }
 import ./wif { Conversion }
 
+part file_names
+
 pub fn encode(draft: Draft) -> Text {
   // What's saved reads back as exactly the same draft.
   claim decode(result) == draft
@@ -24,28 +26,15 @@ pub data FileProblem { message: Text }
 // The file holds something that this program hasn't seen, and that saving would destroy.
 pub data WouldReplace {}
 
-const extension = ".draft"
-const wif_extension = ".wif"
-
 // Returns a file in the current folder to save a draft in, from a name that the weaver has typed.
 pub fn DraftFile.named(typed: Str) -> DraftFile {
-  name = joined_name(typed.trim().trim_suffix(extension), extension)
+  name = draft_name(typed)
   DraftFile { path: "./{name}", name, seen: Frozen.of(Snapshot { bytes: none }) }
-}
-
-fn joined_name(stem: Str, ending: Str) -> Text {
-  name = "{stem}{ending}"
-  path: Path = "./{name}"
-  if stem.is_empty() or not path.is_valid() {
-    fail FileProblem { message: "Type a name with no slash in it." }
-  }
-
-  name
 }
 
 // Returns the file and its draft, which is none if there's no such file yet.
 pub fn open(path: Path, name: Str) -> (DraftFile, Draft?) {
-  seen = file_changes.snapshot(path) catch e { fail FileProblem { message: "Can't open {e}" } }
+  seen = file_changes.snapshot(path) catch e { fail cant_open(e) }
   draft = seen.bytes.map(contents => decode(contents)) catch e {
     fail FileProblem { message: "{name} isn't a draft: {e}" }
   }
@@ -53,19 +42,7 @@ pub fn open(path: Path, name: Str) -> (DraftFile, Draft?) {
   (DraftFile { path, name, seen: Frozen.of(seen) }, draft)
 }
 
-// Opens what the command line names. A bare name gets .draft, as it does in "Save as".
-pub fn open_named(path: Path, name: Str) -> (DraftFile, Draft?) {
-  is_bare = not name.has('/') and not name.ends_with(extension)
-  if is_bare and not is_there(path) and path.name() is some(stem) {
-    open("./{stem}.draft", "{name}.draft")
-  } else {
-    open(path, name)
-  }
-}
-
-fn is_there(path: Path) -> Bool {
-  io.exists(path) catch e { fail FileProblem { message: "Can't open {e}" } }
-}
+fn cant_open(reason: io.Error) -> FileProblem { FileProblem { message: "Can't open {reason}" } }
 
 // Returns whether the file was there when this program last looked.
 pub fn DraftFile.exists(self) -> Bool { @seen.bytes is not none }
@@ -94,8 +71,6 @@ pub fn DraftFile.save(edit self, draft: Draft, may_replace: Bool) {
   @seen = Frozen.of(Snapshot { bytes: contents })
 }
 
-pub fn is_wif(name: Str) -> Bool { name.lower_ascii().ends_with(wif_extension) }
-
 // This gives no DraftFile, so saving can't touch the WIF.
 pub fn open_wif(path: Path, name: Str) -> (Draft, Conversion?) {
   contents = io.read(path) catch e {
@@ -110,14 +85,6 @@ pub fn open_wif(path: Path, name: Str) -> (Draft, Conversion?) {
 
     (saved, none)
   }
-}
-
-// Returns the name to export under, from what the weaver has typed.
-pub fn wif_name(typed: Str) -> Text {
-  name = typed.trim()
-  if not is_wif(name) { return joined_name(name, wif_extension) }
-  stem_size = name.size - wif_extension.size
-  joined_name(name[..stem_size], name[stem_size..])
 }
 
 // Writes a WIF in the current folder. That takes one step, so a failure leaves any old file whole.
@@ -141,12 +108,6 @@ pub fn export(draft: Draft, name: Str, may_replace: Bool) {
     if e.reason is :exists and not may_replace { fail WouldReplace {} }
     fail FileProblem { message: "Not exported: {e.reason} ({name})" }
   }
-}
-
-// Returns the names of the drafts and WIFs in the current folder.
-pub fn list_drafts() -> List<Text> {
-  names = io.list_names(".") catch e { fail FileProblem { message: "Can't list the drafts: {e}" } }
-  names.filter(name => name.ends_with(extension) or is_wif(name))
 }
 
 pub fn open_listed(name: Str) -> (DraftFile, Draft) {
@@ -182,7 +143,7 @@ fn rescue_to_home(draft: Draft) -> Text {
 fn save_recovered(folder: Path, draft: Draft) -> Text {
   var attempt = 1
   loop {
-    name = "recovered-{attempt}{extension}"
+    name = "recovered-{attempt}{draft_extension}"
     io.save_new("{folder}/{name}", encode(draft)) catch io.Error { reason: :exists, .. } {
       attempt += 1
       continue
