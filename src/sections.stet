@@ -4,13 +4,17 @@
 // Why a WIF is refused. The message begins with the section that's at fault, and any key.
 pub data Fault { message: Text }
 
+pub fn Fault.new(section: Str, reason: Str) -> Fault { Fault { message: "[{section}] {reason}" } }
+
 pub type Section {
   name: Text,
+  has_heading: Bool = false,
   values: Map<Text, Text> = Map(),
   // The number of the first line that isn't `key=value`.
   stray_line: Size? = none,
 }
 
+// Each section that's read is here, and is empty if the text doesn't have it.
 pub type Sections { by_name: Map<Text, Section> }
 
 // The sections that a draft is read from. CONTENTS isn't one, since it's never checked itself.
@@ -26,18 +30,18 @@ const byte_order_mark = "\u{feff}"
 pub fn Sections.parse(contents: [u8]) -> Sections {
   // Any bytes that aren't UTF-8 are in text that's ignored, or in a value that can't be read.
   text = contents.utf8_lossy().trim_prefix(byte_order_mark).replace("\r", "").upper_ascii()
-  var by_name = Map<Text, Section>(), name = ""
+  var by_name = Map.of(read_names, known => (known, Section { name: known })), name = ""
   for at, spaced in text.lines() {
     line = spaced.trim()
     if line.is_empty() or line.starts_with(";") { continue }
     if heading(line) is some(next) {
       name = next
-      if not by_name.has(name) { by_name[name] = Section { name } }
+      by_name.get_or_insert_by(name, () => Section { name }).has_heading = true
       continue
     }
 
     if line.strip_prefix("[") is some(rest) and is_read(rest.trim()) {
-      fail Section { name: rest.trim() }.fault("line {at + 1}", "lacks its closing ]")
+      fail Fault(rest.trim(), "line {at + 1} lacks its closing ]")
     }
 
     edit section = by_name.get_or_insert_by(name, () => Section { name })
@@ -62,37 +66,29 @@ fn plain_key(key: Str) -> Text {
   if key.to_int() is some(number) { "{number}" } else { key }
 }
 
-// Whether CONTENTS lists a section that has no heading. Ask before any is taken out.
-pub fn Sections.has_lost(self, name: Str) -> Bool {
-  contents = @by_name.get("CONTENTS") else return false
-  contents.get(name) is some(listed) and truth(listed) == true and not @by_name.has(name)
+pub fn Sections.has_heading(self, name: Str) -> Bool {
+  @by_name.get(name) is some(section) and section.has_heading
 }
 
-pub fn truth(value: Str) -> Bool? {
-  match value {
-    "TRUE" | "YES" | "ON" | "1" => true
-    "FALSE" | "NO" | "OFF" | "0" => false
-    else => none
-  }
-}
+// Looks up one entry, whatever else its section holds.
+pub fn Sections.get(self, name: Str, key: Str) -> Str? { (try @by_name.get(name)).get(key) }
 
-// Takes a section out to be read. One that's missing is empty.
-pub fn Sections.section(edit self, name: Str) -> Section {
+// Returns a section to be read, and refuses one that has a stray line.
+pub fn Sections.section(self, name: Str) -> read Section {
+  from self
   require is_read(name)
 
-  section = @by_name.swap_remove(name) else Section { name }
+  section = @by_name.get(name) else panic("every section that's read is there")
   if section.stray_line is some(line) { fail section.fault("line {line}", "isn't key=value") }
   section
 }
 
-pub fn Section.fault(self, key: Str, reason: Str) -> Fault {
-  Fault { message: "[{@name}] {key} {reason}" }
-}
+pub fn Section.fault(self, key: Str, reason: Str) -> Fault { Fault(@name, "{key} {reason}") }
 
 pub fn Section.get(self, key: Str) -> Str? { (try @values.get(key.upper_ascii()))[..] }
 
-// Reads a list of numbers, which is none if the key is missing.
-pub fn Section.numbers(self, key: Str) -> List<Int>? {
+// Reads a list of numbers just as it's written, so 0 is a number, and an empty value is refused.
+pub fn Section.numbers_if_present(self, key: Str) -> List<Int>? {
   (try @get(key)).split(',').map(item => item.trim().to_int() else fail @unreadable(key))
 }
 
@@ -100,9 +96,9 @@ pub fn Section.unreadable(self, key: Str) -> Fault { @fault(key, "has a value th
 
 fn means_none(value: Str) -> Bool { value.is_empty() or value.to_int() == 0 }
 
-// Reads a list in which an entry that's missing, empty or 0 means none.
-pub fn Section.list(self, key: Str) -> List<Int> {
-  if means_none(@get(key) else "") { [] } else { @numbers(key) else [] }
+// Reads a list of numbers, which is empty if the entry is missing, empty or 0.
+pub fn Section.numbers_or_empty(self, key: Str) -> List<Int> {
+  if means_none(@get(key) else "") { [] } else { @numbers_if_present(key) else [] }
 }
 
 // This includes numbers that are too long to read.

@@ -15,29 +15,47 @@ pub table Conversion | message: Str {
   inverted_lift_plan | "The WIF has a sinking shed, so it's now a lift plan of the shafts that rise."
 }
 
+// The section that has a WIF's picks. If both have some, the treadling counts.
+type PickSection = treadling | lift_plan | neither
+
+fn pick_section(wif: Sections) -> PickSection {
+  if wif.lists_any("TREADLING") { return :treadling }
+  if wif.lists_any("LIFTPLAN") { :lift_plan } else { :neither }
+}
+
 // Fails with a `Fault` if the WIF is refused.
 pub fn decode(contents: [u8]) -> (Draft, Conversion?) {
-  var wif = Sections.parse(contents)
-  is_lift_plan = wif.lists_any("LIFTPLAN") and not wif.lists_any("TREADLING")
-  check_contents(wif, is_lift_plan)
+  wif = Sections.parse(contents)
+  picks = pick_section(wif)
+  check_contents(wif, picks)
+  is_lift_plan = picks is :lift_plan
   weaving = wif.section("WEAVING")
-  listed = read_draft(edit wif, weaving, is_lift_plan)
+  listed = read_draft(wif, weaving, is_lift_plan)
   with_rising_shed(listed, has_rising_shed(weaving), is_lift_plan)
 }
 
-// Refuses a WIF that has lost a section, unless its picks are given in the other way.
-fn check_contents(wif: Sections, is_lift_plan: Bool) {
+// Refuses a WIF that lacks a section that its CONTENTS lists, unless its picks are given in the
+// other way.
+fn check_contents(wif: Sections, picks: PickSection) {
   for name in sections.read_names {
-    if not wif.has_lost(name) { continue }
+    is_listed = wif.get("CONTENTS", name) is some(value) and truth(value) == true
     matters = match name[..] {
-      "LIFTPLAN" => not wif.lists_any("TREADLING")
-      "TIEUP" | "TREADLING" => not is_lift_plan
+      "LIFTPLAN" => picks is not :treadling
+      "TIEUP" | "TREADLING" => picks is not :lift_plan
       else => true
     }
 
-    if matters {
-      fail Fault { message: "[{name}] is missing, though CONTENTS lists it" }
+    if is_listed and matters and not wif.has_heading(name) {
+      fail Fault(name, "is missing, though CONTENTS lists it")
     }
+  }
+}
+
+fn truth(value: Str) -> Bool? {
+  match value {
+    "TRUE" | "YES" | "ON" | "1" => true
+    "FALSE" | "NO" | "OFF" | "0" => false
+    else => none
   }
 }
 
@@ -57,10 +75,10 @@ fn with_rising_shed(listed: Draft, is_rising: Bool, is_lift_plan: Bool) -> (Draf
 }
 
 fn has_rising_shed(weaving: Section) -> Bool {
-  sections.truth(weaving.get("Rising Shed") else "TRUE") else fail weaving.unreadable("Rising Shed")
+  truth(weaving.get("Rising Shed") else "TRUE") else fail weaving.unreadable("Rising Shed")
 }
 
-fn read_draft(edit wif: Sections, weaving: Section, is_lift_plan: Bool) -> Draft {
+fn read_draft(wif: Sections, weaving: Section, is_lift_plan: Bool) -> Draft {
   shafts = read_count(weaving, "Shafts", max_slots)
   tie_up = if is_lift_plan {
     lift_plan_ties(shafts)
@@ -69,9 +87,9 @@ fn read_draft(edit wif: Sections, weaving: Section, is_lift_plan: Bool) -> Draft
     read_grid(wif.section("TIEUP"), treadles, shafts).map(tied => ties_to(tied, shafts))
   }
 
-  colors = read_color_table(edit wif)
-  warp = read_yarns(edit wif, "WARP", colors, yarn.indigo)
-  weft = read_yarns(edit wif, "WEFT", colors, yarn.natural)
+  colors = read_color_table(wif)
+  warp = read_yarns(wif, "WARP", colors, yarn.indigo)
+  weft = read_yarns(wif, "WEFT", colors, yarn.natural)
   threading = read_threading(wif.section("THREADING"), warp.size, shafts)
   picks = wif.section(if is_lift_plan { "LIFTPLAN" } else { "TREADLING" })
   treadling = read_grid(picks, weft.size, tie_up.size)
@@ -88,7 +106,7 @@ fn ties_to(tied: [Size], shafts: Size) -> List<Bool> {
 }
 
 fn read_count(section: Section, key: Str, most: Positive) -> Positive {
-  [count] = (section.numbers(key) else fail section.fault(key, "is missing"))
+  [count] = (section.numbers_if_present(key) else fail section.fault(key, "is missing"))
     else fail section.unreadable(key)
 
   if not 1 <= count <= most {
@@ -102,7 +120,7 @@ fn read_count(section: Section, key: Str, most: Positive) -> Positive {
 fn read_grid(section: Section, count: Size, slot_count: Size) -> List<Slots> {
   var grid = List.filled(count, Slots([]))
   for number in section.numbered_keys(count) {
-    var listed = section.list("{number}").sorted()
+    var listed = section.numbers_or_empty("{number}").sorted()
     listed.dedup()
     if listed.first_where(slot => not 1 <= slot <= slot_count) is some(outside) {
       fail section.fault("{number}", "has {outside}, which isn't from 1 to {slot_count}")
@@ -139,17 +157,18 @@ fn Range.scale(self, level: Int) -> u8 {
 }
 
 fn read_range(palette: Section) -> Range {
-  [low, high] = (palette.numbers("Range") else [0, 255]) else fail palette.unreadable("Range")
+  [low, high] =
+    (palette.numbers_if_present("Range") else [0, 255]) else fail palette.unreadable("Range")
   if low >= high { fail palette.fault("Range", "doesn't go from low to high") }
   Range { low, high }
 }
 
-fn read_color_table(edit wif: Sections) -> Map<Int, Yarn> {
+fn read_color_table(wif: Sections) -> Map<Int, Yarn> {
   range = read_range(wif.section("COLOR PALETTE"))
   section = wif.section("COLOR TABLE")
   Map.of(section.numbered_keys(Int.max_value()), number => {
     key = "{number}"
-    [red, green, blue] = section.list(key) else fail section.unreadable(key)
+    [red, green, blue] = section.numbers_or_empty(key) else fail section.unreadable(key)
     if not [red, green, blue].all(level => range.low <= level <= range.high) {
       fail section.fault(key, "is outside the Range of {range.low} to {range.high}")
     }
@@ -159,14 +178,14 @@ fn read_color_table(edit wif: Sections) -> Map<Int, Yarn> {
 }
 
 fn read_color(section: Section, key: Str, colors: Map<Int, Yarn>) -> Yarn? {
-  listed = section.list(key)
+  listed = section.numbers_or_empty(key)
   if listed.size > 1 { fail section.unreadable(key) }
   color = try listed.first()
   colors.get(color) else fail section.fault(key, "has color {color}, which isn't in the table")
 }
 
 // Reads the yarn of each thread of the warp or the weft.
-fn read_yarns(edit wif: Sections, side: Str, colors: Map<Int, Yarn>, plain: Yarn) -> List<Yarn> {
+fn read_yarns(wif: Sections, side: Str, colors: Map<Int, Yarn>, plain: Yarn) -> List<Yarn> {
   // allow(slow-guard): each name is only compared with the few that are read.
   (section, by_thread) = (wif.section(side), wif.section("{side} COLORS"))
   count = read_count(section, "Threads", max_threads)
