@@ -41,12 +41,12 @@ pub fn place(editor: Editor) -> Text {
   "{cursor.grid.title}: {side.thread_noun} {which}, {side.slot_noun} {slot}"
 }
 
-// Lists the treadles of the cursor's pick in the treadling, as in "1+2", if it has any.
-pub fn pressed_treadles(editor: Editor) -> Text? {
-  if editor.cursor.grid is not :treadling or editor.selection() is not none { return none }
-  pick = try editor.draft.picks.get(editor.cursor.pick)
-  if pick.slots.is_empty() { return none }
-  pick.slots.map(treadle => "{treadle + 1}").join("+")
+// Returns the numbers of the treadles to list, which are those of the cursor's pick in the
+// treadling.
+pub fn pressed_treadles(editor: Editor) -> List<Text> {
+  if editor.cursor.grid is not :treadling or editor.selection() is not none { return [] }
+  pick = editor.draft.picks.get(editor.cursor.pick) else return []
+  pick.slots.map(treadle => "{treadle + 1}")
 }
 
 // Describes the current float, or else counts those over the limit. Returns none if there aren't

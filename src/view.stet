@@ -85,8 +85,8 @@ fn float_line(survey: Survey, current: Float?) {
 // If a pick's several treadles don't fit on the first line, they take the place of the hints.
 fn status_lines(app: App, columns: Int) {
   (place, shelf) = (status.place(app.editor), yarn_shelf(app.editor, app.look.colors))
-  treadles = status.pressed_treadles(app.editor) else ""
-  whole = if treadles.is_empty() { place } else { "{place}, on {treadles}" }
+  treadles = status.pressed_treadles(app.editor)
+  whole = if treadles.is_empty() { place } else { "{place}, on {treadles.join("+")}" }
   fits = whole.size + 1 + shelf.sum(run => run.text.size) <= columns
   ui.row(gap: 1, () => {
     ui.label(if fits { whole } else { place }, width: :fill)
@@ -95,9 +95,9 @@ fn status_lines(app: App, columns: Int) {
 
   if not app.notice.is_empty() and app.dialog is none {
     ui.label(app.notice, style: Style { bold: true })
-  } else if not fits and treadles.has('+') {
+  } else if not fits and treadles.size > 1 {
     // A line breaks at a space, so no number is cut in two.
-    ui.text("On {treadles.replace("+", ", ")}")
+    ui.text("On {treadles.join(", ")}")
   } else {
     hints = if app.editor.selection() is none { usual_hints } else { selection_hints }
     ui.label(hints, style: Style { dim: true })
