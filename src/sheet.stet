@@ -25,55 +25,72 @@ pub fn on_yarn(yarn: Yarn, support: ColorSupport) -> Style {
 }
 
 pub fn draw(edit frame: Frame, editor: Editor, look: Look) {
-  (draft, cursor, survey) = (editor.draft, editor.cursor, editor.survey.value)
-  float = editor.current_float()
+  (draft, cursor, float) = (editor.draft, editor.cursor, editor.current_float())
   var layout = Layout.of(draft, frame.columns, frame.rows)
   layout.scroll_to(draft, cursor, float)
-  for grid in Grid.all {
-    (columns, rows) = (layout.band(grid.across), layout.band(grid.down))
-    for row in rows.first..rows.stop() {
-      // A pick's floats may take long to find, so the squares of its row share them.
-      weft_runs = if grid is :cloth {
-        survey.runs(:weft, row % draft.picks.size)
-      } else {
-        Frozen.of(List<Run>())
-      }
-
-      for column in columns.first..columns.stop() {
-        (x, y) = (columns.position(column), rows.position(row))
-        var square = square_at(survey, weft_runs.value, look, grid, column, row)
-        if grid is :cloth and is_part_of(float, column, row) { square.text = current_float_mark }
-        if is_selected(editor, grid, column, row) { square = selected(square) }
-        if cursor.is_on(grid, column, row) {
-          square = under_cursor(square, grid)
-          frame.cursor = (x, y)
-        }
-
-        frame.put(x, y, square.text, square.style)
-      }
-    }
-  }
-
+  draw_borders(edit frame, editor, layout)
+  draw_cloth(edit frame, editor, layout, look, float)
   draw_yarns(edit frame, draft, layout, look.colors)
   draw_ruler(edit frame, draft, cursor, layout)
   draw_gutter(edit frame, draft, cursor, layout)
 }
 
-fn square_at(
-  survey: Survey,
-  weft_runs: [Run],
-  look: Look,
-  grid: Grid,
-  column: Size,
-  row: Size,
-) -> Square {
-  draft = survey.draft
+// Draws the threading, the tie-up and the treadling.
+fn draw_borders(edit frame: Frame, editor: Editor, layout: Layout) {
+  draft = editor.draft
   (ends, picks) = (draft.ends.size, draft.picks.size)
-  match grid {
-    :threading => slot_square(row, draft.ends[column % ends].slots.has(row), column >= ends)
-    :treadling => slot_square(column, draft.picks[row % picks].slots.has(column), row >= picks)
-    :tie_up => if draft.tie_up[column][row] { filled(" o") } else { empty() }
-    :cloth => cloth_square(survey, weft_runs, look, column % ends, row % picks)
+  for shaft in layout.shafts.first..layout.shafts.stop() {
+    draw_row(edit frame, editor, layout, :threading, shaft, end => {
+      slot_square(shaft, draft.ends[end % ends].slots.has(shaft), end >= ends)
+    })
+
+    draw_row(edit frame, editor, layout, :tie_up, shaft, treadle => {
+      if draft.tie_up[treadle][shaft] { filled(" o") } else { empty() }
+    })
+  }
+
+  for pick in layout.picks.first..layout.picks.stop() {
+    draw_row(edit frame, editor, layout, :treadling, pick, treadle => {
+      slot_square(treadle, draft.picks[pick % picks].slots.has(treadle), pick >= picks)
+    })
+  }
+}
+
+fn draw_cloth(edit frame: Frame, editor: Editor, layout: Layout, look: Look, float: Float?) {
+  survey = editor.survey.value
+  (ends, picks) = (survey.draft.ends.size, survey.draft.picks.size)
+  for pick in layout.picks.first..layout.picks.stop() {
+    // A pick's floats may take long to find, so the squares of its row share them.
+    weft_runs = survey.runs(:weft, pick % picks)
+    draw_row(edit frame, editor, layout, :cloth, pick, end => {
+      var square = cloth_square(survey, weft_runs.value, look, end % ends, pick % picks)
+      if is_part_of(float, end, pick) { square.text = current_float_mark }
+      square
+    })
+  }
+}
+
+// Draws the squares that `square_at` gives for a row's columns, with the selection and the cursor
+// over them.
+fn draw_row(
+  edit frame: Frame,
+  editor: Editor,
+  layout: Layout,
+  grid: Grid,
+  row: Size,
+  square_at: fn(Size) -> Square,
+) {
+  (columns, y) = (layout.band(grid.across), layout.band(grid.down).position(row))
+  for column in columns.first..columns.stop() {
+    x = columns.position(column)
+    var square = square_at(column)
+    if is_selected(editor, grid, column, row) { square = selected(square) }
+    if editor.cursor.is_on(grid, column, row) {
+      square = under_cursor(square, grid)
+      frame.cursor = (x, y)
+    }
+
+    frame.put(x, y, square.text, square.style)
   }
 }
 
