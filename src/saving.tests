@@ -1,5 +1,6 @@
 // These tests save and export from whole copies of the program, on a simulated machine.
 import server/scenarios { HostProcess, becomes_true, read_file, start_command, write_file }
+import ./bench { end }
 import ./main
 import ./wif
 import ./windows { file_of, rethreaded, screen_of }
@@ -17,6 +18,28 @@ fn Writing.contents(self, threading: Str) -> Text {
 }
 
 fn shows(window: HostProcess, text: Str) -> Bool { screen_of(window).text().contains(text) }
+
+test "the first try in README.md goes as it says" with scenarios {
+  scenarios.run(main.main, autostart: false, () => {
+    window = start_command("towel", has_terminal: true)
+    for (keys, text) in [
+      ("", "8 ends × 8 picks"),
+      ("am", "4 floats longer than 3"),
+      ("n", "pick 1 floats on the back for 4 ends, 14 to 2, across the join"),
+      ("\t{end}x", "No float is longer than 3"),
+      ("s", "Saved towel.draft."),
+    ] {
+      window.type_text(keys)
+      expect becomes_true(1s, () => shows(window, text))
+    }
+
+    window.type_text("q")
+    expect window.wait_for_exit(1s) == 0
+    reopened = start_command("towel", has_terminal: true)
+    expect becomes_true(1s, () => shows(reopened, "14 ends"))
+    reopened.signal(:kill)
+  })
+}
 
 // Two windows open towel.draft, change it in different ways, and write it at the same time.
 fn check_later_asks(writing: Writing) {
