@@ -39,7 +39,11 @@ fn Editor.change_with_cursor(edit self, take next: Draft, cursor_after: Cursor) 
 }
 
 // For an edit that renumbers nothing.
-fn Editor.change(edit self, take next: Draft) { @change_with_cursor(next, @cursor) }
+fn Editor.change(edit self, take next: Draft) {
+  claim @draft == next
+
+  @change_with_cursor(next, @cursor)
+}
 
 // For an edit that adds or deletes threads at this one, and so renumbers those after it.
 fn Editor.change_threads(edit self, side: Side, at: Size, take next: Draft) {
