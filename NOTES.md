@@ -11,7 +11,7 @@ None.
 5. Repeating, mirroring or coloring threads leaves my other threads as they were, and undo brings back exactly what I had.
 6. A draft that I save reopens under its exact name, exactly as it was. Neither my unsaved changes nor another file is thrown away without asking.
 7. I can read a float's mark on any yarn, however many colors my terminal has. Marks may dim behind a dialog.
-8. When the terminal closes, every unsaved change that I had seen ends up in a file that reopens exactly as I had it, so long as the current folder or weave-recovered in my home folder can be written. That holds however busy the editor is, and however often I interrupt it. A rescue never replaces a file.
+8. When the terminal closes, or a signal or Ctrl-C stops the editor, every unsaved change that I had seen ends up in a file that reopens exactly as I had it, so long as the current folder or weave-recovered in my home folder can be written. That holds however busy the editor is, and however often I interrupt it. A rescue never replaces a file.
 9. A draft that I export opens again with the same threading, tie-up, treadling and yarns.
 10. A WIF opens as the cloth that it describes, or else it's refused with the reason and I keep my draft. It's always refused if it has lost a heading in either of these ways:
     - A line is just `[` and the name of a section that's read, wherever it stands, in any case and with any spaces around them. The reason has that name and the line's number.

@@ -90,7 +90,7 @@ The editor can't ask about unsaved changes if the terminal closes, a signal stop
 
 If the terminal is still there, the parting message says where the file is. Open it like any other draft, as in `tmp/main ~/weave-recovered/recovered-1.draft`. If neither folder can be written, the draft is printed on the terminal instead, which is no help if that has closed.
 
-The file has every change that the screen had shown, and is written at once, however busy the editor is. More Ctrl-Cs or signals don't stop it, though SIGKILL does. Keys that you had typed ahead may be dropped. One that's under way gets 3 more seconds, and then the editor ends without it. If that cuts off a save or an export, the old file stays whole, perhaps with a hidden one beside it. A draft that has to be printed waits for that key, however long it takes.
+The file has every change that the screen had shown, and is written at once, however busy the editor is. More Ctrl-Cs, signals or closing the terminal don't stop it, though SIGKILL does. Keys that you had typed ahead may be dropped. One that's under way gets 3 more seconds, and then the editor ends without it. If that cuts off a save or an export, the old file stays whole, perhaps with a hidden one beside it. A draft that has to be printed waits for that key, however long it takes.
 
 ## What's proved
 `stet prove` checks these rules for drafts of any size. It says nothing of time or memory. The next section has all that it leaves to the tests.
